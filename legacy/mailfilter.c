@@ -34,3 +34,27 @@ size_t mf_next_word(const char *text, size_t size, size_t *at, char *word) {
 
   return length;
 }
+
+/* Returns the chance that a message with this word is junk. */
+static float junk_chance(struct mf_counts word, struct mf_counts trained) {
+  if (word.junk == 0 && word.good == 0) return 0.4f; /* New words are usually innocent. */
+
+  float junk_rate = (float)word.junk / trained.junk;
+  float good_rate = (float)word.good / trained.good;
+  float chance = junk_rate / (junk_rate + good_rate);
+  return chance < 0.01f ? 0.01f : chance > 0.99f ? 0.99f : chance;
+}
+
+struct mf_tally mf_start(void) { return (struct mf_tally){1, 1}; }
+
+void mf_add_word(struct mf_tally *tally, struct mf_counts word, struct mf_counts trained) {
+  float chance = junk_chance(word, trained);
+  tally->junk *= chance;
+  tally->good *= 1 - chance;
+}
+
+enum mf_folder mf_choose_folder(struct mf_tally tally) {
+  float total = tally.junk + tally.good;
+  float score = total == 0 ? 0 : tally.junk / total; /* Long messages used to score NaN. */
+  return score >= 0.9f ? MF_JUNK : score < 0.2f ? MF_INBOX : MF_UNSURE;
+}

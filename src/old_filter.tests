@@ -23,3 +23,37 @@ test "a text's words don't depend on what's beside it" (first: Text, second: Tex
 test "splitting a word again leaves it alone" (text: Text) {
   for word in OldFilter.split(text) { expect OldFilter.split(word) == [word] }
 }
+
+const ten_of_each = Totals { junk: 10, good: 10 }
+const junk_word = Counts { junk: 9, good: 1 }
+const good_word = Counts { junk: 1, good: 9 }
+const unknown_word = Counts { junk: 0, good: 0 }
+
+fn old_folder(words: [Counts]) -> Folder { OldFilter.score(words, ten_of_each).folder }
+
+test "short messages are filed by their words" {
+  expect OldFilter.score([junk_word, junk_word], ten_of_each)
+    == Verdict { folder: :junk, underflow: none }
+  expect old_folder([good_word]) == :inbox
+  expect old_folder([junk_word, good_word]) == :unsure
+  expect old_folder([]) == :unsure
+}
+
+// The rest pin down the faults that the command has to find.
+test "a score on the threshold is junk" { expect old_folder([junk_word]) == :junk }
+
+test "unknown words lean toward the inbox" {
+  expect old_folder(List.filled(3, unknown_word)) == :unsure
+  expect old_folder(List.filled(4, unknown_word)) == :inbox
+}
+
+test "a long junk message vanishes into the inbox" {
+  // 0.1 to the power 38 is the first that's too small for a float.
+  expect OldFilter.score(List.filled(200, junk_word) + List.filled(40, good_word), ten_of_each)
+    == Verdict { folder: :inbox, underflow: Underflow { position: 37, both_are_zero: true } }
+}
+
+test "the same words in another order stay junk, as one product sticks just above zero" {
+  expect OldFilter.score(List.filled(40, good_word) + List.filled(200, junk_word), ten_of_each)
+    == Verdict { folder: :junk, underflow: Underflow { position: 37, both_are_zero: false } }
+}

@@ -1,0 +1,10 @@
+// The terms that both filters share.
+
+// Where a filter puts a message.
+pub type Folder = inbox | unsure | junk
+
+// How many training messages of each kind contain a word.
+pub data Counts { junk: Size, good: Size }
+
+// How many training messages of each kind there are. A word's rates are shares of these.
+pub data Totals { junk: Size, good: Size } where junk > 0 and good > 0
