@@ -1,0 +1,59 @@
+// Exact odds that a message is junk, and the folder that they earn.
+import big
+import ./mail { Folder }
+
+type Positive = big.Integer where it.sign() > 0
+
+// Odds of `junk` to `good`, which make a score of junk / (junk + good). They aren't kept in lowest
+// terms, so compare them with `is_above`.
+pub data Odds { junk: Positive, good: Positive }
+
+pub fn Odds.new(junk: Int, good: Int) -> Odds {
+  require junk > 0 and good > 0
+  claim result.junk.value() == junk and result.good.value() == good
+
+  Odds { junk: big.Integer.from_int(junk), good: big.Integer.from_int(good) }
+}
+
+pub fn even() -> Odds { Odds(1, 1) }
+
+// A score of 0.9.
+pub fn junk_threshold() -> Odds { Odds(9, 1) }
+
+// A score of 0.2.
+pub fn inbox_threshold() -> Odds { Odds(1, 4) }
+
+// Combines two pieces of evidence.
+pub fn Odds.times(self, other: Odds) -> Odds {
+  claim result.junk.value() == @junk.value() * other.junk.value()
+  claim result.good.value() == @good.value() * other.good.value()
+
+  Odds { junk: @junk.mul(other.junk), good: @good.mul(other.good) }
+}
+
+pub fn Odds.is_above(self, other: Odds) -> Bool {
+  claim result == (@junk.value() * other.good.value() > other.junk.value() * @good.value())
+
+  @junk.mul(other.good).compare(other.junk.mul(@good)) > 0
+}
+
+pub fn Odds.equals(self, other: Odds) -> Bool { not @is_above(other) and not other.is_above(self) }
+
+pub fn Odds.folder(self) -> Folder {
+  spec total = @junk.value() + @good.value()
+
+  // **Thresholds.** Junk takes a score above 0.9, and the inbox takes one below 0.2.
+  claim (result == :junk) == (10 * @junk.value() > 9 * total)
+  claim (result == :inbox) == (10 * @junk.value() < 2 * total)
+
+  // **Ties.** A score exactly on the junk threshold is unsure.
+  claim if @equals(junk_threshold()) { result == :unsure }
+
+  if @is_above(junk_threshold()) {
+    :junk
+  } else if inbox_threshold().is_above(self) {
+    :inbox
+  } else {
+    :unsure
+  }
+}
