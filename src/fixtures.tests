@@ -1,0 +1,22 @@
+// Helpers that the other tests share.
+import ./mail { Label, Message }
+import ./training { Training }
+
+pub fn words_of(text: Str) -> List<Text> { text.words().map(word => "{word}") }
+
+pub fn message(label: Label, text: Str) -> Message {
+  Message { label, title: "", words: words_of(text) }
+}
+
+// Makes `total` messages of each kind, in which each `(word, junk, good)` has those counts.
+pub fn training_with(total: Int, rows: [(Text, Int, Int)]) -> Training {
+  var messages = List<Message>()
+  for number in 0..total {
+    junk_words = rows.filter(row => row.1 > number).map(row => row.0)
+    good_words = rows.filter(row => row.2 > number).map(row => row.0)
+    messages.push(Message { label: :junk, title: "", words: junk_words })
+    messages.push(Message { label: :good, title: "", words: good_words })
+  }
+
+  Training(messages)
+}
