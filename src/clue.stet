@@ -1,0 +1,43 @@
+// What one known word says about a message.
+import big
+import ./mail { Counts, Totals }
+import ./odds { Odds }
+
+pub data Clue { word: Text, odds: Odds }
+
+// The word's rate in junk and its rate in good mail, over a common denominator. Either may be 0.
+pub fn rates(counts: Counts, totals: Totals) -> (big.Integer, big.Integer) {
+  claim result.0.value() == counts.junk * totals.good
+  claim result.1.value() == counts.good * totals.junk
+
+  (
+    big.Integer.from_int(counts.junk).mul_int(totals.good),
+    big.Integer.from_int(counts.good).mul_int(totals.junk),
+  )
+}
+
+// Returns a word's odds as if it had been seen once more, in a message that was half junk. If its
+// rates give a chance p from n messages, that's the chance (1/2 + n p) / (1 + n).
+pub fn tempered_odds(counts: Counts, totals: Totals) -> Odds {
+  require counts.is_known()
+  spec junk_rate = counts.junk * totals.good
+  spec good_rate = counts.good * totals.junk
+  spec seen = counts.junk + counts.good
+
+  // **Tempering.** This is the formula above, with its denominators multiplied out.
+  claim result.junk.value() * 2 * (1 + seen) * (junk_rate + good_rate)
+    == (result.junk.value() + result.good.value()) * (junk_rate + good_rate + 2 * seen * junk_rate)
+
+  // **Sides.** Tempering never changes which way a word points.
+  claim (result.junk.value() > result.good.value()) == (junk_rate > good_rate)
+  claim (result.junk.value() < result.good.value()) == (junk_rate < good_rate)
+
+  // **Rare words.** A word from n messages is never stronger than 2n + 1 to 1, either way.
+  claim result.junk.value() <= (2 * seen + 1) * result.good.value()
+  claim result.good.value() <= (2 * seen + 1) * result.junk.value()
+
+  (junk, good) = rates(counts, totals)
+  both = junk.add(good)
+  weight = 2 * (counts.junk + counts.good)
+  Odds { junk: both.add(junk.mul_int(weight)), good: both.add(good.mul_int(weight)) }
+}

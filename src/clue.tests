@@ -1,0 +1,19 @@
+fn tempered(junk: Size, good: Size, totals: Totals = Totals { junk: 10, good: 10 }) -> Odds {
+  tempered_odds(Counts { junk, good }, totals)
+}
+
+test "a word gets stronger the more it's seen" {
+  expect tempered(1, 0).equals(Odds(3, 1))
+  expect tempered(4, 0).equals(Odds(9, 1))
+  expect tempered(0, 10).equals(Odds(1, 21))
+  expect tempered(3, 1).equals(Odds(7, 3))
+}
+
+test "a word is judged by its rates, and not its counts" {
+  expect tempered(1, 10, Totals { junk: 10, good: 100 }).equals(Odds(1, 1))
+}
+
+test "the largest counts don't overflow" {
+  most: Size = 1 << 48
+  expect tempered(most, 0, Totals { junk: most, good: most }).equals(Odds(2 * most + 1, 1))
+}
