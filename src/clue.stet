@@ -41,3 +41,19 @@ pub fn tempered_odds(counts: Counts, totals: Totals) -> Odds {
   weight = 2 * (counts.junk + counts.good)
   Odds { junk: both.add(junk.mul_int(weight)), good: both.add(good.mul_int(weight)) }
 }
+
+pub fn Clue.points_to_junk(self) -> Bool { @odds.junk.compare(@odds.good) > 0 }
+
+// The odds in favor of whichever side the clue points to, as (for, against).
+fn Clue.strength(self) -> (read big.Integer, read big.Integer) {
+  if @points_to_junk() { (@odds.junk, @odds.good) } else { (@odds.good, @odds.junk) }
+}
+
+// The stronger clue goes first. Of two that are equally strong, one that points to good mail goes
+// first, since a lost letter is worse than a stray advertisement.
+pub fn Clue.outranks(self, other: Clue) -> Bool {
+  (ours_for, ours_against) = @strength()
+  (theirs_for, theirs_against) = other.strength()
+  order = ours_for.mul(theirs_against).compare(theirs_for.mul(ours_against))
+  order > 0 or (order == 0 and other.points_to_junk() and not @points_to_junk())
+}

@@ -17,3 +17,12 @@ test "the largest counts don't overflow" {
   most: Size = 1 << 48
   expect tempered(most, 0, Totals { junk: most, good: most }).equals(Odds(2 * most + 1, 1))
 }
+
+test "the stronger clue goes first, and good mail wins a tie" {
+  junk = Clue { word: "a", odds: Odds(3, 1) }
+  good = Clue { word: "b", odds: Odds(2, 6) }
+  strong = Clue { word: "c", odds: Odds(4, 1) }
+  expect strong.outranks(good) and not good.outranks(strong)
+  expect good.outranks(junk) and not junk.outranks(good)
+  expect not junk.outranks(junk) and not good.outranks(good)
+}

@@ -8,14 +8,17 @@ pub fn message(label: Label, text: Str) -> Message {
   Message { label, title: "", words: words_of(text) }
 }
 
-// Makes `total` messages of each kind, in which each `(word, junk, good)` has those counts.
-pub fn training_with(total: Int, rows: [(Text, Int, Int)]) -> Training {
+// Trains on that many messages of each kind, in which each `(word, junk, good)` has those counts.
+pub fn training_with(junk: Int, good: Int, rows: [(Text, Int, Int)]) -> Training {
   var messages = List<Message>()
-  for number in 0..total {
-    junk_words = rows.filter(row => row.1 > number).map(row => row.0)
-    good_words = rows.filter(row => row.2 > number).map(row => row.0)
-    messages.push(Message { label: :junk, title: "", words: junk_words })
-    messages.push(Message { label: :good, title: "", words: good_words })
+  for number in 0..junk {
+    words = rows.filter(row => row.1 > number).map(row => row.0)
+    messages.push(Message { label: :junk, title: "", words })
+  }
+
+  for number in 0..good {
+    words = rows.filter(row => row.2 > number).map(row => row.0)
+    messages.push(Message { label: :good, title: "", words })
   }
 
   Training(messages)

@@ -1,0 +1,83 @@
+import random
+import ./fixtures { training_with, words_of }
+
+fn small_training() -> Training {
+  training_with(10, 10, [
+    ("win", 10, 0),
+    ("prize", 4, 0),
+    ("cash", 1, 0),
+    ("lunch", 0, 10),
+    ("the", 9, 9),
+  ])
+}
+
+fn score_of(text: Str) -> Score { score(small_training(), words_of(text)) }
+
+test "the clues' odds are multiplied" {
+  scored = score_of("the cash prize for lunch")
+  expect scored.clues.map(clue => clue.word) == ["lunch", "prize", "cash", "the"]
+  expect scored.odds.equals(Odds(27, 21))
+  expect score_of("win").folder() == :junk and score_of("lunch").folder() == :inbox
+}
+
+test "a message with no known words is unsure" {
+  expect score_of("").folder() == :unsure
+  expect score_of("quite new words").folder() == :unsure
+}
+
+test "a score exactly on the junk threshold is unsure" {
+  expect score_of("prize").odds.equals(Odds(9, 1))
+  expect score_of("prize").folder() == :unsure
+  expect score_of("win prize lunch the").folder() == :unsure
+}
+
+test "a long message doesn't vanish" {
+  expect score_of("the unknown ".repeat(5000) + "win").folder() == :junk
+}
+
+test "when clues tie for the last place, good mail keeps it" {
+  var rows = List<(Text, Int, Int)>()
+  for number in 0..10 { rows += [("ad{number}", 1, 0), ("note{number}", 0, 1)] }
+
+  scored = score(training_with(1, 1, rows), rows.map(row => row.0))
+  expect scored.clues.count(clue => clue.points_to_junk()) == 5
+  expect scored.odds.equals(Odds(1, 243))
+}
+
+// The score as README.md words it, in floats, which are close enough for 15 clues.
+fn model_log_odds(junk_total: Int, good_total: Int, counts: [(Int, Int)]) -> F64 {
+  var chances = List<F64>()
+  for (junk, good) in counts {
+    if junk + good == 0 { continue }
+    junk_rate = F64(junk) / F64(junk_total)
+    chance = junk_rate / (junk_rate + F64(good) / F64(good_total))
+    chances.push((0.5 + F64(junk + good) * chance) / F64(1 + junk + good))
+  }
+
+  chances.sort_by(chance => (-((chance - 0.5).abs() * 1e9).round(), chance))
+  var log_odds = 0.0
+  for chance in chances.first_items(15) { log_odds += (chance / (1.0 - chance)).ln() }
+  log_odds
+}
+
+test "it matches a plain model, whatever the order and repeats" (seed: u64) {
+  var rng = random.new(seed)
+  junk_total = 1 + rng.below(6)
+  good_total = 1 + rng.below(6)
+  counts =
+    List.filled_by(rng.below(40), _ => (rng.below(junk_total + 1), rng.below(good_total + 1)))
+  words = List.filled_by(counts.size, at => "w{at}")
+  training = training_with(
+    junk_total,
+    good_total,
+    List.filled_by(counts.size, at => (words[at], counts[at].0, counts[at].1)),
+  )
+
+  scored = score(training, words)
+  ratio = scored.odds.junk.divide_to_float(scored.odds.good) else panic("15 clues fit in a float")
+  expect (ratio.ln() - model_log_odds(junk_total, good_total, counts)).abs() < 1e-9
+
+  var jumbled = words.flat_map(word => List.filled(1 + rng.below(3), word))
+  rng.shuffle(edit jumbled)
+  expect score(training, jumbled) == scored
+}
