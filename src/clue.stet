@@ -42,6 +42,15 @@ pub fn tempered_odds(counts: Counts, totals: Totals) -> Odds {
   Odds { junk: both.add(junk.mul_int(weight)), good: both.add(good.mul_int(weight)) }
 }
 
+// True if the clue has the odds that `tempered_odds` gives for these counts.
+pub spec fn Clue.is_tempered_from(self, counts: Counts, totals: Totals) -> Bool {
+  junk_rate = counts.junk * totals.good
+  good_rate = counts.good * totals.junk
+  weight = 2 * (counts.junk + counts.good)
+  @odds.junk.value() == junk_rate + good_rate + weight * junk_rate
+    and @odds.good.value() == junk_rate + good_rate + weight * good_rate
+}
+
 pub fn Clue.points_to_junk(self) -> Bool { @odds.junk.compare(@odds.good) > 0 }
 
 // The odds in favor of whichever side the clue points to, as (for, against).
