@@ -61,8 +61,55 @@ fn Clue.strength(self) -> (read big.Integer, read big.Integer) {
 // The stronger clue goes first. Of two that are equally strong, one that points to good mail goes
 // first, since a lost letter is worse than a stray advertisement.
 pub fn Clue.outranks(self, other: Clue) -> Bool {
+  claim result == @ranks_before(other)
+
   (ours_for, ours_against) = @strength()
   (theirs_for, theirs_against) = other.strength()
   order = ours_for.mul(theirs_against).compare(theirs_for.mul(ours_against))
   order > 0 or (order == 0 and other.points_to_junk() and not @points_to_junk())
+}
+
+spec fn Clue.larger_side(self) -> Int { max(@odds.junk.value(), @odds.good.value()) }
+spec fn Clue.smaller_side(self) -> Int { min(@odds.junk.value(), @odds.good.value()) }
+
+pub spec fn Clue.ranks_before(self, other: Clue) -> Bool {
+  opaque
+  ours = @larger_side() * other.smaller_side()
+  theirs = other.larger_side() * @smaller_side()
+  ours > theirs
+    or (ours == theirs
+      and other.odds.junk.value() > other.odds.good.value()
+      and @odds.junk.value() <= @odds.good.value())
+}
+
+// No two clues each rank before the other, and ranks never go round in a circle.
+pub proof fn ranks_are_ordered() {
+  claim every a: Clue, b: Clue, c: Clue {
+    not (a.ranks_before(b) and b.ranks_before(a))
+      and (not a.ranks_before(c) or a.ranks_before(b) or b.ranks_before(c))
+  } by {
+    three_are_ordered(a, b, c)
+  }
+}
+
+proof fn three_are_ordered(a: Clue, b: Clue, c: Clue) {
+  claim not (a.ranks_before(b) and b.ranks_before(a))
+  claim if a.ranks_before(c) { a.ranks_before(b) or b.ranks_before(c) }
+
+  fractions_are_ordered(
+    a.larger_side(),
+    a.smaller_side(),
+    b.larger_side(),
+    b.smaller_side(),
+    c.larger_side(),
+    c.smaller_side(),
+  )
+}
+
+proof fn fractions_are_ordered(a: Int, a_under: Int, b: Int, b_under: Int, c: Int, c_under: Int) {
+  require a_under > 0, b_under > 0, c_under > 0
+
+  claim if a * b_under <= b * a_under and b * c_under <= c * b_under { a * c_under <= c * a_under }
+  claim if a * b_under < b * a_under and b * c_under <= c * b_under { a * c_under < c * a_under }
+  claim if a * b_under <= b * a_under and b * c_under < c * b_under { a * c_under < c * a_under }
 }

@@ -1,5 +1,5 @@
 // The new scorer, which multiplies the tempered odds of a message's strongest distinct words.
-import ./clue { Clue, tempered_odds }
+import ./clue { Clue, ranks_are_ordered, tempered_odds }
 import ./mail { Folder }
 import ./odds { Odds }
 import ./training { Training }
@@ -20,6 +20,16 @@ pub fn score(training: Training, words: [Text]) -> Score {
 
   // **Its own words.** Each clue is a known word of the message, with that word's tempered odds.
   claim every clue in result.clues { is_clue_from(training, words, clue) }
+
+  // **Distinct.** There are at most 15 clues, and no word is used twice.
+  claim result.clues.size <= 15 and has_distinct_words(result.clues)
+
+  // **Strongest.** A known word is only left out for 15 that rank at least as high.
+  claim every word in words {
+    if training.knows(word) {
+      if clue_for(training, word) returns clue { is_kept_or_beaten(clue, result.clues) }
+    }
+  }
 
   // **No junk without cause.** A junk message has a word that's commoner in junk than in good mail.
   claim if result.folder() == :junk {
@@ -56,6 +66,18 @@ spec fn is_clue_from(training: Training, words: [Text], clue: Clue) -> Bool {
     and clue.is_tempered_from(training.counts_of(clue.word), training.totals)
 }
 
+spec fn has_distinct_words(clues: [Clue]) -> Bool {
+  every j in 0..clues.size {
+    every i in 0..j { clues[i].word != clues[j].word }
+  }
+}
+
+spec fn is_ranked(clues: [Clue]) -> Bool { clues.sorted((a, b) => a.ranks_before(b)) }
+
+spec fn is_kept_or_beaten(clue: Clue, kept: [Clue]) -> Bool {
+  kept.has(clue) or (kept.size == 15 and every rival in kept { not clue.ranks_before(rival) })
+}
+
 spec fn junk_product(clues: [Clue]) -> Int {
   last = clues.last() else return 1
   junk_product(clues[..clues.size - 1]) * last.odds.junk.value()
@@ -82,7 +104,15 @@ fn distinct(words: [Text]) -> List<Text> {
 }
 
 fn score_distinct(training: Training, words: [Text]) -> Score {
+  proved require words.strictly_sorted((a, b) => a < b)
   claim is_product(result.odds, result.clues)
+  claim result.clues.size <= 15 and has_distinct_words(result.clues)
+  claim every word in words {
+    if training.knows(word) {
+      if clue_for(training, word) returns clue { is_kept_or_beaten(clue, result.clues) }
+    }
+  }
+
   claim every clue in result.clues { is_clue_from(training, words, clue) }
   claim if result.folder() == :junk {
     any clue in result.clues { clue.points_to_junk() }
@@ -93,11 +123,21 @@ fn score_distinct(training: Training, words: [Text]) -> Score {
 }
 
 fn known_clues(training: Training, words: [Text]) -> List<Clue> {
+  proved require words.strictly_sorted((a, b) => a < b)
   claim every clue in result { is_clue_from(training, words, clue) }
+  claim has_distinct_words(result)
+  claim every word in words {
+    if training.knows(word) { result.has(clue_for(training, word)) }
+  }
 
   var clues = List<Clue>()
-  for word in words {
+  for at, word in words {
     invariant every clue in clues { is_clue_from(training, words, clue) }
+    invariant every clue in clues { words[..at].has(clue.word) }
+    invariant has_distinct_words(clues)
+    invariant every done in words[..at] {
+      if training.knows(done) { clues.has(clue_for(training, done)) }
+    }
 
     if training.knows(word) { clues.push(clue_for(training, word)) }
   }
@@ -109,13 +149,50 @@ fn clue_for(training: Training, word: Str) -> Clue {
   Clue { word, odds: tempered_odds(training.counts_of(word), training.totals) }
 }
 
-fn strongest(take clues: List<Clue>) -> List<Clue> {
-  claim result.size == min(old clues.size, max_clues)
-  claim every clue in result { (old clues).has(clue) }
+// Most of a long message's clues are turned away by one comparison, so this is quicker than a sort.
+fn strongest(clues: [Clue]) -> List<Clue> {
+  proved require has_distinct_words(clues)
+  claim result.size <= max_clues and has_distinct_words(result)
+  claim every clue in result { clues.has(clue) }
+  claim every clue in clues { is_kept_or_beaten(clue, result) }
 
-  clues.sort_with((a, b) => a.outranks(b))
-  clues.truncate(max_clues)
-  clues
+  var kept = List<Clue>()
+  for at, clue in clues {
+    invariant kept.size <= max_clues and is_ranked(kept) and has_distinct_words(kept)
+    invariant every rival in kept { clues[..at].has(rival) }
+    invariant every done in clues[..at] { is_kept_or_beaten(done, kept) }
+
+    offer(edit kept, clue)
+  }
+
+  kept
+}
+
+// Gives the clue its place among those that are kept, and drops the last if there are too many.
+fn offer(edit kept: List<Clue>, clue: Clue) {
+  proved require kept.size <= max_clues and is_ranked(kept) and has_distinct_words(kept)
+  proved require every rival in kept { rival.word != clue.word }
+  claim kept.size <= max_clues and is_ranked(kept) and has_distinct_words(kept)
+  claim every rival in kept { rival == clue or (old kept).has(rival) }
+  claim is_kept_or_beaten(clue, kept)
+  claim every other: Clue {
+    if is_kept_or_beaten(other, old kept) { is_kept_or_beaten(other, kept) }
+  }
+
+  var place = kept.size
+  while place > 0 and clue.outranks(kept[place - 1]) {
+    invariant 0 <= place <= kept.size
+      and every at in place..kept.size { clue.ranks_before(kept[at]) }
+
+    place -= 1
+  }
+
+  proof ranks_are_ordered()
+  prove every at in 0..place { not clue.ranks_before(kept[at]) }
+  if place == max_clues { return }
+  kept.insert(place, clue)
+  prove is_ranked(kept) and has_distinct_words(kept)
+  kept.truncate(max_clues)
 }
 
 fn combined(clues: [Clue]) -> Odds {
