@@ -1,0 +1,40 @@
+test "each heading starts a message, and isn't one of its words" {
+  expect parse("\n=== junk: Prize: claim it\nWIN\ncash!\n\n=== good\n=== good: Lunch\nnoon") == [
+    Message { label: :junk, title: "Prize: claim it", words: ["win", "cash"] },
+    Message { label: :good, title: "", words: [] },
+    Message { label: :good, title: "Lunch", words: ["noon"] },
+  ]
+
+  expect parse("").is_empty()
+}
+
+test "a file from Windows reads the same" {
+  expect parse("\u{feff}=== good: Lunch\r\nat\r\nnoon\r\n") == parse("=== good: Lunch\nat\nnoon\n")
+}
+
+test "a rule of equals signs, or an indented heading, is text" {
+  expect parse("=== good: A\n===\n======\n === junk: B\n")
+    == [Message { label: :good, title: "A", words: ["junk", "b"] }]
+}
+
+test "a mistake is reported with its line" {
+  expect parse("\nhello\n") fails BadLine { number: 2, problem: :no_heading }
+  expect parse("=== good: A\n===spam: B\n") fails BadLine { number: 2, problem: :bad_heading }
+  expect parse(concat(["=== good: A\n\ncaf", [0xe9]])) fails BadLine {
+    number: 3,
+    problem: :not_utf8,
+  }
+}
+
+test "damaged mail is read, or refused at the damage" (position: u8, byte: u8) {
+  var bytes = copy "=== junk: A\nwin café\n=== good: B\nlunch\n".bytes
+  at = Int(position) % bytes.size
+  bytes[at] = byte
+  damaged_line = 1 + bytes[..at].count(earlier => earlier == '\n')
+  messages = parse(bytes) catch e {
+    expect e.number == damaged_line or (byte == '\n' and e.number == damaged_line + 1)
+    return
+  }
+
+  expect 1 <= messages.size <= 2
+}
