@@ -1,0 +1,55 @@
+// A message's evidence, weighed word by word in exact arithmetic. It can stand for the old filter,
+// the new one, or any filter in between.
+import ./clue { rates }
+import ./mail { Counts, Folder, Totals }
+import ./odds { Odds }
+
+// A distinct word, whose odds are multiplied in `times` times.
+pub data Term { word: Text, odds: Odds, times: Size }
+
+// The odds that legacy/mailfilter.c means a word to have, before they're rounded to floats.
+pub fn old_odds(counts: Counts, totals: Totals) -> Odds {
+  if not counts.is_known() { return Odds(2, 3) }
+
+  (junk, good) = rates(counts, totals)
+  if junk.compare(good.mul_int(99)) > 0 { return Odds(99, 1) }
+  if good.compare(junk.mul_int(99)) > 0 { return Odds(1, 99) }
+  Odds { junk, good }
+}
+
+// The folder under the old filter's thresholds, by which a tie is junk.
+pub fn old_rule_folder(terms: [Term]) -> Folder {
+  total = product(terms)
+  if total.equals(odds.junk_threshold()) { :junk } else { total.folder() }
+}
+
+// Multiplying halves keeps the two factors about the same size, which is much quicker for a long
+// message than multiplying in one term at a time.
+fn product(terms: [Term]) -> Odds {
+  match terms {
+    [] => odds.even()
+    [term] => Odds { junk: term.odds.junk.pow(term.times), good: term.odds.good.pow(term.times) }
+    else => product(terms[..terms.size / 2]).times(product(terms[terms.size / 2..]))
+  }
+}
+
+// Returns the words whose change of weight moved the score up, or else down, most influential
+// first. `after` has no words that `before` lacks.
+pub fn movers(before: [Term], after: [Term], is_upward: Bool) -> List<Text> {
+  pulls_after = Map.of(after, term => (term.word, term.pull()))
+  var moves = List<(Text, F64)>()
+  for term in before {
+    rise = (pulls_after.get(term.word) else 0.0) - term.pull()
+    distance = if is_upward { rise } else { -rise }
+    if distance > 0.0 { moves.push((term.word, distance)) }
+  }
+
+  moves.sort_by(((word, distance)) => (-distance, word[..]))
+  moves.map(((word, _)) => word)
+}
+
+// What the term adds to the logarithm of the odds. This only ranks words, and never picks a folder.
+fn Term.pull(self) -> F64 {
+  ratio = @odds.junk.divide_to_float(@odds.good) else panic("one word's odds fit in a float")
+  F64(@times) * ratio.ln()
+}
