@@ -1,6 +1,6 @@
 // The terms that both filters share.
 
-// Where a filter puts a message.
+// Where a filter puts a message, from the lowest scores to the highest.
 pub type Folder = inbox | unsure | junk
 
 // What a message really is, as its owner says.

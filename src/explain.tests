@@ -1,0 +1,80 @@
+import ./fixtures { training_with, words_of }
+import ./odds
+import ./old_filter { OldFilter }
+
+fn steps_for(rows: [(Text, Int, Int)], text: Str) -> List<Step> {
+  training = training_with(10, 10, rows)
+  words = words_of(text)
+  verdict = OldFilter.score(words.map(word => training.counts_of(word)), training.totals)
+  explain(training, words, verdict, score.score(training, words))
+}
+
+test "a message that no repair moves has no steps" {
+  expect steps_for([("win", 10, 0)], "win").is_empty()
+  expect steps_for([], "").is_empty()
+}
+
+test "underflow" {
+  expect steps_for([("win", 10, 0), ("the", 9, 9)], "win " + "the ".repeat(200))
+    == [Step { cause: :underflow, from: :inbox, to: :junk }]
+}
+
+test "rounding" {
+  // These odds are exactly 1 to 4, but the floats come out just below that.
+  expect steps_for([("half", 1, 2), ("some", 1, 2)], "half some")
+    == [Step { cause: :rounding, from: :inbox, to: :unsure }]
+}
+
+test "unknown words" {
+  expect steps_for([], "a b c c")
+    == [Step { cause: :unknown_words, from: :inbox, to: :unsure, words: ["c", "a", "b"] }]
+}
+
+test "repeats, without the repeated words that pulled the other way" {
+  expect steps_for([("free", 8, 2), ("tea", 4, 5)], "free tea free tea free")
+    == [Step { cause: :repeats, from: :junk, to: :unsure, words: ["free"] }]
+}
+
+test "rare words" {
+  expect steps_for([("zurich", 1, 0), ("the", 9, 9)], "the zurich")
+    == [Step { cause: :rare_words, from: :junk, to: :unsure, words: ["zurich"] }]
+}
+
+test "weak clues" {
+  // Fourteen strong clues cancel out, which leaves "win" against two weaker words.
+  var rows: List<(Text, Int, Int)> = [("win", 10, 0), ("soon", 3, 7), ("tea", 1, 9)]
+  for number in 0..7 { rows += [("ad{number}", 10, 0), ("note{number}", 0, 10)] }
+
+  expect steps_for(rows, rows.map(row => row.0).join(" "))
+    == [Step { cause: :weak_clues, from: :unsure, to: :junk, words: ["tea", "soon"] }]
+}
+
+test "a tie" {
+  expect steps_for([("prize", 4, 0)], "prize") == [Step { cause: :tie, from: :junk, to: :unsure }]
+}
+
+type Seen = Int where 0 <= it <= 10
+
+table Repeats | times: Size {
+  once        | 1
+  twice       | 2
+  often       | 60
+}
+
+test "each step names what it blames" (entries: List<(Seen, Seen, Repeats)>) {
+  rows = List.filled_by(entries.size, at => ("w{at}", Int(entries[at].0), Int(entries[at].1)))
+  text = List.filled_by(entries.size, at => "w{at} ".repeat(entries[at].2.times)).join("")
+  training = training_with(10, 10, rows)
+  scored = score.score(training, words_of(text))
+  for step in steps_for(rows, text) {
+    expect step.words.is_empty() == (step.cause is :underflow | :rounding | :tie)
+    expect match step.cause {
+      :underflow | :rounding => true
+      :unknown_words => step.words.all(word => not training.knows(word))
+      :repeats => step.words.all(word => text.count("{word} ") > 1)
+      :rare_words => step.words.all(word => training.knows(word))
+      :weak_clues => step.words.all(word => scored.clues.all(clue => clue.word != word))
+      :tie => scored.odds.equals(odds.junk_threshold()) and step.from == :junk
+    }
+  }
+}
