@@ -7,13 +7,19 @@ fn with_tool(mail: Str, scene: fn()) {
   scenarios.run(main, autostart: false, files: [("training", lessons), ("mail", mail)], scene)
 }
 
-test "each message is listed, and the folders are counted" with scenarios {
+test "each message is listed, changes are explained, and the folders are counted" with scenarios {
   mail = "=== junk: Prize\nWin cash!\n=== good: Plans\nLunch soon?\n=== good: Hi\nsay hi to Ann\n"
   expected = """
     #  label  old    new     new score  title
     1  junk   junk   junk       0.9375  Prize
     2  good   inbox  inbox      0.0625  Plans
     3  good   inbox  unsure     0.5000  Hi
+
+    == Changed folders ==
+
+    #3 Hi (good): inbox -> unsure
+      inbox -> unsure  unknown words no longer count as good: ann, hi, say, to
+      new clues        none
 
                            inbox  unsure  junk
     good mail, old filter      2       0     0
@@ -22,10 +28,39 @@ test "each message is listed, and the folders are counted" with scenarios {
     junk mail, new filter      0       0     1
 
     Changed folder: 1 of 3
+    Old verdict came from vanishing products: 0
+    Old verdict depended on word order: 0
 
     """
   with_tool(mail, () => {
     expect run_command("training mail") == CommandResult { stdout: expected }
+  })
+}
+
+test "a verdict from vanishing products is reported even if the folder stays" with scenarios {
+  expected = """
+    == Same folder, but the old verdict was an accident ==
+
+    #1 Long (good): inbox -> inbox
+      inbox by luck  underflow: a product began to vanish at word 96 of 301, and in the end both did
+      new clues      lunch 0.1667
+    """
+  with_tool("=== good: Long\n" + "blah ".repeat(300) + "lunch", () => {
+    output = run_command("training mail").stdout
+    expect output.contains(expected) and output.contains("vanishing products: 1\n")
+  })
+}
+
+test "a verdict from word order is reported even if the folder stays" with scenarios {
+  expected = """
+    #1 Long (junk): junk -> junk
+      junk by luck  underflow: a product began to vanish at word 19 of 822, and in the end both did
+      word order    the old filter says inbox with its words reversed
+    """
+  with_tool("=== junk: Long\n" + "soon ".repeat(22) + "win cash big prize ".repeat(200), () => {
+    write_file("training", "=== junk\nwin cash big prize\n=== good\nsoon\n")
+    output = run_command("training mail").stdout
+    expect output.contains(expected) and output.contains("word order: 1\n")
   })
 }
 

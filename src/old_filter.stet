@@ -3,7 +3,7 @@ import ./mail { Counts, Folder, Totals }
 
 pub data Underflow {
   position: Size,       // of the word that first took a product below a float's full precision
-  both_are_zero: Bool,  // at the end, so that the folder owes nothing to the words
+  both_vanished: Bool,  // at the end, so that the folder owes nothing to the words
 }
 
 pub data Verdict { folder: Folder, underflow: Underflow? }

@@ -50,10 +50,15 @@ test "unknown words lean toward the inbox" {
 test "a long junk message vanishes into the inbox" {
   // 0.1 to the power 38 is the first that's too small for a float.
   expect OldFilter.score(List.filled(200, junk_word) + List.filled(40, good_word), ten_of_each)
-    == Verdict { folder: :inbox, underflow: Underflow { position: 37, both_are_zero: true } }
+    == Verdict { folder: :inbox, underflow: Underflow { position: 37, both_vanished: true } }
 }
 
 test "the same words in another order stay junk, as one product sticks just above zero" {
   expect OldFilter.score(List.filled(40, good_word) + List.filled(200, junk_word), ten_of_each)
-    == Verdict { folder: :junk, underflow: Underflow { position: 37, both_are_zero: false } }
+    == Verdict { folder: :junk, underflow: Underflow { position: 37, both_vanished: true } }
+}
+
+test "one product can vanish while the other is sound" {
+  expect OldFilter.score(List.filled(60, junk_word), ten_of_each)
+    == Verdict { folder: :junk, underflow: Underflow { position: 37, both_vanished: false } }
 }

@@ -1,10 +1,22 @@
 // Words the reviews for a person to read.
+import printf
 import unicode
+import ./explain { Step }
 import ./mail { Folder, Label }
 import ./odds { Odds }
 import ./review { Review }
 
-pub fn report(reviews: [Review]) -> Text { [listing(reviews), summary(reviews)].join("\n") }
+const max_words_shown = 5
+
+pub fn report(reviews: [Review]) -> Text {
+  var text = listing(reviews)
+  text += section("Changed folders", reviews, review => review.is_changed())
+  text += section("Same folder, but the old verdict was an accident", reviews, review => {
+    not review.is_changed() and review.was_accident()
+  })
+
+  text + "\n" + summary(reviews)
+}
 
 fn listing(reviews: [Review]) -> Text {
   var rows: List<List<Text>> = [["#", "label", "old", "new", "new score", "title"]]
@@ -12,7 +24,7 @@ fn listing(reviews: [Review]) -> Text {
     rows.push([
       "{at + 1}",
       review.label.name,
-      review.old_folder.name,
+      review.verdict.folder.name,
       review.score.folder().name,
       score_text(review.score.odds),
       review.title,
@@ -20,6 +32,64 @@ fn listing(reviews: [Review]) -> Text {
   }
 
   unicode.format_table(rows, [:right, :left, :left, :left, :right])
+}
+
+// Returns nothing if no review belongs in the section.
+fn section(heading: Str, reviews: [Review], belongs: fn(Review) -> Bool) -> Text {
+  var text = ""
+  for at, review in reviews {
+    if belongs(review) { text.add("\n{details(at + 1, review)}") }
+  }
+
+  if text.is_empty() { "" } else { "\n== {heading} ==\n{text}" }
+}
+
+fn details(number: Int, review: Review) -> Text {
+  var rows = List<List<Text>>()
+  if review.came_from_underflow() and not review.has_step(:underflow) {
+    rows.push(["{review.verdict.folder} by luck", underflow_reason(review)])
+  }
+
+  for step in review.steps {
+    rows.push(["{step.from} -> {step.to}", reason(review, step)])
+  }
+
+  if review.reordering is some(found) {
+    rows.push(["word order", "the old filter says {found.folder} with {found.order.description}"])
+  }
+
+  clues = review.score.clues.map(clue => "{clue.word} {score_text(clue.odds)}")
+  rows.push(["new clues", if clues.is_empty() { "none" } else { first_few(clues) }])
+
+  title = printf.replace_control_chars(review.title)
+  "#{number} {title} ({review.label}): {review.verdict.folder} -> {review.score.folder()}\n"
+    + unicode.format_table(rows.map(row => [""] + row), [])
+}
+
+fn reason(review: Review, step: Step) -> Text {
+  words = first_few(step.words)
+  match step.cause {
+    :underflow => underflow_reason(review)
+    :rounding => "rounding: the floats landed on the wrong side of a threshold"
+    :unknown_words => "unknown words no longer count as good: {words}"
+    :repeats => "repeated words count once: {words}"
+    :rare_words => "rare words are tempered: {words}"
+    :weak_clues => "weaker clues are left out: {words}"
+    :tie => "a score exactly on the junk threshold is no longer junk"
+  }
+}
+
+fn underflow_reason(review: Review) -> Text {
+  underflow = review.verdict.underflow else panic("underflow is only blamed when there was some")
+  start =
+    "underflow: a product began to vanish at word {underflow.position + 1} of {review.word_count}"
+  if underflow.both_vanished { "{start}, and in the end both did" } else { start }
+}
+
+fn first_few(items: [Text]) -> Text {
+  shown = items.first_items(max_words_shown).join(", ")
+  hidden = items.size - max_words_shown
+  if hidden > 0 { "{shown} and {hidden} more" } else { shown }
 }
 
 // Rounds a score to four places, but never so that it seems to be certain, or on a threshold, when
@@ -41,7 +111,7 @@ fn summary(reviews: [Review]) -> Text {
   var rows: List<List<Text>> = [["", "inbox", "unsure", "junk"]]
   for label in Label.all {
     rows.push(
-      ["{label.name} mail, old filter"] + tally(reviews, label, review => review.old_folder)
+      ["{label.name} mail, old filter"] + tally(reviews, label, review => review.verdict.folder)
     )
     rows.push(
       ["{label.name} mail, new filter"] + tally(reviews, label, review => review.score.folder())
@@ -49,8 +119,12 @@ fn summary(reviews: [Review]) -> Text {
   }
 
   changed = reviews.count(review => review.is_changed())
+  vanished = reviews.count(review => review.came_from_underflow())
+  ordered = reviews.count(review => review.reordering is not none)
   unicode.format_table(rows, [:left, :right, :right, :right])
     + "\nChanged folder: {changed} of {reviews.size}\n"
+    + "Old verdict came from vanishing products: {vanished}\n"
+    + "Old verdict depended on word order: {ordered}\n"
 }
 
 // Counts the messages with this label in each folder.
