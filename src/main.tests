@@ -64,6 +64,18 @@ test "a verdict from word order is reported even if the folder stays" with scena
   })
 }
 
+const sample_training: [u8] = embed "../samples/training.txt"
+const sample_mail: [u8] = embed "../samples/mail.txt"
+const sample_report: [u8] = embed "../samples/report.txt"
+
+test "the sample mail gives the sample report" with scenarios {
+  with_tool("", () => {
+    write_file("training", sample_training)
+    write_file("mail", sample_mail)
+    expect run_command("training mail") == CommandResult { stdout: sample_report.utf8_lossy() }
+  })
+}
+
 test "there may be no mail to rescore" with scenarios {
   with_tool("", () => {
     result = run_command("training mail")
