@@ -1,0 +1,15 @@
+#!/bin/sh
+# Rescores a message of a million words, and a file of 20,000 messages.
+set -eu
+
+printf '=== junk\nwin the\n=== junk\nwin\n=== junk\nwin\n=== junk\nwin the\n=== junk\nwin\n' > training
+printf '=== good\nlunch the\n=== good\nlunch\n=== good\nthe\n=== good\nlunch\n=== good\nlunch\n' >> training
+
+awk 'BEGIN { print "=== junk: Long"; for (i = 0; i < 500000; i++) print "the win" }' > mail
+"$PROGRAM" training mail > out
+grep -qF '1  junk   inbox  junk     0.9167  Long' out
+grep -q 'inbox -> junk  underflow: .* of 1000000, and in the end both did' out
+
+awk 'BEGIN { for (i = 0; i < 20000; i++) print "=== good\na" i, "b" i, "c" i, "d" i }' > mail
+"$PROGRAM" training mail > out
+grep -qF 'Changed folder: 20000 of 20000' out
