@@ -14,3 +14,19 @@
 5. A message is never sent to junk unless one of its own words points to junk.
 6. Every changed folder is explained, all the way from the old folder to the new one.
 7. Word order is only blamed when the old filter really files the same words somewhere else.
+
+## Other rules
+- A word is a run of letters, digits, `$` and characters beyond ASCII, apart from the signs and
+  punctuation in U+0080 to U+00BF and U+2000 to U+207F. Only A to Z are put in lower case.
+- A title is optional, and isn't scored. A message's label in MAIL never affects its score.
+- A line that begins with `===` is a heading, and has to be a valid one, unless nothing or another
+  `=` follows. Indent such a line to make it text. Only blank lines may come before the first heading.
+- Training mail needs at least one message of each label. The mail to rescore may be empty.
+- If the C scorer's folder differs from the exact one, underflow is blamed when either product fell
+  below a float's full precision, and rounding otherwise.
+- An old verdict also counts as coming from vanishing products if both products became too small for
+  any float, even when exact arithmetic gives the same folder. The report calls that luck.
+- A message whose folder stays the same is only explained if its old verdict came from underflow,
+  rounding or word order.
+- Scores are shown to four places, with `<` or `>` where rounding would suggest 0, 1 or a threshold.
+- A list of words or clues shows the five that matter most, and says how many more there are.
