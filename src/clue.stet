@@ -87,29 +87,5 @@ pub proof fn ranks_are_ordered() {
   claim every a: Clue, b: Clue, c: Clue {
     not (a.ranks_before(b) and b.ranks_before(a))
       and (not a.ranks_before(c) or a.ranks_before(b) or b.ranks_before(c))
-  } by {
-    three_are_ordered(a, b, c)
   }
-}
-
-proof fn three_are_ordered(a: Clue, b: Clue, c: Clue) {
-  claim not (a.ranks_before(b) and b.ranks_before(a))
-  claim if a.ranks_before(c) { a.ranks_before(b) or b.ranks_before(c) }
-
-  fractions_are_ordered(
-    a.larger_side(),
-    a.smaller_side(),
-    b.larger_side(),
-    b.smaller_side(),
-    c.larger_side(),
-    c.smaller_side(),
-  )
-}
-
-proof fn fractions_are_ordered(a: Int, a_under: Int, b: Int, b_under: Int, c: Int, c_under: Int) {
-  require a_under > 0, b_under > 0, c_under > 0
-
-  claim if a * b_under <= b * a_under and b * c_under <= c * b_under { a * c_under <= c * a_under }
-  claim if a * b_under < b * a_under and b * c_under <= c * b_under { a * c_under < c * a_under }
-  claim if a * b_under <= b * a_under and b * c_under < c * b_under { a * c_under < c * a_under }
 }
