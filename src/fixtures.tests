@@ -8,8 +8,8 @@ pub fn message(label: Label, text: Str) -> Message {
   Message { label, title: "", words: words_of(text) }
 }
 
-// Trains on that many messages of each kind, in which each `(word, junk, good)` has those counts.
-pub fn training_with(junk: Int, good: Int, rows: [(Text, Int, Int)]) -> Training {
+// Makes that many messages of each kind, in which each `(word, junk, good)` has those counts.
+fn messages_with(junk: Int, good: Int, rows: [(Text, Int, Int)]) -> List<Message> {
   var messages = List<Message>()
   for number in 0..junk {
     words = rows.filter(row => row.1 > number).map(row => row.0)
@@ -21,5 +21,13 @@ pub fn training_with(junk: Int, good: Int, rows: [(Text, Int, Int)]) -> Training
     messages.push(Message { label: :good, title: "", words })
   }
 
-  Training(messages)
+  messages
+}
+
+pub fn training_with(junk: Int, good: Int, rows: [(Text, Int, Int)]) -> Training {
+  Training(messages_with(junk, good, rows))
+}
+
+pub fn training_file(junk: Int, good: Int, rows: [(Text, Int, Int)]) -> Text {
+  messages_with(junk, good, rows).map(mail => "=== {mail.label}\n{mail.words.join(" ")}\n").join("")
 }

@@ -1,5 +1,6 @@
 // These tests run the real main, with the real C code, on a simulated machine.
 import server/scenarios { CommandResult, run_command, start_command, write_file }
+import ./fixtures { training_file }
 
 const lessons = "=== junk\nwin cash\n=== junk\nwin\n=== good\nlunch\n=== good\nlunch soon\n"
 
@@ -61,6 +62,36 @@ test "a verdict from word order is reported even if the folder stays" with scena
     write_file("training", "=== junk\nwin cash big prize\n=== good\nsoon\n")
     output = run_command("training mail").stdout
     expect output.contains(expected) and output.contains("word order: 1\n")
+  })
+}
+
+test "a wrong folder from one vanished product is counted, and only one is blamed" with scenarios {
+  expected = """
+    #1 Long (good): inbox -> unsure
+      inbox -> unsure  underflow: a product began to vanish at word 127 of 149
+      new clues        tea 0.2273, the 0.5000
+    """
+  with_tool("=== good: Long\n" + "the ".repeat(148) + "tea", () => {
+    write_file("training", training_file(10, 10, [("the", 9, 9), ("tea", 2, 8)]))
+    output = run_command("training mail").stdout
+    expect output.contains(expected) and output.contains("vanishing products: 1\n")
+  })
+}
+
+test "a verdict from rounding is reported as that, even if the folder stays" with scenarios {
+  // The old formula gives exactly 9 to 1, but the floats come out just below that.
+  expected = """
+    == Same folder, but the old verdict was an accident ==
+
+    #1 Close (junk): unsure -> unsure
+      unsure -> junk  rounding: the floats landed on the wrong side of a threshold
+      junk -> unsure  rare words are tempered: cash, now
+      new clues       cash 0.8125, now 0.5938
+    """
+  with_tool("=== junk: Close\ncash now", () => {
+    write_file("training", training_file(10, 10, [("cash", 6, 1), ("now", 9, 6)]))
+    output = run_command("training mail").stdout
+    expect output.contains(expected) and output.contains("vanishing products: 0\n")
   })
 }
 

@@ -1,0 +1,56 @@
+import ./explain { Cause }
+import ./fixtures { message, training_with }
+import ./old_filter { Underflow }
+
+fn review_of(text: Str) -> Review {
+  rows: List<(Text, Int, Int)> = [
+    ("the", 9, 9),
+    ("win", 10, 0),
+    ("cash", 6, 1),
+    ("now", 9, 6),
+    ("soon", 4, 6),
+    ("tea", 2, 8),
+  ]
+  Review(training_with(10, 10, rows), message(:good, text))
+}
+
+fn causes(review: Review) -> List<Cause> { review.steps.map(step => step.cause) }
+
+test "a verdict that exact arithmetic agrees with is no accident, even if it changes" {
+  expect not review_of("win").was_accident()
+
+  review = review_of("some quite new words")
+  expect review.is_changed() and not review.was_accident()
+}
+
+test "a product that vanishes harmlessly isn't blamed" {
+  review = review_of("win ".repeat(60))
+  expect review.verdict.underflow == Underflow { position: 18, both_vanished: false }
+  expect not review.came_from_underflow() and not review.was_accident()
+}
+
+test "one vanished product is blamed if it gave the wrong folder, even one that stays" {
+  review = review_of("the ".repeat(144) + "soon ".repeat(4))
+  expect review.verdict.underflow == Underflow { position: 126, both_vanished: false }
+  expect causes(review) == [:underflow, :repeats] and review.reordering is none
+  expect not review.is_changed() and review.came_from_underflow() and review.was_accident()
+}
+
+test "two vanished products are blamed even if they gave the right folder" {
+  review = review_of("tea " + "unknown ".repeat(300))
+  expect review.verdict.folder == :inbox and not review.has_step(:underflow)
+  expect review.came_from_underflow() and review.was_accident()
+}
+
+test "rounding is an accident, but isn't underflow" {
+  review = review_of("cash now")
+  expect causes(review) == [:rounding, :rare_words] and review.reordering is none
+  expect review.was_accident() and not review.came_from_underflow()
+}
+
+test "word order is an accident even if the order that was written gave the right folder" {
+  review = review_of("now soon now cash")
+  expect not review.has_step(:rounding) and not review.came_from_underflow()
+  expect review.reordering == Reordering { order: :reversed, folder: :unsure }
+  expect review.was_accident()
+}
