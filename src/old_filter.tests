@@ -11,6 +11,49 @@ test "other alphabets make words, and typographic punctuation doesn't" {
   expect OldFilter.split("“café”—«привет»\u{a0}€5") == ["café", "привет", "€5"]
 }
 
+// The rule for words, as NOTES.md gives it.
+fn is_word_char(char: Char) -> Bool {
+  match char {
+    'a'..='z' | 'A'..='Z' | '0'..='9' | '$' => true
+    '\0'..='\u{bf}' | '\u{2000}'..='\u{207f}' => false
+    else => true
+  }
+}
+
+fn plain_split(text: Str) -> List<Text> {
+  var words = List<Text>(), word = ""
+  for char in "{text} ".chars {
+    if is_word_char(char) {
+      word.push_char(char.lower_ascii())
+    } else if not word.is_empty() {
+      words.push(replace(edit word, ""))
+    }
+  }
+
+  words
+}
+
+test "every character there is, between two letters, is split by the rule" {
+  // Each call crosses to another process, so the characters go in blocks.
+  for block in 0..0x110000 by 0x1000 {
+    var text = ""
+    for number in block..block + 0x1000 {
+      if Char.of(u32(number)) is some(char) { text.add("a{char}b ") }
+    }
+
+    expect OldFilter.split(text) == plain_split(text)
+  }
+}
+
+test "a separator of any length can start or end a text" {
+  gap = each("-", "\u{80}", "\u{bf}", "\u{2000}", "\u{207f}")
+  expect OldFilter.split("{gap}a{gap}") == ["a"]
+}
+
+test "any text is split by the rule" (text: Text) {
+  expect OldFilter.split(text) == plain_split(text)
+}
+
 test "a word can be any length" {
   long = "a".repeat(100_000)
   expect OldFilter.split("{long} b") == [long, "b"]
