@@ -1,6 +1,6 @@
 // The new scorer, which multiplies the tempered odds of a message's strongest distinct words.
 import ./clue { Clue, ranks_are_ordered, tempered_odds }
-import ./mail { Folder }
+import ./mail { Folder, Message }
 import ./odds { Odds }
 import ./training { Training }
 
@@ -53,6 +53,27 @@ pub proof fn order_and_repeats_are_ignored(training: Training, first: [Text], se
   claim score(training, first) == score(training, second)
 
   same_members_sorted(distinct(first), distinct(second), (a, b) => a < b)
+}
+
+// **From the training mail.** These leave out the counts, so a slip in counting can't satisfy them.
+pub proof fn folders_rest_on_the_training_mail(lessons: [Message], words: [Text]) {
+  // A message that shares no word with the training mail is unsure.
+  claim if Training(lessons) returns training {
+    if every lesson in lessons {
+      every word in words { not lesson.words.has(word) }
+    } {
+      score(training, words).folder() == :unsure
+    }
+  }
+
+  // A message is never junk unless it shares a word with a junk message.
+  claim if Training(lessons) returns training {
+    if score(training, words).folder() == :junk {
+      any word in words {
+        any lesson in lessons { lesson.label == :junk and lesson.words.has(word) }
+      }
+    }
+  }
 }
 
 spec fn is_commoner_in_junk(training: Training, word: Text) -> Bool {
