@@ -4,7 +4,7 @@ import ./mail { Folder, Label, Message }
 import ./old_filter { OldFilter, Verdict }
 import ./score { Score }
 import ./training { Training }
-import ./word_order { Reordering, find_reordering }
+import ./word_order { Order, Reordering, find_reordering, was_filed_in }
 
 pub type Review {
   pub readonly label: Label,
@@ -19,7 +19,24 @@ pub type Review {
   claim leads(@steps, @verdict.folder, @score.folder())
 
 pub fn Review.new(training: Training, message: Message) -> Review {
+  spec evidence = message.words.map(word => training.counts_of(word))
   claim result.score == score.score(training, message.words)
+  claim result.label == message.label and result.title == message.title
+  claim result.word_count == message.words.size
+
+  // **Old verdict.** It's the C scorer's answer for this message's words, as they were written.
+  claim any OldFilter.score(asked, totals) returned answer {
+    asked == evidence and totals == training.totals and answer == result.verdict
+  }
+
+  // **Word order.** It's blamed exactly when the C scorer filed one of the three orders elsewhere.
+  claim match result.reordering {
+    some(found) => found.folder != result.verdict.folder
+      and was_filed_in(found.folder, evidence, training.totals, found.order)
+    none => every order: Order {
+      was_filed_in(result.verdict.folder, evidence, training.totals, order)
+    }
+  }
 
   counts = message.words.map(word => training.counts_of(word))
   verdict = OldFilter.score(counts, training.totals)

@@ -14,7 +14,15 @@ pub data Reordering { order: Order, folder: Folder }
 
 // Returns the first order that leads to a folder other than `as_written`.
 pub fn find_reordering(words: [Counts], totals: Totals, as_written: Folder) -> Reordering? {
-  claim if result is some(found) { found.folder != as_written }
+  // **Really moved.** The folder is the old scorer's own for that order, and is a different one.
+  claim if result is some(found) {
+    was_filed_in(found.folder, words, totals, found.order) and found.folder != as_written
+  }
+
+  // **None missed.** Order is only cleared if all three orders left the message where it was.
+  claim if result is none {
+    every order: Order { was_filed_in(as_written, words, totals, order) }
+  }
 
   for order in Order.all {
     folder = OldFilter.score(arranged(words, totals, order), totals).folder
@@ -24,9 +32,24 @@ pub fn find_reordering(words: [Counts], totals: Totals, as_written: Folder) -> R
   none
 }
 
+// True if the C scorer was given the words in that order, and answered with that folder.
+pub spec fn was_filed_in(folder: Folder, words: [Counts], totals: Totals, order: Order) -> Bool {
+  any OldFilter.score(asked, trained) returned verdict {
+    is_arranged(asked, words, totals, order) and trained == totals and verdict.folder == folder
+  }
+}
+
+// True if `list` has the same words, with none added or dropped, in the order that's named.
+spec fn is_arranged(list: [Counts], words: [Counts], totals: Totals, order: Order) -> Bool {
+  is_permutation(list, words) and match order {
+    :reversed => list == words.reversed()
+    :junkiest_first => list.sorted((a, b) => junkiness(a, totals) > junkiness(b, totals))
+    :junkiest_last => list.sorted((a, b) => junkiness(a, totals) < junkiness(b, totals))
+  }
+}
+
 fn arranged(take words: List<Counts>, totals: Totals, order: Order) -> List<Counts> {
-  // **Same words.** Reordering adds no word, and drops none.
-  claim is_permutation(result, old words)
+  claim is_arranged(result, old words, totals, order)
 
   match order {
     :reversed => words.reverse()
