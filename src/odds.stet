@@ -57,3 +57,22 @@ pub fn Odds.folder(self) -> Folder {
     :unsure
   }
 }
+
+// Odds as claims see them, in numbers that have no limit.
+pub spec data Ratio { junk: Int, good: Int }
+
+pub spec fn Odds.ratio(self) -> Ratio { Ratio { junk: @junk.value(), good: @good.value() } }
+
+pub spec fn no_evidence() -> Ratio { Ratio { junk: 1, good: 1 } }
+
+pub spec fn Ratio.is_positive(self) -> Bool { @junk > 0 and @good > 0 }
+
+pub spec fn Ratio.is_above(self, other: Ratio) -> Bool { @junk * other.good > other.junk * @good }
+
+pub spec fn Ratio.times(self, other: Ratio) -> Ratio {
+  Ratio { junk: @junk * other.junk, good: @good * other.good }
+}
+
+pub spec fn Ratio.power(self, exponent: Int) -> Ratio {
+  Ratio { junk: big.power(@junk, exponent), good: big.power(@good, exponent) }
+}

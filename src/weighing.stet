@@ -2,13 +2,15 @@
 // the new one, or any filter in between.
 import ./clue { rates }
 import ./mail { Counts, Folder, Totals }
-import ./odds { Odds }
+import ./odds { Odds, Ratio, no_evidence }
 
 // A distinct word, whose odds are multiplied in `times` times.
 pub data Term { word: Text, odds: Odds, times: Size }
 
 // The odds that legacy/mailfilter.c means a word to have, before they're rounded to floats.
 pub fn old_odds(counts: Counts, totals: Totals) -> Odds {
+  claim result.ratio() == old_ratio(counts, totals)
+
   if not counts.is_known() { return Odds(2, 3) }
 
   (junk, good) = rates(counts, totals)
@@ -17,8 +19,34 @@ pub fn old_odds(counts: Counts, totals: Totals) -> Odds {
   Odds { junk, good }
 }
 
+// An unknown word has a chance of 0.4, and a known word's is kept between 0.01 and 0.99.
+pub spec fn old_ratio(counts: Counts, totals: Totals) -> Ratio {
+  claim result.is_positive()
+
+  junk = counts.junk * totals.good
+  good = counts.good * totals.junk
+  if counts.junk + counts.good == 0 { return Ratio { junk: 2, good: 3 } }
+  if 100 * junk > 99 * (junk + good) { return Ratio { junk: 99, good: 1 } }
+  if 100 * junk < junk + good { return Ratio { junk: 1, good: 99 } }
+  Ratio { junk, good }
+}
+
+// By the old rule, junk takes a score of 0.9 or more, and the inbox takes one below 0.2.
+pub spec fn old_rule(ratio: Ratio) -> Folder {
+  total = ratio.junk + ratio.good
+  if 10 * ratio.junk >= 9 * total { return :junk }
+  if 10 * ratio.junk < 2 * total { :inbox } else { :unsure }
+}
+
+pub spec fn product_of(terms: [Term]) -> Ratio {
+  last = terms.last() else return no_evidence()
+  product_of(terms[..terms.size - 1]).times(last.odds.ratio().power(last.times))
+}
+
 // The folder under the old filter's thresholds, by which a tie is junk.
 pub fn old_rule_folder(terms: [Term]) -> Folder {
+  claim result == old_rule(product_of(terms))
+
   total = product(terms)
   if total.equals(odds.junk_threshold()) { :junk } else { total.folder() }
 }
@@ -26,11 +54,25 @@ pub fn old_rule_folder(terms: [Term]) -> Folder {
 // Multiplying halves keeps the two factors about the same size, which is much quicker for a long
 // message than multiplying in one term at a time.
 fn product(terms: [Term]) -> Odds {
+  claim result.ratio() == product_of(terms)
+
+  proof product_splits(terms, terms.size / 2)
+  prove if terms.size == 1 {
+    product_of(terms) == terms[0].odds.ratio().power(terms[0].times)
+  }
+
   match terms {
     [] => odds.even()
     [term] => Odds { junk: term.odds.junk.pow(term.times), good: term.odds.good.pow(term.times) }
     else => product(terms[..terms.size / 2]).times(product(terms[terms.size / 2..]))
   }
+}
+
+proof fn product_splits(terms: [Term], at: Int) {
+  require 0 <= at <= terms.size
+  claim product_of(terms) == product_of(terms[..at]).times(product_of(terms[at..]))
+
+  if at < terms.size { product_splits(terms[..terms.size - 1], at) }
 }
 
 // Returns the words whose change of weight moved the score up, or else down, most influential
