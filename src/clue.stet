@@ -1,7 +1,7 @@
 // What one known word says about a message.
 import big
 import ./mail { Counts, Totals }
-import ./odds { Odds }
+import ./odds { Odds, Ratio }
 
 pub data Clue { word: Text, odds: Odds }
 
@@ -24,6 +24,8 @@ pub fn tempered_odds(counts: Counts, totals: Totals) -> Odds {
   spec good_rate = counts.good * totals.junk
   spec seen = counts.junk + counts.good
 
+  claim result.ratio() == tempered_ratio(counts, totals)
+
   // **Tempering.** This is the formula above, with its denominators multiplied out.
   claim result.junk.value() * 2 * (1 + seen) * (junk_rate + good_rate)
     == (result.junk.value() + result.good.value()) * (junk_rate + good_rate + 2 * seen * junk_rate)
@@ -42,13 +44,19 @@ pub fn tempered_odds(counts: Counts, totals: Totals) -> Odds {
   Odds { junk: both.add(junk.mul_int(weight)), good: both.add(good.mul_int(weight)) }
 }
 
-// True if the clue has the odds that `tempered_odds` gives for these counts.
-pub spec fn Clue.is_tempered_from(self, counts: Counts, totals: Totals) -> Bool {
+// The odds that `tempered_odds` gives for these counts.
+pub spec fn tempered_ratio(counts: Counts, totals: Totals) -> Ratio {
   junk_rate = counts.junk * totals.good
   good_rate = counts.good * totals.junk
   weight = 2 * (counts.junk + counts.good)
-  @odds.junk.value() == junk_rate + good_rate + weight * junk_rate
-    and @odds.good.value() == junk_rate + good_rate + weight * good_rate
+  Ratio {
+    junk: junk_rate + good_rate + weight * junk_rate,
+    good: junk_rate + good_rate + weight * good_rate,
+  }
+}
+
+pub spec fn Clue.is_tempered_from(self, counts: Counts, totals: Totals) -> Bool {
+  @odds.ratio() == tempered_ratio(counts, totals)
 }
 
 pub fn Clue.points_to_junk(self) -> Bool { @odds.junk.compare(@odds.good) > 0 }

@@ -3,9 +3,10 @@
 import ./clue { tempered_odds }
 import ./mail { Folder }
 import ./old_filter { Verdict }
+import ./repairs { Scoring, clues_have_the_product, tally_has_the_product }
 import ./score { Score }
 import ./training { Training }
-import ./weighing { Term, movers, old_odds, old_rule_folder }
+import ./weighing { Term, movers, old_odds, old_ratio, old_rule, old_rule_folder, product_of }
 
 // The faults of the old filter, in the order that they're repaired.
 pub type Cause = underflow | rounding | unknown_words | repeats | rare_words | weak_clues | tie
@@ -23,11 +24,15 @@ pub spec fn leads(steps: [Step], start: Folder, end: Folder) -> Bool {
 }
 
 // The steps so far, which have brought the message to `folder`.
-type Trail { start: Folder, folder: Folder, steps: List<Step> = [] }
+type Trail { scoring: ProofOnly<Scoring>, start: Folder, folder: Folder, steps: List<Step> = [] }
   claim leads(@steps, @start, @folder)
 
 fn Trail.move(edit self, cause: Cause, to: Folder, take words: List<Text> = []) {
-  claim @folder == to and @start == old @start
+  proved require @scoring.is_explained_by(@steps, Int(cause))
+  proved require @scoring.is_moved_by(cause) == (to != @folder)
+  proved require (@folder, to) == @scoring.folders_around(cause)
+  claim @scoring.is_explained_by(@steps, Int(cause) + 1)
+  claim @folder == to and @start == old @start and identical(@scoring, old @scoring)
 
   if to == @folder { return }
   @steps.push(Step { cause, from: @folder, to, words })
@@ -36,7 +41,12 @@ fn Trail.move(edit self, cause: Cause, to: Folder, take words: List<Text> = []) 
 
 // Records a repair that changes how words are weighed.
 fn Trail.reweigh(edit self, cause: Cause, before: [Term], after: [Term]) {
-  claim @start == old @start
+  proved require cause is not :underflow | :rounding
+    and @scoring.is_explained_by(@steps, Int(cause))
+  proved require (@folder, old_rule(product_of(after))) == @scoring.folders_around(cause)
+  claim @scoring.is_explained_by(@steps, Int(cause) + 1)
+  claim @folder == old_rule(product_of(after))
+  claim @start == old @start and identical(@scoring, old @scoring)
 
   to = old_rule_folder(after)
   if to != @folder {
@@ -44,36 +54,78 @@ fn Trail.reweigh(edit self, cause: Cause, before: [Term], after: [Term]) {
   }
 }
 
-pub fn explain(training: Training, words: [Text], verdict: Verdict, score: Score) -> List<Step> {
-  claim leads(result, verdict.folder, score.folder())
+pub fn explain(training: Training, words: [Text], verdict: Verdict, scored: Score) -> List<Step> {
+  proved require scored.is_drawn_from(training, words)
+  spec scoring = Scoring { training, words, verdict, score: scored }
+  claim leads(result, verdict.folder, scored.folder())
 
-  var trail = Trail { start: verdict.folder, folder: verdict.folder }
+  // **True causes.** There's a step for each repair that moves the message, and for no other.
+  claim scoring.is_explained_by(result, Cause.all.size)
+
+  // **Ties.** A tie is only blamed on a score of exactly 0.9, which it takes out of junk.
+  claim every step in result {
+    if step.cause == :tie {
+      scored.odds.junk.value() == 9 * scored.odds.good.value()
+        and step.from == :junk
+        and step.to == :unsure
+    }
+  }
+
+  var trail = Trail { scoring: proof_only(scoring), start: verdict.folder, folder: verdict.folder }
   exact = old_terms(training, words)
+  proof tally_has_the_product(scoring, :exact, exact, words)
   trail.move(if verdict.underflow is none { :rounding } else { :underflow }, old_rule_folder(exact))
 
   known = exact.filter(term => training.knows(term.word))
+  proof tally_has_the_product(scoring, :known_only, known, words)
   trail.reweigh(:unknown_words, exact, known)
 
   once = known.map(term => Term { ..term, times: 1 })
+  proof tally_has_the_product(scoring, :once_each, once, words)
   trail.reweigh(:repeats, known, once)
 
   tempered = once.map(term => {
     Term { ..term, odds: tempered_odds(training.counts_of(term.word), training.totals) }
   })
 
+  proof tally_has_the_product(scoring, :tempered, tempered, words)
   trail.reweigh(:rare_words, once, tempered)
 
-  strongest = score.clues.map(clue => Term { word: clue.word, odds: clue.odds, times: 1 })
+  strongest = scored.clues.map(clue => Term { word: clue.word, odds: clue.odds, times: 1 })
+  prove strongest.all_distinct(term => term.word)
+  prove every term in strongest {
+    words.has(term.word) and scoring.counts_word(:strongest, term.word)
+  }
+
+  prove every term in strongest { term.odds.ratio() == scoring.odds_of(:strongest, term.word) }
+  proof tally_has_the_product(scoring, :strongest, strongest, words)
   trail.reweigh(:weak_clues, tempered, strongest)
 
   // The weights are now the new filter's, so the only difference left is where a tie goes.
-  trail.move(:tie, score.folder())
+  proof clues_have_the_product(scored.clues, strongest)
+  trail.move(:tie, scored.folder())
   trail.steps
 }
 
 fn old_terms(training: Training, words: [Text]) -> List<Term> {
+  claim result.all_distinct(term => term.word)
+  claim every word in words {
+    any term in result { term.word == word }
+  }
+
+  claim every term in result {
+    words.has(term.word)
+      and term.times == words.count_of(term.word)
+      and term.odds.ratio() == old_ratio(training.counts_of(term.word), training.totals)
+  }
+
   var occurrences = Map<Text, Size>()
-  for word in words { occurrences.get_or_insert(word, 0) += 1 }
+  for at, word in words {
+    invariant every seen in words[..at] { occurrences.has(seen) }
+    invariant every seen, times in occurrences { times > 0 and times == words[..at].count_of(seen) }
+
+    occurrences.get_or_insert(word, 0) += 1
+  }
 
   occurrences.map((word, times) => {
     Term { word, odds: old_odds(training.counts_of(word), training.totals), times }

@@ -76,6 +76,13 @@ pub proof fn folders_rest_on_the_training_mail(lessons: [Message], words: [Text]
   }
 }
 
+// What an explanation relies on, which follows from the claims of `score`.
+pub spec fn Score.is_drawn_from(self, training: Training, words: [Text]) -> Bool {
+  is_product(@odds, @clues)
+    and has_distinct_words(@clues)
+    and every clue in @clues { is_clue_from(training, words, clue) }
+}
+
 spec fn is_commoner_in_junk(training: Training, word: Text) -> Bool {
   counts = training.counts_of(word)
   counts.junk * training.totals.good > counts.good * training.totals.junk
@@ -99,12 +106,12 @@ spec fn is_kept_or_beaten(clue: Clue, kept: [Clue]) -> Bool {
   kept.has(clue) or (kept.size == 15 and every rival in kept { not clue.ranks_before(rival) })
 }
 
-spec fn junk_product(clues: [Clue]) -> Int {
+pub spec fn junk_product(clues: [Clue]) -> Int {
   last = clues.last() else return 1
   junk_product(clues[..clues.size - 1]) * last.odds.junk.value()
 }
 
-spec fn good_product(clues: [Clue]) -> Int {
+pub spec fn good_product(clues: [Clue]) -> Int {
   last = clues.last() else return 1
   good_product(clues[..clues.size - 1]) * last.odds.good.value()
 }
