@@ -3,7 +3,7 @@
 import ./clue { tempered_odds }
 import ./mail { Folder }
 import ./old_filter { Verdict }
-import ./repairs { Scoring, clues_have_the_product, tally_has_the_product }
+import ./repairs { Scoring, clues_have_the_product, movers_are_blamed, tally_has_the_product }
 import ./score { Score }
 import ./training { Training }
 import ./weighing { Term, movers, old_odds, old_ratio, old_rule, old_rule_folder, product_of }
@@ -30,7 +30,7 @@ type Trail { scoring: ProofOnly<Scoring>, start: Folder, folder: Folder, steps: 
 fn Trail.move(edit self, cause: Cause, to: Folder, take words: List<Text> = []) {
   proved require @scoring.is_explained_by(@steps, Int(cause))
   proved require @scoring.is_moved_by(cause) == (to != @folder)
-  proved require (@folder, to) == @scoring.folders_around(cause)
+  proved require if to != @folder { @scoring.bears_out(Step { cause, from: @folder, to, words }) }
   claim @scoring.is_explained_by(@steps, Int(cause) + 1)
   claim @folder == to and @start == old @start and identical(@scoring, old @scoring)
 
@@ -41,8 +41,8 @@ fn Trail.move(edit self, cause: Cause, to: Folder, take words: List<Text> = []) 
 
 // Records a repair that changes how words are weighed.
 fn Trail.reweigh(edit self, cause: Cause, before: [Term], after: [Term]) {
-  proved require cause is not :underflow | :rounding
-    and @scoring.is_explained_by(@steps, Int(cause))
+  proved require @scoring.reweighs(cause, before, after)
+  proved require @scoring.is_explained_by(@steps, Int(cause))
   proved require (@folder, old_rule(product_of(after))) == @scoring.folders_around(cause)
   claim @scoring.is_explained_by(@steps, Int(cause) + 1)
   claim @folder == old_rule(product_of(after))
@@ -50,7 +50,10 @@ fn Trail.reweigh(edit self, cause: Cause, before: [Term], after: [Term]) {
 
   to = old_rule_folder(after)
   if to != @folder {
-    @move(cause, to, movers(before, after, is_upward: Int(to) > Int(@folder)))
+    is_upward = Int(to) > Int(@folder)
+    words = movers(before, after, is_upward)
+    proof movers_are_blamed(@scoring, cause, before, after, words, is_upward)
+    @move(cause, to, words)
   }
 }
 

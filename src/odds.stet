@@ -69,6 +69,11 @@ pub spec fn Ratio.is_positive(self) -> Bool { @junk > 0 and @good > 0 }
 
 pub spec fn Ratio.is_above(self, other: Ratio) -> Bool { @junk * other.good > other.junk * @good }
 
+// True if going from these odds to the others moves a score up, or else down.
+pub spec fn Ratio.shifts_to(self, other: Ratio, is_upward: Bool) -> Bool {
+  if is_upward { other.is_above(self) } else { @is_above(other) }
+}
+
 pub spec fn Ratio.times(self, other: Ratio) -> Ratio {
   Ratio { junk: @junk * other.junk, good: @good * other.good }
 }

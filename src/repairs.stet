@@ -9,7 +9,7 @@ import ./odds { Ratio, no_evidence }
 import ./old_filter { Verdict }
 import ./score { Score, good_product, junk_product }
 import ./training { Training }
-import ./weighing { Term, old_ratio, old_rule, product_of }
+import ./weighing { Term, are_shifted_words, old_ratio, old_rule, product_of }
 
 // A message's words, and what each filter made of them.
 pub data Scoring { training: Training, words: List<Text>, verdict: Verdict, score: Score }
@@ -35,13 +35,17 @@ pub spec fn Scoring.odds_of(self, stage: Stage, word: Text) -> Ratio {
   }
 }
 
+// What the stage multiplies in when it meets the word after those others.
+pub spec fn Scoring.weight(self, stage: Stage, earlier: [Text], word: Text) -> Ratio {
+  is_counted = @counts_word(stage, word) and (counts_repeats(stage) or not earlier.has(word))
+  if is_counted { @odds_of(stage, word) } else { no_evidence() }
+}
+
 // The odds that the stage gives to the words.
 pub spec fn Scoring.product(self, stage: Stage, words: [Text]) -> Ratio {
   word = words.last() else return no_evidence()
   earlier = words[..words.size - 1]
-  is_counted = @counts_word(stage, word) and (counts_repeats(stage) or not earlier.has(word))
-  so_far = @product(stage, earlier)
-  if is_counted { so_far.times(@odds_of(stage, word)) } else { so_far }
+  @product(stage, earlier).times(@weight(stage, earlier, word))
 }
 
 pub spec fn Scoring.folder_at(self, stage: Stage) -> Folder { old_rule(@product(stage, @words)) }
@@ -69,8 +73,37 @@ pub spec fn Scoring.is_moved_by(self, cause: Cause) -> Bool {
   }
 }
 
+// True if the repair changes the weight of this word of the message, in that direction.
+pub spec fn Scoring.blames(self, cause: Cause, word: Text, is_upward: Bool) -> Bool {
+  is_known = @training.knows(word)
+  old_odds = @odds_of(:exact, word)
+  new_odds = @odds_of(:tempered, word)
+  @words.has(word) and match cause {
+    :underflow | :rounding | :tie => false
+    :unknown_words => not is_known and is_upward
+    :repeats =>
+      is_known and @words.count_of(word) > 1 and old_odds.shifts_to(no_evidence(), is_upward)
+    :rare_words => is_known and old_odds.shifts_to(new_odds, is_upward)
+    :weak_clues => is_known
+      and not @counts_word(:strongest, word)
+      and new_odds.shifts_to(no_evidence(), is_upward)
+  }
+}
+
+// True if `named` has each word that the repair pushes in that direction once, and no others.
+pub spec fn Scoring.blames_just(self, cause: Cause, named: [Text], is_upward: Bool) -> Bool {
+  named.all_distinct(word => word)
+    and (every word in named { @blames(cause, word, is_upward) })
+    and every word in @words {
+      if @blames(cause, word, is_upward) { named.has(word) }
+    }
+}
+
 pub spec fn Scoring.bears_out(self, step: Step) -> Bool {
-  @is_moved_by(step.cause) and (step.from, step.to) == @folders_around(step.cause)
+  @is_moved_by(step.cause)
+    and (step.from, step.to) == @folders_around(step.cause)
+    and @blames_just(step.cause, step.words, Int(step.to) > Int(step.from))
+    and (step.words.size == 0) == (step.cause is :underflow | :rounding | :tie)
 }
 
 // True if there's a true step for each of the first `repaired` faults that moves the message, in

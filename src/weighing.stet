@@ -76,18 +76,64 @@ proof fn product_splits(terms: [Term], at: Int) {
 }
 
 // Returns the words whose change of weight moved the score up, or else down, most influential
-// first. `after` has no words that `before` lacks.
+// first. `after` has no words that `before` lacks, and a word in it has either other odds or fewer
+// repeats, but not both.
 pub fn movers(before: [Term], after: [Term], is_upward: Bool) -> List<Text> {
-  pulls_after = Map.of(after, term => (term.word, term.pull()))
+  proved require before.all_distinct(term => term.word) and after.all_distinct(term => term.word)
+  claim are_shifted_words(result, before, after, is_upward)
+
+  repaired = Map.of(after, term => (term.word, term))
   var moves = List<(Text, F64)>()
-  for term in before {
-    rise = (pulls_after.get(term.word) else 0.0) - term.pull()
-    distance = if is_upward { rise } else { -rise }
-    if distance > 0.0 { moves.push((term.word, distance)) }
+  for at, term in before {
+    invariant moves.all_distinct(move => move.0)
+    invariant every move in moves {
+      any done in before[..at] { done.word == move.0 and done.is_shifted_in(after, is_upward) }
+    }
+
+    invariant every done in before[..at] {
+      if done.is_shifted_in(after, is_upward) {
+        any move in moves { move.0 == done.word }
+      }
+    }
+
+    next = repaired.get(term.word)
+    prove next == after.first_where(other => other.word == term.word)
+    if term.is_shifted(next, is_upward) {
+      moves.push((term.word, ((next?.pull() else 0.0) - term.pull()).abs()))
+    }
   }
 
   moves.sort_by(((word, distance)) => (-distance, word[..]))
   moves.map(((word, _)) => word)
+}
+
+// True if the score moves that way when the term becomes `next`, or is dropped.
+fn Term.is_shifted(self, next: read Term?, is_upward: Bool) -> Bool {
+  // Each time that the word no longer counts, even odds take its place.
+  new_odds = if next is some(kept) and kept.times == @times { kept.odds } else { odds.even() }
+  if is_upward { new_odds.is_above(@odds) } else { @odds.is_above(new_odds) }
+}
+
+pub spec fn are_shifted_words(
+  words: [Text],
+  before: [Term],
+  after: [Term],
+  is_upward: Bool,
+) -> Bool {
+  words.all_distinct(word => word)
+    and (every word in words {
+      any term in before { term.word == word and term.is_shifted_in(after, is_upward) }
+    })
+    and every term in before {
+      if term.is_shifted_in(after, is_upward) { words.has(term.word) }
+    }
+}
+
+pub spec fn Term.is_shifted_in(self, after: [Term], is_upward: Bool) -> Bool {
+  match after.first_where(term => term.word == @word) {
+    some(kept) if kept.times == @times => @odds.ratio().shifts_to(kept.odds.ratio(), is_upward)
+    else => @odds.ratio().shifts_to(no_evidence(), is_upward)
+  }
 }
 
 // What the term adds to the logarithm of the odds. This only ranks words, and never picks a folder.

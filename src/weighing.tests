@@ -39,3 +39,9 @@ test "movers are the words that pulled the way that the score went" {
   expect movers(before, after, is_upward: true) == ["far", "up"]
   expect movers(before, after, is_upward: false) == ["down"]
 }
+
+test "a word is a mover even if its weight changed by too little for a float" {
+  before = [term("slight", 1 << 60, (1 << 60) + 1)]
+  expect movers(before, [], is_upward: true) == ["slight"]
+  expect movers(before, [], is_upward: false).is_empty()
+}

@@ -75,3 +75,113 @@ pub proof fn clues_have_the_product(clues: [Clue], terms: [Term]) {
     clues_have_the_product(clues[..clues.size - 1], terms[..terms.size - 1])
   }
 }
+
+// True if the terms are the stage's, with none left over from an earlier one.
+pub spec fn Scoring.has_terms(self, stage: Stage, terms: [Term]) -> Bool {
+  @tallies(stage, terms, @words) and every term in terms { term.times > 0 }
+}
+
+pub spec fn is_reweighing(cause: Cause) -> Bool { cause is not :underflow | :rounding | :tie }
+
+// The stages on either side of a repair to how words are weighed.
+pub spec fn stages_around(cause: Cause) -> (Stage, Stage) {
+  match cause {
+    :unknown_words => (:exact, :known_only)
+    :repeats => (:known_only, :once_each)
+    :rare_words => (:once_each, :tempered)
+    else => (:tempered, :strongest)
+  }
+}
+
+pub spec fn Scoring.reweighs(self, cause: Cause, before: [Term], after: [Term]) -> Bool {
+  is_reweighing(cause)
+    and @has_terms(stages_around(cause).0, before)
+    and @has_terms(stages_around(cause).1, after)
+    and every clue in @score.clues { @training.knows(clue.word) }
+}
+
+proof fn shifted_terms_are_blamed(
+  scoring: Scoring,
+  cause: Cause,
+  before: [Term],
+  after: [Term],
+  is_upward: Bool,
+) {
+  require scoring.reweighs(cause, before, after)
+  claim every term in before {
+    term.is_shifted_in(after, is_upward) == scoring.blames(cause, term.word, is_upward)
+  } by {
+    cases cause
+  }
+}
+
+// A score can't move unless some word's weight does, in the same direction.
+proof fn a_shift_has_a_word(scoring: Scoring, cause: Cause, size: Int, is_upward: Bool) {
+  require is_reweighing(cause) and 0 <= size <= scoring.words.size
+  require every clue in scoring.score.clues { scoring.training.knows(clue.word) }
+  require every word in scoring.words { not scoring.blames(cause, word, is_upward) }
+
+  first = stages_around(cause).0
+  second = stages_around(cause).1
+  before = scoring.product(first, scoring.words[..size])
+  after = scoring.product(second, scoring.words[..size])
+  claim before.is_positive() and after.is_positive() and not before.shifts_to(after, is_upward)
+
+  if size == 0 { return }
+  a_shift_has_a_word(scoring, cause, size - 1, is_upward)
+  word = scoring.words[size - 1]
+  earlier = scoring.words[..size - 1]
+  prove if earlier.has(word) { scoring.words.count_of(word) > 1 }
+  prove not scoring.blames(cause, word, is_upward)
+  factors_keep_their_order(
+    scoring.product(first, earlier),
+    scoring.product(second, earlier),
+    scoring.weight(first, earlier, word),
+    scoring.weight(second, earlier, word),
+    is_upward,
+  )
+}
+
+proof fn factors_keep_their_order(a: Ratio, b: Ratio, c: Ratio, d: Ratio, is_upward: Bool) {
+  require a.is_positive() and b.is_positive() and c.is_positive() and d.is_positive()
+  require not a.shifts_to(b, is_upward) and not c.shifts_to(d, is_upward)
+  claim a.times(c).is_positive() and b.times(d).is_positive()
+  claim not a.times(c).shifts_to(b.times(d), is_upward)
+}
+
+proof fn folders_follow_odds(before: Ratio, after: Ratio) {
+  require before.is_positive() and after.is_positive()
+  claim if old_rule(after) != old_rule(before) {
+    before.shifts_to(after, Int(old_rule(after)) > Int(old_rule(before)))
+  }
+}
+
+pub proof fn movers_are_blamed(
+  scoring: Scoring,
+  cause: Cause,
+  before: [Term],
+  after: [Term],
+  named: [Text],
+  is_upward: Bool,
+) {
+  require scoring.reweighs(cause, before, after)
+
+  first = stages_around(cause).0
+  second = stages_around(cause).1
+
+  require scoring.folder_at(first) != scoring.folder_at(second)
+  require is_upward == (Int(scoring.folder_at(second)) > Int(scoring.folder_at(first)))
+  require are_shifted_words(named, before, after, is_upward)
+
+  claim scoring.blames_just(cause, named, is_upward) and named.size > 0
+
+  shifted_terms_are_blamed(scoring, cause, before, after, is_upward)
+  prove scoring.blames_just(cause, named, is_upward)
+  if named.size == 0 {
+    a_shift_has_a_word(scoring, cause, scoring.words.size, is_upward)
+    folders_follow_odds(
+      scoring.product(first, scoring.words),
+      scoring.product(second, scoring.words),
+    )
+  }
+}
