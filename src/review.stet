@@ -1,7 +1,8 @@
 // Runs one message through both filters, and finds out why they differ.
-import ./explain { Step, leads }
+import ./explain { Cause, Step, leads }
 import ./mail { Folder, Label, Message }
 import ./old_filter { OldFilter, Verdict }
+import ./repairs { Scoring }
 import ./score { Score }
 import ./training { Training }
 import ./word_order { Order, Reordering, find_reordering, was_filed_in }
@@ -38,6 +39,33 @@ pub fn Review.new(training: Training, message: Message) -> Review {
     }
   }
 
+  // **True causes.** The steps are those that this message bears out.
+  claim result.scoring(training, message).is_explained_by(result.steps, Cause.all.size)
+
+  // **No false blame.** A reader who checks a step against the message never finds it untrue.
+  claim every step in result.steps {
+    (every word in step.words { message.words.has(word) }) and match step.cause {
+      :underflow => result.verdict.underflow is not none
+      :unknown_words => every word in step.words { not training.knows(word) }
+      :repeats => every word in step.words { message.words.count_of(word) > 1 }
+      :weak_clues => every clue in result.score.clues { not step.words.has(clue.word) }
+      :tie => result.score.odds.junk.value() == 9 * result.score.odds.good.value()
+      :rounding | :rare_words => true
+    }
+  }
+
+  // **Vanishing products.** They're blamed exactly when one began to vanish and the floats' folder
+  // isn't the exact one, or when both vanished.
+  claim result.came_from_underflow()
+    == (result.verdict.underflow is some(underflow)
+      and (underflow.both_vanished or result.floats_erred(training, message)))
+
+  // **Accidents.** No verdict that the floats got wrong goes unreported, whatever the new folder.
+  claim result.was_accident()
+    == (result.floats_erred(training, message)
+      or (result.verdict.underflow is some(underflow) and underflow.both_vanished)
+      or result.reordering is not none)
+
   counts = message.words.map(word => training.counts_of(word))
   verdict = OldFilter.score(counts, training.totals)
   scored = score.score(training, message.words)
@@ -52,6 +80,15 @@ pub fn Review.new(training: Training, message: Message) -> Review {
   }
 }
 
+spec fn Review.scoring(self, training: Training, message: Message) -> Scoring {
+  Scoring { training, words: message.words, verdict: @verdict, score: @score }
+}
+
+// True if the old filter's folder isn't the one that its own formula gives in exact arithmetic.
+spec fn Review.floats_erred(self, training: Training, message: Message) -> Bool {
+  @verdict.folder != @scoring(training, message).folder_at(:exact)
+}
+
 pub fn Review.is_changed(self) -> Bool { @verdict.folder != @score.folder() }
 
 // True if underflow put the message in the wrong folder, or left no products to choose one by.
@@ -64,6 +101,4 @@ pub fn Review.was_accident(self) -> Bool {
   @came_from_underflow() or @has_step(:rounding) or @reordering is not none
 }
 
-pub fn Review.has_step(self, cause: explain.Cause) -> Bool {
-  @steps.any(step => step.cause == cause)
-}
+pub fn Review.has_step(self, cause: Cause) -> Bool { @steps.any(step => step.cause == cause) }

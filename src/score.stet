@@ -9,7 +9,12 @@ pub const max_clues = 15
 // The clues are in order of rank, and `odds` is their product.
 pub data Score { clues: List<Clue>, odds: Odds }
 
-pub fn Score.folder(self) -> Folder { @odds.folder() }
+pub fn Score.folder(self) -> Folder {
+  // **The threshold.** Junk takes odds of more than 9 to 1, so a score of exactly 0.9 isn't junk.
+  claim (result == :junk) == (@odds.junk.value() > 9 * @odds.good.value())
+
+  @odds.folder()
+}
 
 pub fn score(training: Training, words: [Text]) -> Score {
   // **No known words.** Such a message is always unsure.
