@@ -1,5 +1,6 @@
 #!/usr/bin/env python3
-"""Checks the built program's report on random mail against a plain model of README.md."""
+"""Checks every line of the built program's report on random mail against a plain model of
+README.md and NOTES.md."""
 import os
 import random
 import re
@@ -7,24 +8,58 @@ import struct
 import subprocess
 from collections import Counter
 from fractions import Fraction
+from itertools import zip_longest
 from math import prod
 
 HALF = Fraction(1, 2)
-REASONS = ["arithmetic", "unknown", "repeated", "rare", "weaker", "a"]  # each reason's first word
+SMALLEST_FULL_FLOAT, SMALLEST_FLOAT = 2.0**-126, 2.0**-149
+FOLDERS = ["inbox", "unsure", "junk"]
 ORDERS = ["words reversed", "junkiest words first", "junkiest words last"]
+REPAIRS = [
+    "unknown words no longer count as good",
+    "repeated words count once",
+    "rare words are tempered",
+    "weaker clues are left out",
+]
+ROUNDING = "rounding: the floats landed on the wrong side of a threshold"
+TIE = "a score exactly on the junk threshold is no longer junk"
 
 
 def f32(number):
     return struct.unpack("f", struct.pack("f", number))[0]
 
 
-def combine(chances):
-    junk, good = prod(chances), prod(1 - chance for chance in chances)
-    return Fraction(junk) / (junk + good)
+def odds(chance):
+    return chance / (1 - chance)
+
+
+def combine(weights):
+    total = Fraction(prod(weights.values()))
+    return total / (1 + total)
 
 
 def old_folder(score, junk=Fraction(9, 10), inbox=Fraction(1, 5)):
     return "junk" if score >= junk else "inbox" if score < inbox else "unsure"
+
+
+def score_text(score):
+    rounded = round(score, 4)
+    if rounded in (0, 1):
+        return "<0.0001" if rounded == 0 else ">0.9999"
+    misleads = rounded != score and rounded in (Fraction(1, 5), Fraction(9, 10))
+    return ("" if not misleads else "<" if score < rounded else ">") + f"{float(rounded):.4f}"
+
+
+def first_few(items):
+    return ", ".join(items[:5]) + (f" and {len(items) - 5} more" if len(items) > 5 else "")
+
+
+def movers(before, after, is_upward, shown):
+    """Words that matter exactly as much may come in any order, so those follow the report's."""
+    rises = {word: after.get(word, 1) / weight for word, weight in before.items()}
+    pulls = {word: rise if is_upward else 1 / rise for word, rise in rises.items()}
+    words = [word for word, pull in pulls.items() if pull > 1]
+    return sorted(words, key=lambda word: (-pulls[word], (shown + [word]).index(word)))
 
 
 class Model:
@@ -60,15 +95,33 @@ class Model:
             junk, good = f32(junk * chance), f32(good * f32(1 - chance))
         return old_folder(f32(junk / f32(junk + good)) if junk + good else 0, f32(0.9), f32(0.2))
 
-    def repaired(self, words):
-        """Returns the folder before any repair and after each one, and the new score."""
-        known = [word for word in words if self.sightings(word)]
-        tempered = [self.tempered(word) for word in set(known)]
-        strongest = sorted(tempered, key=lambda chance: (-abs(chance - HALF), chance))[:15]
-        stages = [list(map(self.old_chance, each)) for each in (words, known, set(known))]
-        scores = [combine(chances) for chances in stages + [tempered, strongest]]
-        folders = [self.float_folder(words)] + [old_folder(score) for score in scores]
-        return folders + ["unsure" if scores[-1] == Fraction(9, 10) else folders[-1]], scores[-1]
+    def vanishing(self, factors):
+        """Returns the numbers of the words that left a product short of full precision, and
+        whether it ended too small for any float."""
+        product, faint = 1.0, []
+        for number, factor in enumerate(factors, 1):
+            product = f32(product * factor)
+            if product < SMALLEST_FULL_FLOAT:
+                faint.append(number)
+        return faint, product == 0 or prod(map(Fraction, factors)) < SMALLEST_FLOAT
+
+    def clues(self, words):
+        def rank(word):
+            return -abs(self.tempered(word) - HALF), self.tempered(word), word
+
+        return sorted(filter(self.sightings, set(words)), key=rank)[:15]
+
+    def weights(self, words):
+        """Returns each word's share of the odds in exact arithmetic, and after each of REPAIRS."""
+        exact = {word: odds(self.old_chance(word)) ** times for word, times in Counter(words).items()}
+        known = list(filter(self.sightings, exact))
+        return [
+            exact,
+            {word: exact[word] for word in known},
+            {word: odds(self.old_chance(word)) for word in known},
+            {word: odds(self.tempered(word)) for word in known},
+            {word: odds(self.tempered(word)) for word in self.clues(words)},
+        ]
 
     def reorder(self, words, how):
         if how == "words reversed":
@@ -76,46 +129,138 @@ class Model:
         return sorted(words, key=self.chance, reverse=how == "junkiest words first")
 
 
+class Review:
+    """What the report should say of one message. `said` is what it does say."""
+
+    def __init__(self, model, label, words, said):
+        weights = model.weights(words)
+        folders = [old_folder(combine(each)) for each in weights]
+        self.label, self.score, self.old = label, combine(weights[-1]), model.float_folder(words)
+        self.new = "unsure" if self.score == Fraction(9, 10) else folders[-1]
+        self.rows, self.faults = [], set()
+
+        self.explain_floats(model, words, folders[0])
+        for at, repair in enumerate(REPAIRS):
+            before, after = folders[at : at + 2]
+            if before != after:
+                shown = re.findall(r"w\d+", "".join(re.findall(f"{repair}.*", said)))
+                is_upward = FOLDERS.index(after) > FOLDERS.index(before)
+                named = movers(weights[at], weights[at + 1], is_upward, shown)
+                self.add(repair, f"{before} -> {after} {repair}: {first_few(named)}")
+        if self.new != folders[-1]:
+            self.add("tie", f"junk -> unsure {TIE}")
+
+        for how in ORDERS:
+            folder = model.float_folder(model.reorder(words, how))
+            if folder != self.old:
+                self.add("order", f"word order the old filter says {folder} with its {how}")
+                break
+
+        clues = [f"{word} {score_text(model.tempered(word))}" for word in model.clues(words)]
+        self.rows.append(f"new clues {first_few(clues) or 'none'}")
+
+    def explain_floats(self, model, words, exact):
+        chances = list(map(model.float_chance, words))
+        junk_faint, junk_vanished = model.vanishing(chances)
+        good_faint, good_vanished = model.vanishing([f32(1 - chance) for chance in chances])
+        first = min(junk_faint + good_faint, default=None)
+        underflow = f"underflow: a product began to vanish at word {first} of {len(words)}"
+        step = f"{self.old} -> {exact}"
+        if junk_vanished and good_vanished:
+            fault, start = ("luck", f"{exact} by luck") if self.old == exact else ("both vanished", step)
+            self.add(fault, f"{start} {underflow}, and in the end both did")
+        elif self.old != exact and first:
+            self.add("one vanished", f"{step} {underflow}")
+        elif self.old != exact:
+            self.add("rounding", f"{step} {ROUNDING}")
+
+    def add(self, fault, row):
+        self.faults.add(fault)
+        self.rows.append(row)
+
+
+VANISHED = {"luck", "both vanished", "one vanished"}
+ACCIDENTS = VANISHED | {"rounding", "order"}
+
+
+def expected_report(reviews):
+    """Returns the report's lines, with no blank ones and no padding."""
+    numbered = list(enumerate(reviews, 1))
+    lines = ["# label old new new score title"]
+    lines += [f"{n} {r.label} {r.old} {r.new} {score_text(r.score)} t{n}" for n, r in numbered]
+
+    changed = [(n, r) for n, r in numbered if r.old != r.new]
+    accidents = [(n, r) for n, r in numbered if r.old == r.new and r.faults & ACCIDENTS]
+    sections = {"Changed folders": changed, "Same folder, but the old verdict was an accident": accidents}
+    for heading, members in sections.items():
+        lines += [f"== {heading} =="] if members else []
+        for n, r in members:
+            lines += [f"#{n} t{n} ({r.label}): {r.old} -> {r.new}", *r.rows]
+
+    lines.append(" ".join(FOLDERS))
+    for label in ("good", "junk"):
+        for which in ("old", "new"):
+            filed = Counter(getattr(r, which) for r in reviews if r.label == label)
+            lines.append(f"{label} mail, {which} filter " + " ".join(str(filed[f]) for f in FOLDERS))
+
+    return lines + [
+        f"Changed folder: {len(changed)} of {len(reviews)}",
+        f"Old verdict came from vanishing products: {sum(bool(r.faults & VANISHED) for r in reviews)}",
+        f"Old verdict depended on word order: {sum('order' in r.faults for r in reviews)}",
+    ]
+
+
 def write(name, messages):
     with open(name, "w") as file:
-        file.writelines(f"=== {label}: t\n{' '.join(words)}\n" for label, words in messages)
+        for number, (label, words) in enumerate(messages, 1):
+            file.write(f"=== {label}: t{number}\n{' '.join(words)}\n")
 
 
-def check(seed, found):
-    rng = random.Random(seed)
+def varied_mail(rng):
     vocabulary = [f"w{number}" for number in range(60)]
     training = [("junk", rng.sample(vocabulary[:40], 12)) for _ in range(rng.randint(1, 9))]
     training += [("good", rng.sample(vocabulary[10:50], 12)) for _ in range(rng.randint(1, 9))]
     sizes = rng.choices([0, 1, 2, 4, 30, 100, 200], k=60)
-    mail = [("junk", rng.choices(vocabulary[: rng.randint(15, 60)], k=size)) for size in sizes]
+    return training, [rng.choices(vocabulary[: rng.randint(15, 60)], k=size) for size in sizes]
+
+
+def borderline_mail(rng):
+    """Words with simple odds often land on a threshold, and about 145 times w0, which has even
+    odds, takes both products to the very end of a float's range."""
+    counts = {f"w{number}": rng.choices([1, 2, 3, 4, 6, 9], k=2) for number in range(1, 7)}
+    vocabulary = list(counts)
+    counts["w0"] = [5, 5]
+    training = [
+        (label, [word for word in counts if counts[word][side] > number])
+        for side, label in enumerate(["junk", "good"])
+        for number in range(10)
+    ]
+    padding = [0] * 80 + [rng.randint(140, 148) for _ in range(20)]
+    return training, [["w0"] * size + rng.choices(vocabulary, k=rng.randint(2, 5)) for size in padding]
+
+
+def check(make_mail, seed):
+    rng = random.Random(seed)
+    training, texts = make_mail(rng)
+    mail = [(rng.choice(["good", "junk"]), words) for words in texts]
     write("training", training)
     write("mail", mail)
     report = subprocess.check_output([os.environ["PROGRAM"], "training", "mail"], text=True)
 
     model = Model(training)
-    blocks = {int(number): block for number, block in re.findall(r"^#(\d+) .*\n((?:  .*\n)+)", report, re.M)}
-    for number, (_, words) in enumerate(mail, 1):
-        where = f"seed {seed}, message {number}"
-        folders, score = model.repaired(words)
-        _, _, old, new, shown, _ = report.splitlines()[number].split()
-        assert (old, new) == (folders[0], folders[-1]), where
-        assert abs(Fraction(shown.lstrip("<>")) - score) <= Fraction(1, 10_000), where
-
-        block = blocks.get(number, "")
-        if claim := re.search(r"the old filter says (\w+) with its (.*)", block):
-            assert old != claim[1] == model.float_folder(model.reorder(words, claim[2])), where
-            found["order"] += 1
-        else:
-            assert all(model.float_folder(model.reorder(words, how)) == old for how in ORDERS), where
-
-        if block or old != new or folders[1] != old:
-            steps = [step for step in zip(folders, folders[1:], REASONS) if step[0] != step[1]]
-            said = re.sub("underflow|rounding", "arithmetic", block)
-            assert re.findall(r"^  (\w+) -> (\w+) +(\w+)", said, re.M) == steps, where
-            found.update(reason for _, _, reason in steps)
+    blocks = dict(re.findall(r"^#(\d+) .*\n((?:  .*\n)+)", report, re.M))
+    reviews = [Review(model, *message, blocks.get(str(n), "")) for n, message in enumerate(mail, 1)]
+    lines = [" ".join(line.split()) for line in report.splitlines() if line]
+    for number, (said, expected) in enumerate(zip_longest(lines, expected_report(reviews)), 1):
+        assert said == expected, f"{make_mail.__name__}, seed {seed}, line {number}:\n{said}\n{expected}"
+    return reviews
 
 
-found = Counter()
-for seed in range(30):
-    check(seed, found)
-assert set(found) == {*REASONS, "order"}, f"the random mail only reached {found}"
+reviews = [r for make in (varied_mail, borderline_mail) for seed in range(30) for r in check(make, seed)]
+
+# The comparison shows nothing about a case that the random mail never reaches.
+reached = {fault for r in reviews if r.old != r.new for fault in r.faults}
+assert reached == {*ACCIDENTS, *REPAIRS, "tie"}, f"changed folders only reached {reached}"
+sole_accidents = [r.faults & ACCIDENTS for r in reviews if r.old == r.new]
+for accident in ACCIDENTS:
+    assert {accident} in sole_accidents, f"no folder stayed with only this accident: {accident}"
