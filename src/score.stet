@@ -165,7 +165,6 @@ fn known_clues(training: Training, words: [Text]) -> List<Clue> {
 
   var clues = List<Clue>()
   for at, word in words {
-    invariant every clue in clues { is_clue_from(training, words, clue) }
     invariant every clue in clues { words[..at].has(clue.word) }
     invariant has_distinct_words(clues)
     invariant every done in words[..at] {

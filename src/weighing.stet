@@ -57,9 +57,6 @@ fn product(terms: [Term]) -> Odds {
   claim result.ratio() == product_of(terms)
 
   proof product_splits(terms, terms.size / 2)
-  prove if terms.size == 1 {
-    product_of(terms) == terms[0].odds.ratio().power(terms[0].times)
-  }
 
   match terms {
     [] => odds.even()

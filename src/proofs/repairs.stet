@@ -20,6 +20,7 @@ pub spec fn Scoring.tallies(self, stage: Stage, terms: [Term], words: [Text]) ->
     }
 }
 
+// Each word that's taken off the end takes at most one repeat off its term.
 pub proof fn tally_has_the_product(scoring: Scoring, stage: Stage, terms: [Term], words: [Text]) {
   require scoring.tallies(stage, terms, words)
   claim product_of(terms) == scoring.product(stage, words)
@@ -32,13 +33,9 @@ pub proof fn tally_has_the_product(scoring: Scoring, stage: Stage, terms: [Term]
 
   word = words[words.size - 1]
   earlier = words[..words.size - 1]
-  prove every other: Text {
-    words.count_of(other) == earlier.count_of(other) + (if other == word { 1 } else { 0 })
-  }
 
   if scoring.counts_word(stage, word) and (counts_repeats(stage) or not earlier.has(word)) {
     at = terms.find_where(term => term.word == word) else 0
-    prove at < terms.size and terms[at].word == word and terms[at].times > 0
     fewer = terms.with_item_at(at, Term { ..terms[at], times: terms[at].times - 1 })
     tally_has_the_product(scoring, stage, fewer, earlier)
     one_more_time(terms, fewer, at)
@@ -132,7 +129,6 @@ proof fn a_shift_has_a_word(scoring: Scoring, cause: Cause, size: Int, is_upward
   word = scoring.words[size - 1]
   earlier = scoring.words[..size - 1]
   prove if earlier.has(word) { scoring.words.count_of(word) > 1 }
-  prove not scoring.blames(cause, word, is_upward)
   factors_keep_their_order(
     scoring.product(first, earlier),
     scoring.product(second, earlier),
@@ -156,6 +152,7 @@ proof fn folders_follow_odds(before: Ratio, after: Ratio) {
   }
 }
 
+// What `movers` returns for a changed folder is the blamed words, and there's at least one.
 pub proof fn movers_are_blamed(
   scoring: Scoring,
   cause: Cause,
@@ -176,7 +173,6 @@ pub proof fn movers_are_blamed(
   claim scoring.blames_just(cause, named, is_upward) and named.size > 0
 
   shifted_terms_are_blamed(scoring, cause, before, after, is_upward)
-  prove scoring.blames_just(cause, named, is_upward)
   if named.size == 0 {
     a_shift_has_a_word(scoring, cause, scoring.words.size, is_upward)
     folders_follow_odds(
