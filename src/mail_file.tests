@@ -8,6 +8,10 @@ test "each heading starts a message, and isn't one of its words" {
   expect parse("").is_empty()
 }
 
+test "spaces around a heading's label and title don't matter" {
+  expect parse("===junk:A\n===  good  :  B  \n") == parse("=== junk: A\n=== good: B\n")
+}
+
 test "a file from Windows reads the same" {
   expect parse("\u{feff}=== good: Lunch\r\nat\r\nnoon\r\n") == parse("=== good: Lunch\nat\nnoon\n")
 }

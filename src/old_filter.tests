@@ -105,3 +105,18 @@ test "one product can vanish while the other is sound" {
   expect OldFilter.score(List.filled(60, junk_word), ten_of_each)
     == Verdict { folder: :junk, underflow: Underflow { position: 37, both_vanished: false } }
 }
+
+test "a product that's rounded to zero has vanished, even if a float could hold its true value" {
+  even = Counts { junk: 5, good: 5 }
+  words = List.filled(143, even) + List.filled(12, Counts { junk: 9, good: 3 }) + [even]
+  expect OldFilter.score(words, ten_of_each)
+    == Verdict { folder: :inbox, underflow: Underflow { position: 126, both_vanished: true } }
+}
+
+test "a chance beyond 0.01 or 0.99 is cut back, so two such words cancel" {
+  totals = Totals { junk: 10_000, good: 10_000 }
+  lopsided = [Counts { junk: 1, good: 10_000 }, Counts { junk: 100, good: 1 }]
+  mirrored = lopsided.map(counts => Counts { junk: counts.good, good: counts.junk })
+  expect OldFilter.score(lopsided, totals).folder == :unsure
+  expect OldFilter.score(mirrored, totals).folder == :unsure
+}

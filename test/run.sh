@@ -29,5 +29,11 @@ expect_text err 'no good mail'
 expect_exit 2 "$PROGRAM" training missing
 expect_text err 'no such file or folder'
 
+# Not every system has a device that's always full.
+if [ -w /dev/full ]; then
+  expect_exit 3 sh -c '"$PROGRAM" training mail > /dev/full'
+  expect_text err 'the output is incomplete'
+fi
+
 expect_exit 0 "$PROGRAM" --help
 expect_text out usage
