@@ -12,8 +12,11 @@
 3. A score exactly on the junk threshold never sends a message to the junk folder.
 4. However long a message is, its new score is exact. Nothing is rounded, and nothing vanishes.
 5. A message is never sent to junk unless one of its own words points to junk.
-6. Every changed folder is explained, all the way from the old folder to the new one.
+6. Every changed folder is explained, all the way from the old folder to the new one, and each
+   cause and word that's blamed really moved the message.
 7. Word order is only blamed when the old filter really files the same words somewhere else.
+8. A word counts once for each training message that has it.
+9. An old verdict that the floats got wrong is always reported, even if the folder stays.
 
 ## Other rules
 - A word is a run of letters, digits, `$` and characters beyond ASCII, apart from the signs and
@@ -29,4 +32,6 @@
 - A message whose folder stays the same is only explained if its old verdict came from underflow,
   rounding or word order.
 - Scores are shown to four places, with `<` or `>` where rounding would suggest 0, 1 or a threshold.
+- Clues that are equally strong and point the same way go in the order of their bytes, which also
+  decides which of them are among the 15.
 - A list of words or clues shows the five that matter most, and says how many more there are.

@@ -51,20 +51,50 @@ scorer again with the words reversed, junkiest first and junkiest last. A messag
 those three might still be moved by some other order.
 
 ## What's proved
-These hold for any list of words and any training counts.
+The proofs start from each message's label and list of words, and end at the review of a message,
+before it's printed. They're about calls that finish, so they say nothing about time or memory.
+
+**Training**
+- The counts are those of the training mail: a word counts once for each message that has it, and
+  is known if any does. Training is only refused if it lacks junk or good mail.
+
+**The new score**
 - Reordering or repeating a message's words never changes its new score.
-- A message with no known words is unsure.
+- A message that shares no word with the training mail is unsure.
 - A message is junk exactly when its new score is above 0.9, so one on the threshold is unsure.
 - The new score is the exact product of its clues. They're at most 15 different known words of the
   message, tempered as above, and a known word is only left out for 15 that are at least as strong.
 - Tempering never changes which way a word points, and a word that's in n messages is never
   stronger than 2n + 1 to 1.
 - A junk message has a word that's commoner in junk than in good mail.
+
+**The explanations.** These hold whatever the C answers, and take its answers as given.
+- The old verdict is the C scorer's answer for the message's words, in the order they were written.
 - A message's steps lead from its old folder to its new one with no gap, so every change has one.
-- The orders that are tried have exactly the message's words.
+- There's a step for each repair that moves the message, and for no other. Its folders are those of
+  the exact score before and after that repair, as src/repairs.stet defines them word by word.
+- A step for unknown, repeated, rare or weak words names at least one word. It names exactly the
+  words of the message that the repair pushed the way that the message went, each once.
+- A tie is only blamed on a score of exactly 0.9.
+- There's a step for the floats exactly when the C's folder isn't the one that exact arithmetic
+  gives. It blames underflow if the C reported any, and rounding otherwise.
+- An old verdict counts as coming from vanishing products exactly when it has a step for underflow,
+  or the C reported that both products vanished. It counts as an accident exactly when that's so,
+  or it has a step for rounding, or word order is blamed.
+- When word order is blamed, the C scorer was given the message's own words in the order that's
+  named, and answered with the folder that's named, which isn't the old one. When it isn't blamed,
+  the C scorer gave the old folder for all three orders.
 
 ## What's only tested
-All of the C, which runs in a sandbox, is only tested. So are reading the files, counting the
-training words, which cause and which words a step blames, spotting underflow, that a reported order
-really moves the message, and printing the report. test/reference.py compares the built program's
-folders, scores, steps and orders with a separate model, on random mail.
+- All of the C, which runs in a sandbox: the splitter, the float scorer, and spotting where a product
+  began to vanish and whether both did. The splitter is compared with its rule on every character.
+- Two rankings that use floats: which words are junkiest, for the two sorted orders, and which of a
+  step's words matter most, and so which five are shown.
+- Reading the files, the exit codes, and printing the report, with its sections and totals.
+
+test/reference.py compares every line of the built program's report with a separate model, on random
+mail. It fails unless that mail reaches each cause of a changed folder, and each kind of accident by
+itself in a folder that stays.
+
+Indexes, counts and the C's answers are checked against their types as the program runs, wherever
+the compiler can't prove that they fit. A failed check stops the program.
