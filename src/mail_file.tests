@@ -16,6 +16,18 @@ test "a file from Windows reads the same" {
   expect parse("\u{feff}=== good: Lunch\r\nat\r\nnoon\r\n") == parse("=== good: Lunch\nat\nnoon\n")
 }
 
+test "two files that each begin with a byte order mark can be joined" {
+  expect parse("\u{feff}=== junk: A\r\nwin\r\n\u{feff}=== good: B\r\nlunch\r\n") == [
+    Message { label: :junk, title: "A", words: ["win"] },
+    Message { label: :good, title: "B", words: ["lunch"] },
+  ]
+}
+
+test "a file from an old Mac, whose lines end in CR, reads the same" {
+  expect parse("=== junk: A\rwin\r=== good: B\rlunch\r")
+    == parse("=== junk: A\nwin\n=== good: B\nlunch\n")
+}
+
 test "a rule of equals signs, or an indented heading, is text" {
   expect parse("=== good: A\n===\n======\n === junk: B\n")
     == [Message { label: :good, title: "A", words: ["junk", "b"] }]
