@@ -28,6 +28,33 @@ test "a file from an old Mac, whose lines end in CR, reads the same" {
     == parse("=== junk: A\nwin\n=== good: B\nlunch\n")
 }
 
+table LineEnd | text: Str {
+  lf          | "\n"
+  cr_lf       | "\r\n"
+  cr          | "\r"
+}
+
+data Letter { label: Label, lines: List<u8> }
+data SavedFile { has_mark: Bool, line_end: LineEnd, letters: List<Letter> }
+
+test "files keep every message, however each was saved, when joined" (files: List<SavedFile>) {
+  var joined = "", expected = List<Message>()
+  for file in files {
+    if file.has_mark { joined.add("\u{feff}") }
+    for letter in file.letters {
+      title = "Letter {expected.size}"
+      joined.add("=== {letter.label}: {title}{file.line_end.text}")
+
+      words = letter.lines.map(number => "w{number}")
+      for word in words { joined.add("{word}{file.line_end.text}") }
+
+      expected.push(Message { label: letter.label, title, words })
+    }
+  }
+
+  expect parse(joined) == expected
+}
+
 test "a rule of equals signs, or an indented heading, is text" {
   expect parse("=== good: A\n===\n======\n === junk: B\n")
     == [Message { label: :good, title: "A", words: ["junk", "b"] }]
