@@ -21,6 +21,8 @@
 ## Other rules
 - A word is a run of letters, digits, `$` and characters beyond ASCII, apart from the signs and
   punctuation in U+0080 to U+00BF and U+2000 to U+207F. Only A to Z are put in lower case.
+- A line ends with LF, CR LF or CR. A byte order mark (U+FEFF) is dropped wherever it is, before
+  headings and words are looked for, so that files can be joined.
 - A title is optional, and isn't scored. A message's label in MAIL never affects its score.
 - A line that begins with `===` is a heading, and has to be a valid one, unless nothing or another
   `=` follows. Indent such a line to make it text. Only blank lines may come before the first heading.

@@ -13,12 +13,17 @@ pub data BadLine { number: Int, problem: Problem }
 
 data Section { label: Label, title: Text, text: Text = "" }
 
+const byte_order_mark = "\u{feff}"
+const line_ends = ascii_set("\r\n")
+
 pub fn parse(bytes: [u8]) -> List<Message> {
-  contents = bytes.strip_prefix("\u{feff}") else bytes
   var sections = List<Section>(), number = 0
-  for raw_line in contents.split('\n') {
+  for raw_line in bytes.replace("\r\n", "\n").split_in(line_ends) {
     number += 1
-    line = raw_line.utf8() else fail BadLine { number, problem: :not_utf8 }
+    text = raw_line.utf8() else fail BadLine { number, problem: :not_utf8 }
+
+    // Joining files leaves their marks in the middle, where one would hide a heading.
+    line = text.replace(byte_order_mark, "")
     if heading_of(line) is some(heading) {
       sections.push(parse_heading(heading) else fail BadLine { number, problem: :bad_heading })
     } else if not line.is_blank() {

@@ -69,13 +69,25 @@ test "a mistake is reported with its line" {
   }
 }
 
+test "each kind of line end counts as one line" {
+  end = each(LineEnd.all).text
+  expect parse("=== good: A{end}{end}=== spam{end}") fails BadLine {
+    number: 3,
+    problem: :bad_heading,
+  }
+}
+
+test "a byte order mark is never part of a word" {
+  expect parse("=== good\n\u{feff}at no\u{feff}on \u{feff}\n") == parse("=== good\nat noon\n")
+}
+
 test "damaged mail is read, or refused at the damage" (position: u8, byte: u8) {
   var bytes = copy "=== junk: A\nwin café\n=== good: B\nlunch\n".bytes
   at = Int(position) % bytes.size
   bytes[at] = byte
   damaged_line = 1 + bytes[..at].count(earlier => earlier == '\n')
   messages = parse(bytes) catch e {
-    expect e.number == damaged_line or (byte == '\n' and e.number == damaged_line + 1)
+    expect e.number == damaged_line or (byte is '\n' | '\r' and e.number == damaged_line + 1)
     return
   }
 
