@@ -95,6 +95,15 @@ test "a verdict from rounding is reported as that, even if the folder stays" wit
   })
 }
 
+test "moving a word to a line of its own doesn't change the score" with scenarios {
+  // The splitter takes U+3000, the wide space of Japanese mail, for a word.
+  with_tool("=== junk: A\nwin \u{3000}\nnow\n=== junk: B\nwin now\n\u{3000}\n", () => {
+    write_file("training", "=== junk\nwin \u{3000}\n=== junk\nwin \u{3000}\n=== good\nlunch\n")
+    output = run_command("training mail").stdout
+    expect output.contains("junk     0.9615  A\n") and output.contains("junk     0.9615  B\n")
+  })
+}
+
 const sample_training: [u8] = embed "../samples/training.txt"
 const sample_mail: [u8] = embed "../samples/mail.txt"
 const sample_report: [u8] = embed "../samples/report.txt"
