@@ -55,6 +55,14 @@ test "files keep every message, however each was saved, when joined" (files: Lis
   expect parse(joined) == expected
 }
 
+test "every character there is reads the same alone on a line as beside others" {
+  for block in 0..0x110000 by 0x1000 {
+    chars = List.filled_by(0x1000, at => u32(block + at)).filter_map(number => Char.of(number))
+    expect parse("=== good\n" + chars.map(char => "{char}\n").join(""))
+      == parse("=== good\n" + chars.map(char => "{char} ").join(""))
+  }
+}
+
 test "a rule of equals signs, or an indented heading, is text" {
   expect parse("=== good: A\n===\n======\n === junk: B\n")
     == [Message { label: :good, title: "A", words: ["junk", "b"] }]
