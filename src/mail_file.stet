@@ -26,9 +26,10 @@ pub fn parse(bytes: [u8]) -> List<Message> {
     line = text.replace(byte_order_mark, "")
     if heading_of(line) is some(heading) {
       sections.push(parse_heading(heading) else fail BadLine { number, problem: :bad_heading })
-    } else if not line.is_blank() {
-      edit section = sections.last() else fail BadLine { number, problem: :no_heading }
+    } else if edit sections.last() is some(section) {
       section.text.add("{line}\n")
+    } else if not line.is_blank() {
+      fail BadLine { number, problem: :no_heading }
     }
   }
 
