@@ -5,6 +5,19 @@
   The ones that were chosen are in README.md.
 - "Known" is taken to mean that the word is in at least one training message.
 - "Repeating a message's words" is taken to cover any of them, any number of times.
+- Is trying three other word orders enough? It misses some verdicts that depend on order. With ten
+  training messages of each kind, and ant, bee and cat in 1, 1 and 4 junk ones and 2, 8 and 1 good
+  ones, the old filter calls "bee ant cat" unsure and puts "bee cat ant" in the inbox, but only the
+  second is reported. On long random mail, 300 shuffles of each message found 8 more than the 2,387
+  that were reported. More orders would take longer and miss fewer, but there are too many to try all.
+- Should underflow be blamed only if the folder would have been right without it? Today it's blamed
+  for any wrong folder once a product has lost precision. So a message that rounding misfiles is
+  blamed on underflow once 122 words of even odds are added, which falls short of rule 6.
+- Should a line that's nearly a heading be refused? `== good: A` and `==== good: A` are text, and so
+  is a heading that's joined to a file with no last line end. Each silently adds a message to the one
+  before, under that one's label. Refusing them would also refuse some real text.
+- Should the splitter know more of Unicode? The spec keeps it, so "cash💰" is an unknown word, a wide
+  space (U+3000) doesn't separate words, and "É" isn't "é". Junk can hide its words that way.
 
 ## Rules that must always hold
 1. Reordering or repeating a message's words never changes its new score.

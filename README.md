@@ -48,7 +48,7 @@ and G is the product of 1 minus each. Below 0.2 is the inbox, and what's not inb
 To explain a change, the command repairs the old filter one row at a time, from the top, and lists
 each repair that moves the message, with the words that moved it. To test word order, it runs the C
 scorer again with the words reversed, junkiest first and junkiest last. A message that survives
-those three might still be moved by some other order.
+those three might still be moved by some other order, so the report's count can be too low.
 
 ## What's proved
 The proofs start from each message's label and list of words, and end at the review of a message,
