@@ -140,6 +140,53 @@ test "bad input is refused, with nothing printed" with scenarios {
   })
 }
 
+fn expect_hidden_heading(place: Str) {
+  advice = "a heading needs a line of its own, as `=== junk: TITLE` or `=== good: TITLE`, "
+    + "and indenting the line makes it text"
+  expect run_command("training mail")
+    == CommandResult { exit_code: 1, stderr: "rescore: {place}: {advice}\n" }
+}
+
+test "a hidden heading in the training mail is refused" with scenarios {
+  (start, place) = each(
+    ("=== junk: A\nwin cash=== good: B\n", "training:2"),
+    ("=== junk: A\nwin cash\n== good: B\n", "training:3"),
+  )
+  with_tool("=== good: Q\nlunch friday noon\n", () => {
+    write_file("training", "{start}lunch friday noon\n=== good: C\nhello\n")
+    expect_hidden_heading(place)
+  })
+}
+
+test "a hidden heading in the mail to rescore is refused, even in a title" with scenarios {
+  (mail, place) = each(
+    ("=== good: Q\r\nlunch\r\n\r\n====JUNK \r\nwin\r\n", "mail:4"),
+    ("=== good: Q=== junk: R\nwin\n", "mail:1"),
+  )
+  with_tool(mail, () => expect_hidden_heading(place))
+}
+
+test "other lines with equals signs, and indented ones, are text" with scenarios {
+  mail = "=== good: Notes\n== Agenda ==\n==== good news ====\nstatus = good\n======\n"
+    + " if mood == good:\n\t==== junk: quoted\nlunch\n"
+  expected = """
+    #  label  old    new     new score  title
+    1  good   inbox  unsure     0.2500  Notes
+
+    == Changed folders ==
+
+    #1 Notes (good): inbox -> unsure
+      inbox -> unsure  rare words are tempered: lunch
+      new clues        lunch 0.2500
+
+    """
+  with_tool(mail, () => {
+    write_file("training", "=== junk: A\nwin cash\n=== good: B\nlunch friday noon\n")
+    result = run_command("training mail")
+    expect result.exit_code == 0 and result.stdout.starts_with(expected)
+  })
+}
+
 test "a title can't send commands to the terminal" with scenarios {
   with_tool("=== good: a\x1b[2Jb\nsay hi to Ann\n", () => {
     output = run_command("training mail").stdout
