@@ -55,6 +55,91 @@ test "files keep every message, however each was saved, when joined" (files: Lis
   expect parse(joined) == expected
 }
 
+// The ends of a file that has no last line end.
+const last_lines: List<Text> = [
+  "",
+  "win",
+  "win ",
+  "a = b",
+  "=",
+  "==",
+  "===",
+  "======",
+  "== Agenda ==",
+  "\x0c",
+  "\u{3000}",
+  "\u{feff}",
+  "=== good",
+  "=== good:",
+  "=== junk: A",
+  "=== junk: A =",
+]
+
+test "two files that are accepted keep every message when joined, or are refused" {
+  first = each("", "=== junk\nwin\n") + each(last_lines)
+  second = each("", "\u{feff}", "\n", " \r\n")
+    + each("", "===good", "=== junk \r", "===\t\x0cgood\x0c :B\nlunch", "=== good: B\n=== junk\n")
+  apart = (parse(first) + parse(second)) catch _ { return }
+  joined = parse(first + second) catch e {
+    expect not first.is_empty() and not first.ends_with("\n")
+    expect e.number == 1 + first.count("\n")
+    return
+  }
+
+  expect joined == apart
+}
+
+// Counts the places where the ticket's pattern for a hidden heading matches, by trying each one.
+fn count_heading_shapes(line: Str) -> Int {
+  spaces = ascii_set(" \t\x0c")
+  var count = 0
+  for at in 2..=line.size {
+    if not line.bytes[..at].ends_with("==") { continue }
+    rest = line.bytes[line.bytes.skip(at, spaces)..].lower_ascii()
+    if not rest.starts_with("junk") and not rest.starts_with("good") { continue }
+    end = rest.skip(4, spaces)
+    if end == rest.size or rest[end] == ':' { count += 1 }
+  }
+
+  count
+}
+
+// A line may have the shape of a heading once if that starts a message, and otherwise never, unless
+// it's indented. Only a line that begins like a heading can be refused for anything else.
+fn expect_no_heading_hides_in(line: Str) {
+  shapes = if line.starts_with(" ") or line.starts_with("\t") {
+    0
+  } else {
+    count_heading_shapes(line)
+  }
+
+  messages = parse("=== good\n{line}\n") catch e {
+    expect e.number == 2 and (shapes > 0 or line.starts_with("==="))
+    return
+  }
+
+  expect messages.size - 1 == shapes
+}
+
+const pieces: List<Text> = ["=", "==", " ", "good", "JunK", ":", "é"]
+
+test "no line of up to five pieces hides a heading, and other text is accepted" {
+  var lines: List<Text> = [""]
+  for _ in 0..5 {
+    lines = lines.flat_map(line => pieces.map(piece => line + piece))
+    for line in lines {
+      expect_no_heading_hides_in(line)
+      expect_no_heading_hides_in("=== junk:{line}")
+    }
+  }
+}
+
+test "a hidden heading has the same white space as a valid one" {
+  gap = each("", " ", "\t", "\x0c", " \t ", "\x0b", "\0", "\u{a0}", "\u{3000}")
+  expect_no_heading_hides_in(each("{gap}== good", "=={gap}good", "== good{gap}", "== good{gap}: A"))
+  expect_no_heading_hides_in(each("==={gap}good", "=== good{gap}: A"))
+}
+
 test "every character there is reads the same alone on a line as beside others" {
   for block in 0..0x110000 by 0x1000 {
     chars = List.filled_by(0x1000, at => u32(block + at)).filter_map(number => Char.of(number))
