@@ -13,9 +13,6 @@
 - Should underflow be blamed only if the folder would have been right without it? Today it's blamed
   for any wrong folder once a product has lost precision. So a message that rounding misfiles is
   blamed on underflow once 122 words of even odds are added, which falls short of rule 6.
-- Should a line that's nearly a heading be refused? `== good: A` and `==== good: A` are text, and so
-  is a heading that's joined to a file with no last line end. Each silently adds a message to the one
-  before, under that one's label. Refusing them would also refuse some real text.
 - Should the splitter know more of Unicode? The spec keeps it, so "cash💰" is an unknown word, a wide
   space (U+3000) doesn't separate words, and "É" isn't "é". Junk can hide its words that way.
 
@@ -30,6 +27,8 @@
 7. Word order is only blamed when the old filter really files the same words somewhere else.
 8. A word counts once for each training message that has it.
 9. An old verdict that the floats got wrong is always reported, even if the folder stays.
+10. If two files are each accepted, then joining them gives every message of both or is refused,
+    unless the first ends in an indented line with no line end.
 
 ## Other rules
 - A word is a run of letters, digits, `$` and characters beyond ASCII, apart from the signs and
@@ -39,6 +38,8 @@
 - A title is optional, and isn't scored. A message's label in MAIL never affects its score.
 - A line that begins with `===` is a heading, and has to be a valid one, unless nothing or another
   `=` follows. Indent such a line to make it text. Only blank lines may come before the first heading.
+- The white space that a heading allows, hidden or not, is spaces, tabs and form feeds. A line with a
+  hidden heading is refused for that, even if it's also a bad heading or comes before the first one.
 - Training mail needs at least one message of each label. The mail to rescore may be empty.
 - If the C scorer's folder differs from the exact one, underflow is blamed when either product fell
   below a float's full precision, and rounding otherwise.

@@ -27,6 +27,16 @@ Both files are UTF-8 text, in which a heading starts each message:
     === good: Lunch
     Are you free on Friday?
 
+A line with a hidden heading is refused, so that one message can't silently join another. That's two
+or more `=` anywhere in the line, then `junk` or `good` in any capitals, and then a colon or the end
+of the line, with any white space between them. So `win cash=== good: B`, `==== JUNK` and
+`=== good: Q=== junk: R` are refused, while `== Agenda ==`, `==== good news ====` and `status = good`
+are text. A line that begins with a space or a tab is always text.
+
+That rule can't catch every slip. `= good: B`, `== good B` and `== god: B` are text, and so is a
+heading that's indented, or joined to a file that ends in an indented line with no line end. Each of
+those still adds its message to the one before, with no warning.
+
 It exits with 1 for a mistake in a file, 2 for a wrong command line or a file that can't be read,
 and 3 if the output was lost. Both files are held in memory. Learning from 30 MB of mail and
 rescoring 15 MB takes about 3 seconds and 400 MB.

@@ -156,6 +156,9 @@ test "a rule of equals signs, or an indented heading, is text" {
 test "a mistake is reported with its line" {
   expect parse("\nhello\n") fails BadLine { number: 2, problem: :no_heading }
   expect parse("=== good: A\n===spam: B\n") fails BadLine { number: 2, problem: :bad_heading }
+  expect parse("== good: A\n") fails BadLine { number: 1, problem: :hidden_heading }
+  expect parse("=== good\n=== JUNK\n") fails BadLine { number: 2, problem: :hidden_heading }
+  expect parse("=== good\n=\u{feff}= junk") fails BadLine { number: 2, problem: :hidden_heading }
   expect parse(concat(["=== good: A\n\ncaf", [0xe9]])) fails BadLine {
     number: 3,
     problem: :not_utf8,

@@ -1,5 +1,5 @@
 #!/bin/sh
-# Rescores a message of a million words, and a file of 20,000 messages.
+# Rescores a message of a million words, a file of 20,000 messages, and long lines of equals signs.
 set -eu
 
 printf '=== junk\nwin the\n=== junk\nwin\n=== junk\nwin\n=== junk\nwin the\n=== junk\nwin\n' > training
@@ -13,3 +13,12 @@ grep -q 'inbox -> junk  underflow: .* of 1000000, and in the end both did' out
 awk 'BEGIN { for (i = 0; i < 20000; i++) print "=== good\na" i, "b" i, "c" i, "d" i }' > mail
 "$PROGRAM" training mail > out
 grep -qF 'Changed folder: 20000 of 20000' out
+
+awk 'BEGIN {
+  print "=== good: Rules"
+  for (i = 0; i < 2000000; i++) printf "="
+  print ""
+  for (i = 0; i < 200000; i++) printf "== lunch "
+}' > mail
+"$PROGRAM" training mail > out
+grep -q '^1  good .* Rules$' out
