@@ -95,6 +95,120 @@ test "a verdict from rounding is reported as that, even if the folder stays" wit
   })
 }
 
+// The old formula gives "bee cat ant" exactly 1 to 4, but the floats come out just below that.
+fn borderline_lessons() -> Text {
+  training_file(10, 10, [("the", 10, 10), ("ant", 1, 2), ("bee", 1, 8), ("cat", 4, 1)])
+}
+
+fn padded(title: Str, padding: Int) -> Text {
+  "=== good: {title}\nbee cat ant{" the".repeat(padding)}\n"
+}
+
+test "underflow isn't blamed for what rounding did, however long the message" with scenarios {
+  expected = """
+    #  label  old    new     new score  title
+    1  good   inbox  unsure     0.2411  Short
+    2  good   inbox  unsure     0.2411  Long
+    3  good   inbox  unsure     0.2411  Longer
+
+    == Changed folders ==
+
+    #1 Short (good): inbox -> unsure
+      inbox -> unsure  rounding: the floats landed on the wrong side of a threshold
+      word order       the old filter says unsure with its words reversed
+      new clues        bee 0.1500, cat 0.7500, ant 0.3750
+
+    #2 Long (good): inbox -> unsure
+      inbox -> unsure  rounding: the floats landed on the wrong side of a threshold
+      word order       the old filter says unsure with its words reversed
+      new clues        bee 0.1500, cat 0.7500, ant 0.3750, the 0.5000
+
+    #3 Longer (good): inbox -> unsure
+      inbox by luck    underflow: a product began to vanish at word 124 of 153, and in the end both did
+      inbox -> unsure  rounding: the floats landed on the wrong side of a threshold
+      new clues        bee 0.1500, cat 0.7500, ant 0.3750, the 0.5000
+
+                           inbox  unsure  junk
+    good mail, old filter      3       0     0
+    good mail, new filter      0       3     0
+    junk mail, old filter      0       0     0
+    junk mail, new filter      0       0     0
+
+    Changed folder: 3 of 3
+    Old verdict came from vanishing products: 1
+    Old verdict depended on word order: 2
+
+    """
+  with_tool(padded("Short", 0) + padded("Long", 121) + padded("Longer", 150), () => {
+    write_file("training", borderline_lessons())
+    expect run_command("training mail") == CommandResult { stdout: expected }
+  })
+}
+
+test "underflow and rounding are both reported when one undoes the other" with scenarios {
+  expected = """
+    #  label  old     new     new score  title
+    1  good   unsure  unsure     0.2411  Two wrongs
+
+    == Same folder, but the old verdict was an accident ==
+
+    #1 Two wrongs (good): unsure -> unsure
+      unsure -> inbox  underflow: a product began to vanish at word 124 of 125
+      inbox -> unsure  rounding: the floats landed on the wrong side of a threshold
+      word order       the old filter says inbox with its words reversed
+      new clues        bee 0.1500, cat 0.7500, ant 0.3750, the 0.5000
+
+                           inbox  unsure  junk
+    good mail, old filter      0       1     0
+    good mail, new filter      0       1     0
+    junk mail, old filter      0       0     0
+    junk mail, new filter      0       0     0
+
+    Changed folder: 0 of 1
+    Old verdict came from vanishing products: 1
+    Old verdict depended on word order: 1
+
+    """
+  with_tool(padded("Two wrongs", 122), () => {
+    write_file("training", borderline_lessons())
+    expect run_command("training mail") == CommandResult { stdout: expected }
+  })
+}
+
+test "underflow and rounding each get their own part of a move" with scenarios {
+  expected = """
+    #  label  old    new     new score  title
+    1  junk   inbox  unsure     0.8636  Both faults
+
+    == Changed folders ==
+
+    #1 Both faults (junk): inbox -> unsure
+      inbox -> unsure  underflow: a product began to vanish at word 124 of 162, and in the end both did
+      unsure -> junk   rounding: the floats landed on the wrong side of a threshold
+      junk -> unsure   rare words are tempered: cash, prize
+      new clues        cash 0.8125, prize 0.5938, the 0.5000
+
+                           inbox  unsure  junk
+    good mail, old filter      0       0     0
+    good mail, new filter      0       0     0
+    junk mail, old filter      1       0     0
+    junk mail, new filter      0       1     0
+
+    Changed folder: 1 of 1
+    Old verdict came from vanishing products: 1
+    Old verdict depended on word order: 0
+
+    """
+  with_tool("=== junk: Both faults\ncash prize" + " the".repeat(160), () => {
+    write_file("training", training_file(10, 10, [
+      ("the", 10, 10),
+      ("cash", 6, 1),
+      ("prize", 9, 6),
+    ]))
+    expect run_command("training mail") == CommandResult { stdout: expected }
+  })
+}
+
 test "moving a word to a line of its own doesn't change the score" with scenarios {
   // The splitter takes U+3000, the wide space of Japanese mail, for a word.
   with_tool("=== junk: A\nwin \u{3000}\nnow\n=== junk: B\nwin now\n\u{3000}\n", () => {
