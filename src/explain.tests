@@ -25,6 +25,30 @@ test "rounding" {
     == [Step { cause: :rounding, from: :inbox, to: :unsure }]
 }
 
+// A word of even odds halves both products. That changes nothing in exact arithmetic, and nothing
+// about how a float rounds until it underflows.
+test "words of even odds never change what rounding is blamed for" {
+  counts: List<(Int, Int)> = each(
+    [(1, 2), (1, 2)],
+    [(1, 8), (4, 1), (1, 2)],
+    [(1, 8), (1, 2), (4, 1)],
+    [(6, 1), (9, 6)],
+    [(9, 1)],
+    [(1, 5), (3, 1), (1, 4), (5, 3)],
+    [(10, 0), (1, 9)],
+  )
+  rows = List.filled_by(counts.size, at => ("w{at}", counts[at].0, counts[at].1))
+  text = rows.map(row => row.0).join(" ")
+  rounding = steps_for(rows, text).filter(step => step.cause == :rounding)
+  for padding in List.filled_by(50, at => 110 + at) + [1_100, 20_000] {
+    evens = " even ".repeat(padding)
+    for padded in [text + evens, evens + text] {
+      steps = steps_for(rows + [("even", 5, 5)], padded)
+      expect steps.filter(step => step.cause == :rounding) == rounding
+    }
+  }
+}
+
 test "unknown words" {
   expect steps_for([], "a b c c")
     == [Step { cause: :unknown_words, from: :inbox, to: :unsure, words: ["c", "a", "b"] }]

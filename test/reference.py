@@ -9,7 +9,7 @@ import subprocess
 from collections import Counter
 from fractions import Fraction
 from itertools import zip_longest
-from math import prod
+from math import frexp, prod
 
 HALF = Fraction(1, 2)
 SMALLEST_FULL_FLOAT, SMALLEST_FLOAT = 2.0**-126, 2.0**-149
@@ -27,6 +27,22 @@ TIE = "a score exactly on the junk threshold is no longer junk"
 
 def f32(number):
     return struct.unpack("f", struct.pack("f", number))[0]
+
+
+def unbounded_product(factors):
+    """Rounds each product as a float would, but has no smallest exponent."""
+    digits, exponent = 1.0, 0
+    for factor in factors:
+        digits, shift = frexp(f32(digits * factor))
+        exponent += shift
+    return Fraction(digits) * Fraction(2) ** exponent
+
+
+def unbounded_round(number):
+    """Rounds a fraction to a float's 24 binary digits, however small it is."""
+    unit = Fraction(2) ** (number.numerator.bit_length() - number.denominator.bit_length() - 24)
+    unit *= 2 if number / unit >= 2**24 else 1
+    return round(number / unit) * unit
 
 
 def odds(chance):
@@ -94,6 +110,11 @@ class Model:
         for chance in map(self.float_chance, words):
             junk, good = f32(junk * chance), f32(good * f32(1 - chance))
         return old_folder(f32(junk / f32(junk + good)) if junk + good else 0, f32(0.9), f32(0.2))
+
+    def unbounded_folder(self, words):
+        chances = list(map(self.float_chance, words))
+        junk, good = unbounded_product(chances), unbounded_product(f32(1 - p) for p in chances)
+        return old_folder(unbounded_round(junk / unbounded_round(junk + good)), f32(0.9), f32(0.2))
 
     def vanishing(self, factors):
         """Returns the numbers of the words that left a product short of full precision, and
@@ -163,16 +184,18 @@ class Review:
         chances = list(map(model.float_chance, words))
         junk_faint, junk_vanished = model.vanishing(chances)
         good_faint, good_vanished = model.vanishing([f32(1 - chance) for chance in chances])
-        first = min(junk_faint + good_faint, default=None)
+        first = min(junk_faint + good_faint, default=len(words))
         underflow = f"underflow: a product began to vanish at word {first} of {len(words)}"
-        step = f"{self.old} -> {exact}"
+        between = model.unbounded_folder(words)
+        step = f"{self.old} -> {between}"
         if junk_vanished and good_vanished:
-            fault, start = ("luck", f"{exact} by luck") if self.old == exact else ("both vanished", step)
+            is_luck = self.old == between
+            fault, start = ("luck", f"{between} by luck") if is_luck else ("both vanished", step)
             self.add(fault, f"{start} {underflow}, and in the end both did")
-        elif self.old != exact and first:
+        elif self.old != between:
             self.add("one vanished", f"{step} {underflow}")
-        elif self.old != exact:
-            self.add("rounding", f"{step} {ROUNDING}")
+        if between != exact:
+            self.add("rounding", f"{between} -> {exact} {ROUNDING}")
 
     def add(self, fault, row):
         self.faults.add(fault)
@@ -224,19 +247,34 @@ def varied_mail(rng):
     return training, [rng.choices(vocabulary[: rng.randint(15, 60)], k=size) for size in sizes]
 
 
+def training_with(counts):
+    return [
+        (label, [word for word in counts if counts[word][side] > number])
+        for side, label in enumerate(["junk", "good"])
+        for number in range(10)
+    ]
+
+
 def borderline_mail(rng):
     """Words with simple odds often land on a threshold, and about 145 times w0, which has even
     odds, takes both products to the very end of a float's range."""
     counts = {f"w{number}": rng.choices([1, 2, 3, 4, 6, 9], k=2) for number in range(1, 7)}
     vocabulary = list(counts)
     counts["w0"] = [5, 5]
-    training = [
-        (label, [word for word in counts if counts[word][side] > number])
-        for side, label in enumerate(["junk", "good"])
-        for number in range(10)
-    ]
+    training = training_with(counts)
     padding = [0] * 80 + [rng.randint(140, 148) for _ in range(20)]
     return training, [["w0"] * size + rng.choices(vocabulary, k=rng.randint(2, 5)) for size in padding]
+
+
+def threshold_mail(rng):
+    """Every message is exactly on a threshold, so the last digit of a float decides its folder. Its
+    w0s, of even odds, take the products to about where they lose that digit."""
+    total = None
+    while total not in (Fraction(1, 4), 9):
+        counts = {f"w{number}": rng.choices(range(1, 11), k=2) for number in range(1, 5)}
+        total = prod(Fraction(*pair) for pair in counts.values())
+    texts = [[*counts] + ["w0"] * rng.randint(115, 155) for _ in range(20)]
+    return training_with({**counts, "w0": [5, 5]}), [rng.sample(text, len(text)) for text in texts]
 
 
 def check(make_mail, seed):
@@ -256,7 +294,8 @@ def check(make_mail, seed):
     return reviews
 
 
-reviews = [r for make in (varied_mail, borderline_mail) for seed in range(30) for r in check(make, seed)]
+makers = varied_mail, borderline_mail, threshold_mail
+reviews = [r for make in makers for seed in range(30) for r in check(make, seed)]
 
 # The comparison shows nothing about a case that the random mail never reaches.
 reached = {fault for r in reviews if r.old != r.new for fault in r.faults}
@@ -264,3 +303,5 @@ assert reached == {*ACCIDENTS, *REPAIRS, "tie"}, f"changed folders only reached 
 sole_accidents = [r.faults & ACCIDENTS for r in reviews if r.old == r.new]
 for accident in ACCIDENTS:
     assert {accident} in sole_accidents, f"no folder stayed with only this accident: {accident}"
+for fault in VANISHED:
+    assert any({fault, "rounding"} <= r.faults for r in reviews), f"rounding never came with {fault}"
