@@ -10,9 +10,6 @@
   ones, the old filter calls "bee ant cat" unsure and puts "bee cat ant" in the inbox, but only the
   second is reported. On long random mail, 300 shuffles of each message found 8 more than the 2,387
   that were reported. More orders would take longer and miss fewer, but there are too many to try all.
-- Should underflow be blamed only if the folder would have been right without it? Today it's blamed
-  for any wrong folder once a product has lost precision. So a message that rounding misfiles is
-  blamed on underflow once 122 words of even odds are added, which falls short of rule 6.
 - Should the splitter know more of Unicode? The spec keeps it, so "cash💰" is an unknown word, a wide
   space (U+3000) doesn't separate words, and "É" isn't "é". Junk can hide its words that way.
 
@@ -41,10 +38,10 @@
 - The white space that a heading allows, hidden or not, is spaces, tabs and form feeds. A line with a
   hidden heading is refused for that, even if it's also a bad heading or comes before the first one.
 - Training mail needs at least one message of each label. The mail to rescore may be empty.
-- If the C scorer's folder differs from the exact one, underflow is blamed when either product fell
-  below a float's full precision, and rounding otherwise.
-- An old verdict also counts as coming from vanishing products if both products became too small for
-  any float, even when exact arithmetic gives the same folder. The report calls that luck.
+- An old verdict counts as coming from vanishing products if it has an underflow step, or if both
+  products became too small for any float. With no underflow step, the report calls that luck.
+- A product begins to vanish at the first word that leaves its float below full precision. The last
+  word also counts if it moves the message by rounding a product up to the smallest full float.
 - A message whose folder stays the same is only explained if its old verdict came from underflow,
   rounding or word order.
 - Scores are shown to four places, with `<` or `>` where rounding would suggest 0, 1 or a threshold.

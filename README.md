@@ -56,9 +56,14 @@ and G is the product of 1 minus each. Below 0.2 is the inbox, and what's not inb
 | Junk | 0.9 or more | more than 0.9 |
 
 To explain a change, the command repairs the old filter one row at a time, from the top, and lists
-each repair that moves the message, with the words that moved it. To test word order, it runs the C
-scorer again with the words reversed, junkiest first and junkiest last. A message that survives
-those three might still be moved by some other order, so the report's count can be too low.
+each repair that moves the message, with the words that moved it. Arithmetic takes two repairs,
+underflow and then rounding. Between them lies the folder that the old filter would choose if its
+floats rounded just as they do, but could be as small as they like with no loss of precision. A
+message can have both steps, even where the second undoes the first.
+
+To test word order, it runs the C scorer again with the words reversed, junkiest first and junkiest
+last. A message that survives those three might still be moved by some other order, so the report's
+count can be too low.
 
 ## What's proved
 The proofs start from each message's label and list of words, and end at the review of a message,
@@ -81,13 +86,15 @@ before it's printed. They're about calls that finish, so they say nothing about 
 **The explanations.** These hold whatever the C answers, and take its answers as given.
 - The old verdict is the C scorer's answer for the message's words, in the order they were written.
 - A message's steps lead from its old folder to its new one with no gap, so every change has one.
-- There's a step for each repair that moves the message, and for no other. Its folders are those of
-  the exact score before and after that repair, as src/repairs.stet defines them word by word.
+- There's a step for each repair that moves the message, and for no other. Once the arithmetic is
+  repaired, its folders are those of the exact score before and after that repair, as
+  src/repairs.stet defines them word by word.
 - A step for unknown, repeated, rare or weak words names at least one word. It names exactly the
   words of the message that the repair pushed the way that the message went, each once.
 - A tie is only blamed on a score of exactly 0.9.
-- There's a step for the floats exactly when the C's folder isn't the one that exact arithmetic
-  gives. It blames underflow if the C reported any, and rounding otherwise.
+- There's a step for underflow exactly when the old folder isn't the one that the C says it would
+  choose without underflow, and a step for rounding exactly when that one isn't what exact arithmetic
+  gives. So an old verdict that the floats got wrong always has a step.
 - An old verdict counts as coming from vanishing products exactly when it has a step for underflow,
   or the C reported that both products vanished. It counts as an accident exactly when that's so,
   or it has a step for rounding, or word order is blamed.
@@ -96,15 +103,17 @@ before it's printed. They're about calls that finish, so they say nothing about 
   the C scorer gave the old folder for all three orders.
 
 ## What's only tested
-- All of the C, which runs in a sandbox: the splitter, the float scorer, and spotting where a product
-  began to vanish and whether both did. The splitter is compared with its rule on every character.
+- All of the C, which runs in a sandbox: the splitter, the float scorer, its folder without
+  underflow, and spotting where a product began to vanish and whether both did. The splitter is
+  compared with its rule on every character.
 - Two rankings that use floats: which words are junkiest, for the two sorted orders, and which of a
   step's words matter most, and so which five are shown.
-- Reading the files, the exit codes, and printing the report, with its sections and totals.
+- Reading the files, with the refusal of hidden headings and what happens when files are joined.
+- The exit codes, and printing the report, with its sections and totals.
 
 test/reference.py compares every line of the built program's report with a separate model, on random
-mail. It fails unless that mail reaches each cause of a changed folder, and each kind of accident by
-itself in a folder that stays.
+mail. It fails unless that mail reaches each cause of a changed folder, each kind of accident by
+itself in a folder that stays, and rounding together with each kind of underflow.
 
 Indexes, counts and the C's answers are checked against their types as the program runs, wherever
 the compiler can't prove that they fit. A failed check stops the program.

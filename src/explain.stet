@@ -75,9 +75,11 @@ pub fn explain(training: Training, words: [Text], verdict: Verdict, scored: Scor
   }
 
   var trail = Trail { scoring: proof_only(scoring), start: verdict.folder, folder: verdict.folder }
+  trail.move(:underflow, verdict.folder_without_underflow())
+
   exact = old_terms(training, words)
   proof tally_has_the_product(scoring, :exact, exact, words)
-  trail.move(if verdict.underflow is none { :rounding } else { :underflow }, old_rule_folder(exact))
+  trail.move(:rounding, old_rule_folder(exact))
 
   known = exact.filter(term => training.knows(term.word))
   proof tally_has_the_product(scoring, :known_only, known, words)

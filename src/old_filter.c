@@ -26,6 +26,25 @@ static bool has_vanished(float product, double wide_product) {
   return product == 0 || wide_product < FLT_TRUE_MIN;
 }
 
+// Returns the folder that the old filter would choose if its floats could be as small as they like.
+// A product that's getting small is lifted by a power of two, which doesn't change how it rounds.
+static enum mf_folder folder_without_underflow(CountsList words, struct mf_counts trained) {
+  const float lift = 0x1p32f;
+  struct mf_tally tally = mf_start();
+  size_t junk_lifts = 0, good_lifts = 0;
+  for (size_t i = 0; i < words.size; i++) {
+    mf_add_word(&tally, (struct mf_counts){words.data[i].junk, words.data[i].good}, trained);
+    for (; tally.junk < 1 / lift; junk_lifts++) tally.junk *= lift;
+    for (; tally.good < 1 / lift; good_lifts++) tally.good *= lift;
+  }
+
+  // Lifts that both products had cancel out. Undoing the rest can only make one underflow when it's
+  // so far below the other that the score is nowhere near a threshold.
+  for (; junk_lifts > good_lifts; junk_lifts--) tally.junk /= lift;
+  for (; good_lifts > junk_lifts; good_lifts--) tally.good /= lift;
+  return mf_choose_folder(tally);
+}
+
 static Verdict old_filter_score(CountsList words, Totals totals) {
   static const Folder folders[] = {
     [MF_INBOX] = Folder_inbox, [MF_UNSURE] = Folder_unsure, [MF_JUNK] = Folder_junk,
@@ -50,7 +69,17 @@ static Verdict old_filter_score(CountsList words, Totals totals) {
     }
   }
 
+  Folder folder = folders[mf_choose_folder(tally)];
+  underflow.value.folder_without = folders[folder_without_underflow(words, trained)];
+
+  // A product just below FLT_MIN can lose its last digit by rounding up to it. The loop sees that
+  // at the next word, so it only misses it at the last.
+  if (!underflow.is_some && underflow.value.folder_without != folder) {
+    underflow.is_some = true;
+    underflow.value.position = words.size - 1;
+  }
+
   underflow.value.both_vanished =
     has_vanished(tally.junk, wide_junk) && has_vanished(tally.good, wide_good);
-  return (Verdict){.folder = folders[mf_choose_folder(tally)], .underflow = underflow};
+  return (Verdict){.folder = folder, .underflow = underflow};
 }

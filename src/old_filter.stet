@@ -2,11 +2,14 @@
 import ./mail { Counts, Folder, Totals }
 
 pub data Underflow {
-  position: Size,       // of the word that first took a product below a float's full precision
-  both_vanished: Bool,  // at the end, so that the folder owes nothing to the words
+  position: Size,          // of the word that first took a product below a float's full precision
+  both_vanished: Bool,     // at the end, so that the folder owes nothing to the words
+  folder_without: Folder,  // if the floats rounded as they do, but could be as small as they like
 }
 
 pub data Verdict { folder: Folder, underflow: Underflow? }
+
+pub fn Verdict.folder_without_underflow(self) -> Folder { @underflow?.folder_without else @folder }
 
 pub port OldFilter {
   // Returns the text's words in order, repeats and all, with A to Z in lower case.

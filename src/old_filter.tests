@@ -93,24 +93,53 @@ test "unknown words lean toward the inbox" {
 test "a long junk message vanishes into the inbox" {
   // 0.1 to the power 38 is the first that's too small for a float.
   expect OldFilter.score(List.filled(200, junk_word) + List.filled(40, good_word), ten_of_each)
-    == Verdict { folder: :inbox, underflow: Underflow { position: 37, both_vanished: true } }
+    == Verdict {
+      folder: :inbox,
+      underflow: Underflow { position: 37, both_vanished: true, folder_without: :junk },
+    }
 }
 
 test "the same words in another order stay junk, as one product sticks just above zero" {
   expect OldFilter.score(List.filled(40, good_word) + List.filled(200, junk_word), ten_of_each)
-    == Verdict { folder: :junk, underflow: Underflow { position: 37, both_vanished: true } }
+    == Verdict {
+      folder: :junk,
+      underflow: Underflow { position: 37, both_vanished: true, folder_without: :junk },
+    }
 }
 
 test "one product can vanish while the other is sound" {
-  expect OldFilter.score(List.filled(60, junk_word), ten_of_each)
-    == Verdict { folder: :junk, underflow: Underflow { position: 37, both_vanished: false } }
+  expect OldFilter.score(List.filled(60, junk_word), ten_of_each) == Verdict {
+    folder: :junk,
+    underflow: Underflow { position: 37, both_vanished: false, folder_without: :junk },
+  }
 }
 
 test "a product that's rounded to zero has vanished, even if a float could hold its true value" {
   even = Counts { junk: 5, good: 5 }
   words = List.filled(143, even) + List.filled(12, Counts { junk: 9, good: 3 }) + [even]
-  expect OldFilter.score(words, ten_of_each)
-    == Verdict { folder: :inbox, underflow: Underflow { position: 126, both_vanished: true } }
+  expect OldFilter.score(words, ten_of_each) == Verdict {
+    folder: :inbox,
+    underflow: Underflow { position: 126, both_vanished: true, folder_without: :junk },
+  }
+}
+
+test "a last word can lose precision by rounding a product up to the smallest full float" {
+  counts: List<(Size, Size)> = [(1, 5), (3, 1), (1, 4), (5, 3)] + List.filled(120, (5, 5))
+  expect OldFilter.score(counts.map(((junk, good)) => Counts { junk, good }), ten_of_each)
+    == Verdict {
+      folder: :unsure,
+      underflow: Underflow { position: 123, both_vanished: false, folder_without: :inbox },
+    }
+}
+
+test "without underflow, a product comes back however far it fell" {
+  (first, second) = each((junk_word, good_word), (good_word, junk_word))
+  (extra, folder) = each((0, Folder.unsure), (2, Folder.junk), (2_000, Folder.junk))
+  words = List.filled(1_000, first) + List.filled(1_000, second)
+  verdict = OldFilter.score(words + List.filled(extra, junk_word), ten_of_each)
+  mirrored = OldFilter.score(words + List.filled(extra, good_word), ten_of_each)
+  expect verdict.folder_without_underflow() == folder
+  expect mirrored.folder_without_underflow() == if extra == 0 { :unsure } else { :inbox }
 }
 
 test "a chance beyond 0.01 or 0.99 is cut back, so two such words cancel" {

@@ -53,7 +53,8 @@ pub spec fn Scoring.folder_at(self, stage: Stage) -> Folder { old_rule(@product(
 // The message's folder just before the fault is repaired, and just after.
 pub spec fn Scoring.folders_around(self, cause: Cause) -> (Folder, Folder) {
   match cause {
-    :underflow | :rounding => (@verdict.folder, @folder_at(:exact))
+    :underflow => (@verdict.folder, @verdict.folder_without_underflow())
+    :rounding => (@verdict.folder_without_underflow(), @folder_at(:exact))
     :unknown_words => (@folder_at(:exact), @folder_at(:known_only))
     :repeats => (@folder_at(:known_only), @folder_at(:once_each))
     :rare_words => (@folder_at(:once_each), @folder_at(:tempered))
@@ -62,15 +63,10 @@ pub spec fn Scoring.folders_around(self, cause: Cause) -> (Folder, Folder) {
   }
 }
 
-// True if repairing the fault moves the message. The floats' error is called underflow if the C
-// saw a product fall below full precision, and rounding otherwise.
+// True if repairing the fault moves the message.
 pub spec fn Scoring.is_moved_by(self, cause: Cause) -> Bool {
   (before, after) = @folders_around(cause)
-  before != after and match cause {
-    :underflow => @verdict.underflow is not none
-    :rounding => @verdict.underflow is none
-    :unknown_words | :repeats | :rare_words | :weak_clues | :tie => true
-  }
+  before != after
 }
 
 // True if the repair changes the weight of this word of the message, in that direction.

@@ -45,7 +45,8 @@ pub fn Review.new(training: Training, message: Message) -> Review {
   // **No false blame.** A reader who checks a step against the message never finds it untrue.
   claim every step in result.steps {
     (every word in step.words { message.words.has(word) }) and match step.cause {
-      :underflow => result.verdict.underflow is not none
+      :underflow => result.verdict.underflow is some(underflow)
+        and (step.from, step.to) == (result.verdict.folder, underflow.folder_without)
       :unknown_words => every word in step.words { not training.knows(word) }
       :repeats => every word in step.words { message.words.count_of(word) > 1 }
       :weak_clues => every clue in result.score.clues { not step.words.has(clue.word) }
@@ -54,16 +55,16 @@ pub fn Review.new(training: Training, message: Message) -> Review {
     }
   }
 
-  // **Vanishing products.** They're blamed exactly when one began to vanish and the floats' folder
-  // isn't the exact one, or when both vanished.
+  // **Vanishing products.** They're blamed exactly when the folder would have been another without
+  // underflow, or when both vanished.
   claim result.came_from_underflow()
     == (result.verdict.underflow is some(underflow)
-      and (underflow.both_vanished or result.floats_erred(training, message)))
+      and (underflow.both_vanished or underflow.folder_without != result.verdict.folder))
 
   // **Accidents.** No verdict that the floats got wrong goes unreported, whatever the new folder.
   claim result.was_accident()
     == (result.floats_erred(training, message)
-      or (result.verdict.underflow is some(underflow) and underflow.both_vanished)
+      or result.came_from_underflow()
       or result.reordering is not none)
 
   counts = message.words.map(word => training.counts_of(word))
@@ -91,7 +92,7 @@ spec fn Review.floats_erred(self, training: Training, message: Message) -> Bool 
 
 pub fn Review.is_changed(self) -> Bool { @verdict.folder != @score.folder() }
 
-// True if underflow put the message in the wrong folder, or left no products to choose one by.
+// True if underflow changed the message's folder, or left no products to choose one by.
 pub fn Review.came_from_underflow(self) -> Bool {
   @has_step(:underflow) or (@verdict.underflow is some(underflow) and underflow.both_vanished)
 }

@@ -25,13 +25,15 @@ test "a verdict that exact arithmetic agrees with is no accident, even if it cha
 
 test "a product that vanishes harmlessly isn't blamed" {
   review = review_of("win ".repeat(60))
-  expect review.verdict.underflow == Underflow { position: 18, both_vanished: false }
+  expect review.verdict.underflow
+    == Underflow { position: 18, both_vanished: false, folder_without: :junk }
   expect not review.came_from_underflow() and not review.was_accident()
 }
 
 test "one vanished product is blamed if it gave the wrong folder, even one that stays" {
   review = review_of("the ".repeat(144) + "soon ".repeat(4))
-  expect review.verdict.underflow == Underflow { position: 126, both_vanished: false }
+  expect review.verdict.underflow
+    == Underflow { position: 126, both_vanished: false, folder_without: :inbox }
   expect causes(review) == [:underflow, :repeats] and review.reordering is none
   expect not review.is_changed() and review.came_from_underflow() and review.was_accident()
 }

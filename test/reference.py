@@ -184,6 +184,7 @@ class Review:
         chances = list(map(model.float_chance, words))
         junk_faint, junk_vanished = model.vanishing(chances)
         good_faint, good_vanished = model.vanishing([f32(1 - chance) for chance in chances])
+        # Only the last word can lose precision and leave no product faint, by rounding one up.
         first = min(junk_faint + good_faint, default=len(words))
         underflow = f"underflow: a product began to vanish at word {first} of {len(words)}"
         between = model.unbounded_folder(words)
@@ -269,10 +270,10 @@ def borderline_mail(rng):
 def threshold_mail(rng):
     """Every message is exactly on a threshold, so the last digit of a float decides its folder. Its
     w0s, of even odds, take the products to about where they lose that digit."""
-    total = None
-    while total not in (Fraction(1, 4), 9):
+    total, threshold = None, rng.choice([Fraction(1, 4), 9, 9])
+    while total != threshold:
         counts = {f"w{number}": rng.choices(range(1, 11), k=2) for number in range(1, 5)}
-        total = prod(Fraction(*pair) for pair in counts.values())
+        total = Fraction(*map(prod, zip(*counts.values())))
     texts = [[*counts] + ["w0"] * rng.randint(115, 155) for _ in range(20)]
     return training_with({**counts, "w0": [5, 5]}), [rng.sample(text, len(text)) for text in texts]
 
