@@ -1,20 +1,13 @@
 # Notes
 
 ## Open questions about the spec
-- The spec gives no thresholds, no number of clues, no formula for tempering and no format for mail.
-  The ones that were chosen are in README.md.
-- "Known" is taken to mean that the word is in at least one training message.
-- "Repeating a message's words" is taken to cover any of them, any number of times.
-- Is trying three other word orders enough? It misses some verdicts that depend on order. With ten
-  training messages of each kind, and ant, bee and cat in 1, 1 and 4 junk ones and 2, 8 and 1 good
-  ones, the old filter calls "bee ant cat" unsure and puts "bee cat ant" in the inbox, but only the
-  second is reported. On long random mail, 300 shuffles of each message found 8 more than the 2,387
-  that were reported. More orders would take longer and miss fewer, but there are too many to try all.
-- Should the splitter know more of Unicode? The spec keeps it, so "cash💰" is an unknown word, a wide
-  space (U+3000) doesn't separate words, and "É" isn't "é". Junk can hide its words that way.
+- Should a line with only a wide space (U+3000) be refused before the first heading? It counts as
+  blank there, but the splitter takes it for a word. So when that file is joined to another, no
+  message is lost, but the one before gains that word, or has it glued to a last word with no line end.
 
 ## Rules that must always hold
-1. Reordering or repeating a message's words never changes its new score.
+1. Reordering a message's words, or repeating any of them any number of times, never changes its new
+   score.
 2. A message with no known words is always marked unsure.
 3. A score exactly on the junk threshold never sends a message to the junk folder.
 4. However long a message is, its new score is exact. Nothing is rounded, and nothing vanishes.
@@ -28,8 +21,9 @@
     unless the first ends in an indented line with no line end.
 
 ## Other rules
+- A word is known if it's in at least one training message.
 - A word is a run of letters, digits, `$` and characters beyond ASCII, apart from the signs and
-  punctuation in U+0080 to U+00BF and U+2000 to U+207F. Only A to Z are put in lower case.
+  punctuation in U+0080 to U+00BF and U+2000 to U+207F.
 - A line ends with LF, CR LF or CR. A byte order mark (U+FEFF) is dropped wherever it is, before
   headings and words are looked for, so that files can be joined.
 - A title is optional, and isn't scored. A message's label in MAIL never affects its score.

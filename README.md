@@ -42,6 +42,9 @@ and 3 if the output was lost. Both files are held in memory. Learning from 30 MB
 rescoring 15 MB takes about 3 seconds and 400 MB.
 
 ## The two filters
+Both use the old word splitter. It joins emoji and wide spaces (U+3000) to words, and only lowers A
+to Z, so "cash💰" isn't "cash", and "É" isn't "é".
+
 A word's chance p is j / (j + g), where j is the share of the junk training messages that have it,
 and g is the share of the good ones. A score is J / (J + G), where J is the product of the chances,
 and G is the product of 1 minus each. Below 0.2 is the inbox, and what's not inbox or junk is unsure.
