@@ -89,7 +89,7 @@ test "two files that are accepted keep every message when joined, or are refused
   expect joined == apart
 }
 
-// Counts the places where the ticket's pattern for a hidden heading matches, by trying each one.
+// Counts the places where README.md's pattern for a hidden heading matches, by trying each one.
 fn count_heading_shapes(line: Str) -> Int {
   spaces = ascii_set(" \t\x0c")
   var count = 0
