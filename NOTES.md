@@ -1,11 +1,11 @@
 # Notes
 
 ## Open questions about the spec
-- Should a line with only a wide space (U+3000) be refused before the first heading? It counts as
-  blank there, but the splitter takes it for a word. So when that file is joined to another, no
-  message is lost, but the one before gains that word, or has it glued to a last word with no line end.
+None.
 
 ## Rules that must always hold
+They hold under every setting, and the junk threshold is the one that `--junk-above` sets.
+
 1. Reordering a message's words, or repeating any of them any number of times, never changes its new
    score.
 2. A message with no known words is always marked unsure.
@@ -19,6 +19,9 @@
 9. An old verdict that the floats got wrong is always reported, even if the folder stays.
 10. If two files are each accepted, then joining them gives every message of both or is refused,
     unless the first ends in an indented line with no line end.
+11. No setting changes an old verdict, or whether it counts as an accident.
+12. The suggested settings, run on the same files, give exactly the counts in their row, and none of
+    the 24 that are tried costs less.
 
 ## Other rules
 - A word is known if it's in at least one training message.
@@ -29,6 +32,8 @@
 - A title is optional, and isn't scored. A message's label in MAIL never affects its score.
 - A line that begins with `===` is a heading, and has to be a valid one, unless nothing or another
   `=` follows. Indent such a line to make it text. Only blank lines may come before the first heading.
+- A line with only a wide space (U+3000) is blank before the first heading, though it's a word in a
+  message. So when its file is joined to another, the message before may gain that word.
 - The white space that a heading allows, hidden or not, is spaces, tabs and form feeds. A line with a
   hidden heading is refused for that, even if it's also a bad heading or comes before the first one.
 - Training mail needs at least one message of each label. The mail to rescore may be empty.
@@ -38,7 +43,10 @@
   word also counts if it moves the message by rounding a product up to the smallest full float.
 - A message whose folder stays the same is only explained if its old verdict came from underflow,
   rounding or word order.
-- Scores are shown to four places, with `<` or `>` where rounding would suggest 0, 1 or a threshold.
+- Scores are shown to four places, with `<` or `>` where rounding would suggest 0, 1, 0.2, 0.9 or
+  the chosen junk threshold.
 - Clues that are equally strong and point the same way go in the order of their bytes, which also
-  decides which of them are among the 15.
+  decides which of them are among those that are used.
 - A list of words or clues shows the five that matter most, and says how many more there are.
+- A setting that's given its default value gets no Settings line, but is still refused with `--suggest`.
+- If an option is given twice, its last value is used.
