@@ -2,14 +2,24 @@
 // each repair that moves the message is a step.
 import ./clue { tempered_odds }
 import ./mail { Folder }
+import ./odds
 import ./old_filter { Verdict }
 import ./repairs { Scoring, clues_have_the_product, movers_are_blamed, tally_has_the_product }
 import ./score { Score }
 import ./training { Training }
 import ./weighing { Term, movers, old_odds, old_ratio, old_rule, old_rule_folder, product_of }
 
-// The faults of the old filter, in the order that they're repaired.
-pub type Cause = underflow | rounding | unknown_words | repeats | rare_words | weak_clues | tie
+// The faults of the old filter, in the order that they're repaired. No message has both of the last
+// two.
+pub type Cause =
+  | underflow
+  | rounding
+  | unknown_words
+  | repeats
+  | rare_words
+  | weak_clues
+  | tie
+  | threshold
 
 // `words` are those that moved the message, most influential first. Arithmetic faults have none.
 pub data Step { cause: Cause, from: Folder, to: Folder, words: List<Text> = [] }
@@ -65,12 +75,20 @@ pub fn explain(training: Training, words: [Text], verdict: Verdict, scored: Scor
   // **True causes.** There's a step for each repair that moves the message, and for no other.
   claim scoring.is_explained_by(result, Cause.all.size)
 
-  // **Ties.** A tie is only blamed on a score of exactly 0.9, which it takes out of junk.
+  // **Ties.** A tie is only blamed on a score exactly on the threshold, which it takes out of junk.
   claim every step in result {
     if step.cause == :tie {
-      scored.odds.junk.value() == 9 * scored.odds.good.value()
-        and step.from == :junk
-        and step.to == :unsure
+      scored.excess() == 0 and step.from == :junk and step.to == :unsure
+    }
+  }
+
+  // **Thresholds.** A lower one is only blamed for junking a message, a higher one for sparing it,
+  // and 0.9 for nothing.
+  claim every step in result {
+    if step.cause == :threshold {
+      chosen = scored.settings.junk_above.ten_thousandths
+      (chosen < 9000 and scored.excess() > 0 and step.from == :unsure and step.to == :junk)
+        or (chosen > 9000 and scored.excess() < 0 and step.from == :junk and step.to == :unsure)
     }
   }
 
@@ -106,9 +124,10 @@ pub fn explain(training: Training, words: [Text], verdict: Verdict, scored: Scor
   proof tally_has_the_product(scoring, :strongest, strongest, words)
   trail.reweigh(:weak_clues, tempered, strongest)
 
-  // The weights are now the new filter's, so the only difference left is where a tie goes.
+  // The weights are now the new filter's, so the only difference left is where junk begins.
   proof clues_have_the_product(scored.clues, strongest)
-  trail.move(:tie, scored.folder())
+  if scored.odds.equals(odds.on(scored.settings.junk_above)) { trail.move(:tie, scored.folder()) }
+  trail.move(:threshold, scored.folder())
   trail.steps
 }
 

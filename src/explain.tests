@@ -1,12 +1,12 @@
-import ./fixtures { training_with, words_of }
-import ./odds
+import ./fixtures { threshold, training_with, words_of }
 import ./old_filter { OldFilter }
+import ./settings { Settings, defaults }
 
-fn steps_for(rows: [(Text, Int, Int)], text: Str) -> List<Step> {
+fn steps_for(rows: [(Text, Int, Int)], text: Str, settings: Settings = defaults) -> List<Step> {
   training = training_with(10, 10, rows)
   words = words_of(text)
   verdict = OldFilter.score(words.map(word => training.counts_of(word)), training.totals)
-  explain(training, words, verdict, score.score(training, words))
+  explain(training, words, verdict, score.score(training, words, settings))
 }
 
 test "a message that no repair moves has no steps" {
@@ -77,6 +77,22 @@ test "a tie" {
   expect steps_for([("prize", 4, 0)], "prize") == [Step { cause: :tie, from: :junk, to: :unsure }]
 }
 
+test "a tie is a score on the chosen threshold, and only a step if the old one junked it" {
+  higher = Settings { junk_above: threshold(9500) }
+  expect steps_for([("cash", 9, 0)], "cash", higher)
+    == [Step { cause: :tie, from: :junk, to: :unsure }]
+  expect steps_for([("free", 3, 1)], "free", Settings { junk_above: threshold(7000) }).is_empty()
+}
+
+test "another threshold is the last step, and earlier ones are judged by 0.9" {
+  expect steps_for([("prize", 4, 0)], "prize", Settings { junk_above: threshold(9500) })
+    == [Step { cause: :threshold, from: :junk, to: :unsure }]
+  expect steps_for([("zurich", 1, 0)], "zurich", Settings { junk_above: threshold(7000) }) == [
+    Step { cause: :rare_words, from: :junk, to: :unsure, words: ["zurich"] },
+    Step { cause: :threshold, from: :unsure, to: :junk },
+  ]
+}
+
 type Seen = Int where 0 <= it <= 10
 
 table Repeats | times: Size {
@@ -85,20 +101,23 @@ table Repeats | times: Size {
   often       | 60
 }
 
-test "each step names what it blames" (entries: List<(Seen, Seen, Repeats)>) {
+test "each step names what it blames" (entries: List<(Seen, Seen, Repeats)>, chosen: Settings) {
+  settings = each(defaults, chosen)
   rows = List.filled_by(entries.size, at => ("w{at}", Int(entries[at].0), Int(entries[at].1)))
   text = List.filled_by(entries.size, at => "w{at} ".repeat(entries[at].2.times)).join("")
   training = training_with(10, 10, rows)
-  scored = score.score(training, words_of(text))
-  for step in steps_for(rows, text) {
-    expect step.words.is_empty() == (step.cause is :underflow | :rounding | :tie)
+  scored = score.score(training, words_of(text), settings)
+  on_threshold = scored.odds.equals(odds.on(settings.junk_above))
+  for step in steps_for(rows, text, settings) {
+    expect step.words.is_empty() == (step.cause is :underflow | :rounding | :tie | :threshold)
     expect match step.cause {
       :underflow | :rounding => true
       :unknown_words => step.words.all(word => not training.knows(word))
       :repeats => step.words.all(word => text.count("{word} ") > 1)
       :rare_words => step.words.all(word => training.knows(word))
       :weak_clues => step.words.all(word => scored.clues.all(clue => clue.word != word))
-      :tie => scored.odds.equals(odds.junk_threshold()) and step.from == :junk
+      :tie => on_threshold and step.from == :junk
+      :threshold => not on_threshold and settings.junk_above != defaults.junk_above
     }
   }
 }

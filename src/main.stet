@@ -1,4 +1,4 @@
-// rescore TRAINING MAIL
+// rescore [OPTIONS] TRAINING MAIL
 //
 // Trains the old filter and the new one on the same labeled mail, and compares them on other mail.
 import cli
@@ -8,15 +8,44 @@ import ./mail { Message }
 import ./mail_file
 import ./report
 import ./review { Review }
+import ./settings { Settings, Threshold, defaults }
 import ./training { Training }
 
 // Rescores labeled mail, and explains where the old filter and the new one disagree.
 data Options {
+  choices: Choices,
   training: cli.File,  // labeled mail to learn from
   mail: cli.File,      // labeled mail to rescore
 }
 
 Options is cli.Cli { training as "TRAINING", mail as "MAIL" }
+
+// A value is kept in a list so that cli checks each use of its option, and not just the last.
+data Choices {
+  junk_above: List<Threshold>,  // junk a score above X, from 0.5 to 0.9999 (default 0.9)
+}
+
+Choices is cli.Cli { junk_above as "--junk-above X" }
+
+fn Choices.settings(self) -> Settings {
+  Settings { junk_above: @junk_above.last() else defaults.junk_above }
+}
+
+data OptionsWithAnyFiles { choices: Choices, files: List<Text> }
+
+OptionsWithAnyFiles is cli.Cli { files as "FILE" }
+
+fn read_options() -> Options {
+  cli.read<Options>("rescore") catch e {
+    // An option whose value was forgotten takes a file's name in its place. cli counts the files
+    // before it checks the values, so it would blame the file and not the option.
+    if e.reason == :too_few {
+      _ = cli.parse<OptionsWithAnyFiles>("rescore", Env.args().map(word => word[..]))
+    }
+
+    fail e
+  }
+}
 
 data Failure { exit_code: u8, message: Text }
 
@@ -39,14 +68,15 @@ fn train(file: cli.File) -> Training {
 
 fn run(options: Options) {
   training = train(options.training)
-  reviews = read_mail(options.mail).map(message => Review(training, message))
-  io.with_stdout(add => add(report.report(reviews))) catch e {
+  settings = options.choices.settings()
+  reviews = read_mail(options.mail).map(message => Review(training, message, settings))
+  io.with_stdout(add => add(report.report(reviews, settings))) catch e {
     fail Failure { exit_code: 3, message: "the output is incomplete: {e}" }
   }
 }
 
 fn main() -> u8 {
-  options = cli.read<Options>("rescore") catch e { return cli.report(e) }
+  options = read_options() catch e { return cli.report(e) }
   run(options) catch failure {
     return io.report(failure.exit_code, "rescore: {system.unquoted_line(failure.message)}")
   }

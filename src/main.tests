@@ -315,3 +315,120 @@ test "a reader that goes away ends the tool with 141" with scenarios {
     expect process.wait_for_exit(1m) == 141
   })
 }
+
+test "a higher threshold has its own ties, steps and marks" with scenarios {
+  expected = """
+    Settings: --clues 15 --junk-above 0.9500
+
+    #  label  old   new     new score  title
+    1  junk   junk  unsure     0.9500  On it
+    2  junk   junk  unsure     0.9000  On the old one
+    3  junk   junk  unsure     0.9375  Between
+    4  junk   junk  junk      >0.9500  Just above
+
+    == Changed folders ==
+
+    #1 On it (junk): junk -> unsure
+      junk -> unsure  a score exactly on the junk threshold is no longer junk
+      new clues       cash 0.9500
+
+    #2 On the old one (junk): junk -> unsure
+      junk -> unsure  the junk threshold is now 0.9500
+      new clues       prize 0.9000
+
+    #3 Between (junk): junk -> unsure
+      junk -> unsure  the junk threshold is now 0.9500
+      new clues       free 0.8333, win 0.7500
+
+                           inbox  unsure  junk
+    good mail, old filter      0       0     0
+    good mail, new filter      0       0     0
+    junk mail, old filter      0       0     4
+    junk mail, new filter      0       3     1
+
+    Changed folder: 3 of 4
+    Old verdict came from vanishing products: 0
+    Old verdict depended on word order: 0
+
+    """
+  mail = "=== junk: On it\ncash\n=== junk: On the old one\nprize\n=== junk: Between\nfree win\n"
+    + "=== junk: Just above\nant bee cat dog\n"
+  with_tool(mail, () => {
+    write_file("training", training_file(10, 10, [
+      ("cash", 9, 0),
+      ("prize", 4, 0),
+      ("free", 2, 0),
+      ("win", 1, 0),
+      ("ant", 4, 1),
+      ("bee", 4, 6),
+      ("cat", 8, 1),
+      ("dog", 10, 6),
+    ]))
+    expect run_command("--junk-above 0.95 training mail") == CommandResult { stdout: expected }
+  })
+}
+
+fn leaning_lessons() -> Text {
+  training_file(10, 10, [("free", 3, 1), ("the", 10, 10), ("prize", 4, 0)])
+}
+
+test "the lowest threshold junks what leans that way, but not what's even or unknown"
+    with scenarios {
+  expected = """
+    Settings: --clues 15 --junk-above 0.5000
+
+    #  label  old     new     new score  title
+    1  junk   unsure  junk       0.7000  Leaning
+    2  good   unsure  unsure     0.5000  Even
+    3  good   unsure  unsure     0.5000  Strange
+    4  junk   junk    junk       0.9000  Point nine
+
+    == Changed folders ==
+
+    #1 Leaning (junk): unsure -> junk
+      unsure -> junk  the junk threshold is now 0.5000
+      new clues       free 0.7000
+
+                           inbox  unsure  junk
+    good mail, old filter      0       2     0
+    good mail, new filter      0       2     0
+    junk mail, old filter      0       1     1
+    junk mail, new filter      0       0     2
+
+    Changed folder: 1 of 4
+    Old verdict came from vanishing products: 0
+    Old verdict depended on word order: 0
+
+    """
+  mail = "=== junk: Leaning\nfree\n=== good: Even\nthe\n=== good: Strange\nzebra\n"
+    + "=== junk: Point nine\nprize\n"
+  with_tool(mail, () => {
+    write_file("training", leaning_lessons())
+    expect run_command("--junk-above 0.5 training mail") == CommandResult { stdout: expected }
+  })
+}
+
+test "settings that are the defaults leave the report as it was" with scenarios {
+  options = each("--junk-above 0.9", "--junk-above 0.9000")
+  with_tool("", () => {
+    write_file("training", sample_training)
+    write_file("mail", sample_mail)
+    expect run_command("{options} training mail")
+      == CommandResult { stdout: sample_report.utf8_lossy() }
+  })
+}
+
+test "a bad or missing value is refused, by its option's name" with scenarios {
+  (option, value) = ("--junk-above", each("0.4999", "1", ".9", "0.90000", "-0.9", "x", ""))
+  with_tool("", () => {
+    for command in [
+      "{option} {value} training mail",
+      "{option}={value} training mail",
+      "training mail {option}",
+      "{option}={value} {option} 0.9 training mail",
+    ] {
+      result = run_command(command)
+      expect result.exit_code == 2 and result.stdout == "" and result.stderr.contains(option)
+    }
+  })
+}

@@ -1,6 +1,7 @@
 // Exact odds that a message is junk, and the folder that they earn.
 import big
 import ./mail { Folder }
+import ./settings { Threshold }
 
 type Positive = big.Integer where it.sign() > 0
 
@@ -17,8 +18,13 @@ pub fn Odds.new(junk: Int, good: Int) -> Odds {
 
 pub fn even() -> Odds { Odds(1, 1) }
 
-// A score of 0.9.
-pub fn junk_threshold() -> Odds { Odds(9, 1) }
+// The odds of a score that's exactly on the threshold.
+pub fn on(threshold: Threshold) -> Odds {
+  Odds(threshold.ten_thousandths, 10_000 - threshold.ten_thousandths)
+}
+
+// A score of 0.9, which no setting changes.
+pub fn old_junk_threshold() -> Odds { Odds(9, 1) }
 
 // A score of 0.2.
 pub fn inbox_threshold() -> Odds { Odds(1, 4) }
@@ -39,17 +45,17 @@ pub fn Odds.is_above(self, other: Odds) -> Bool {
 
 pub fn Odds.equals(self, other: Odds) -> Bool { not @is_above(other) and not other.is_above(self) }
 
-pub fn Odds.folder(self) -> Folder {
+pub fn Odds.folder(self, junk_above: Threshold) -> Folder {
   spec total = @junk.value() + @good.value()
 
-  // **Thresholds.** Junk takes a score above 0.9, and the inbox takes one below 0.2.
-  claim (result == :junk) == (10 * @junk.value() > 9 * total)
+  // **Thresholds.** Junk takes a score above its own, and the inbox takes one below 0.2.
+  claim (result == :junk) == (10_000 * @junk.value() > junk_above.ten_thousandths * total)
   claim (result == :inbox) == (10 * @junk.value() < 2 * total)
 
   // **Ties.** A score exactly on the junk threshold is unsure.
-  claim if @equals(junk_threshold()) { result == :unsure }
+  claim if @equals(on(junk_above)) { result == :unsure }
 
-  if @is_above(junk_threshold()) {
+  if @is_above(on(junk_above)) {
     :junk
   } else if inbox_threshold().is_above(self) {
     :inbox
@@ -66,6 +72,11 @@ pub spec fn Odds.ratio(self) -> Ratio { Ratio { junk: @junk.value(), good: @good
 pub spec fn no_evidence() -> Ratio { Ratio { junk: 1, good: 1 } }
 
 pub spec fn Ratio.is_positive(self) -> Bool { @junk > 0 and @good > 0 }
+
+// How far the score is above the threshold, in units that only keep its sign.
+pub spec fn Ratio.excess_over(self, threshold: Threshold) -> Int {
+  10_000 * @junk - threshold.ten_thousandths * (@junk + @good)
+}
 
 pub spec fn Ratio.is_above(self, other: Ratio) -> Bool { @junk * other.good > other.junk * @good }
 

@@ -50,6 +50,11 @@ pub spec fn Scoring.product(self, stage: Stage, words: [Text]) -> Ratio {
 
 pub spec fn Scoring.folder_at(self, stage: Stage) -> Folder { old_rule(@product(stage, @words)) }
 
+// Only a score that's exactly on the new threshold is a tie, and any other stays where it was.
+pub spec fn Scoring.folder_after_tie(self) -> Folder {
+  if @score.excess() == 0 { :unsure } else { @folder_at(:strongest) }
+}
+
 // The message's folder just before the fault is repaired, and just after.
 pub spec fn Scoring.folders_around(self, cause: Cause) -> (Folder, Folder) {
   match cause {
@@ -59,7 +64,8 @@ pub spec fn Scoring.folders_around(self, cause: Cause) -> (Folder, Folder) {
     :repeats => (@folder_at(:known_only), @folder_at(:once_each))
     :rare_words => (@folder_at(:once_each), @folder_at(:tempered))
     :weak_clues => (@folder_at(:tempered), @folder_at(:strongest))
-    :tie => (@folder_at(:strongest), @score.folder())
+    :tie => (@folder_at(:strongest), @folder_after_tie())
+    :threshold => (@folder_after_tie(), @score.folder())
   }
 }
 
@@ -75,7 +81,7 @@ pub spec fn Scoring.blames(self, cause: Cause, word: Text, is_upward: Bool) -> B
   old_odds = @odds_of(:exact, word)
   new_odds = @odds_of(:tempered, word)
   @words.has(word) and match cause {
-    :underflow | :rounding | :tie => false
+    :underflow | :rounding | :tie | :threshold => false
     :unknown_words => not is_known and is_upward
     :repeats =>
       is_known and @words.count_of(word) > 1 and old_odds.shifts_to(no_evidence(), is_upward)
@@ -99,7 +105,7 @@ pub spec fn Scoring.bears_out(self, step: Step) -> Bool {
   @is_moved_by(step.cause)
     and (step.from, step.to) == @folders_around(step.cause)
     and @blames_just(step.cause, step.words, Int(step.to) > Int(step.from))
-    and (step.words.size == 0) == (step.cause is :underflow | :rounding | :tie)
+    and (step.words.size == 0) == (step.cause is :underflow | :rounding | :tie | :threshold)
 }
 
 // True if there's a true step for each of the first `repaired` faults that moves the message, in

@@ -5,11 +5,13 @@ import ./explain { Step }
 import ./mail { Folder, Label }
 import ./odds { Odds }
 import ./review { Review }
+import ./settings { Settings, Threshold, defaults }
 
 const max_words_shown = 5
 
-pub fn report(reviews: [Review]) -> Text {
-  var text = listing(reviews)
+pub fn report(reviews: [Review], settings: Settings) -> Text {
+  var text = if settings == defaults { "" } else { "Settings: {settings.as_options()}\n\n" }
+  text += listing(reviews)
   text += section("Changed folders", reviews, review => review.is_changed())
   text += section("Same folder, but the old verdict was an accident", reviews, review => {
     not review.is_changed() and review.was_accident()
@@ -26,7 +28,7 @@ fn listing(reviews: [Review]) -> Text {
       review.label.name,
       review.verdict.folder.name,
       review.score.folder().name,
-      score_text(review.score.odds),
+      score_text(review.score.odds, review.score.settings.junk_above),
       review.title,
     ])
   }
@@ -58,7 +60,8 @@ fn details(number: Int, review: Review) -> Text {
     rows.push(["word order", "the old filter says {found.folder} with {found.order.description}"])
   }
 
-  clues = review.score.clues.map(clue => "{clue.word} {score_text(clue.odds)}")
+  junk_above = review.score.settings.junk_above
+  clues = review.score.clues.map(clue => "{clue.word} {score_text(clue.odds, junk_above)}")
   rows.push(["new clues", if clues.is_empty() { "none" } else { first_few(clues) }])
 
   title = printf.replace_control_chars(review.title)
@@ -76,6 +79,7 @@ fn reason(review: Review, step: Step) -> Text {
     :rare_words => "rare words are tempered: {words}"
     :weak_clues => "weaker clues are left out: {words}"
     :tie => "a score exactly on the junk threshold is no longer junk"
+    :threshold => "the junk threshold is now {review.score.settings.junk_above}"
   }
 }
 
@@ -94,7 +98,7 @@ fn first_few(items: [Text]) -> Text {
 
 // Rounds a score to four places, but never so that it seems to be certain, or on a threshold, when
 // it isn't.
-fn score_text(score: Odds) -> Text {
+fn score_text(score: Odds, junk_above: Threshold) -> Text {
   rounded = score.junk.mul_int(10_000).div_rounded(score.junk.add(score.good), :half_even)
   units = rounded?.to_int() else panic("a score is between 0 and 1")
   if units == 0 { return "<0.0001" }
@@ -102,7 +106,9 @@ fn score_text(score: Odds) -> Text {
 
   digits = "0.{units.zero_pad(4)}"
   shown = Odds(units, 10_000 - units)
-  is_threshold = shown.equals(odds.junk_threshold()) or shown.equals(odds.inbox_threshold())
+  is_threshold = units == junk_above.ten_thousandths
+    or shown.equals(odds.old_junk_threshold())
+    or shown.equals(odds.inbox_threshold())
   if not is_threshold or score.equals(shown) { return digits }
   if score.is_above(shown) { ">{digits}" } else { "<{digits}" }
 }

@@ -1,15 +1,31 @@
-expect score_text(Odds(1, 1)) == "0.5000"
-expect score_text(Odds(1, 21)) == "0.0455"
+import ./fixtures { threshold }
+
+fn shown(score: Odds, junk_above: Int = 9000) -> Text { score_text(score, threshold(junk_above)) }
+
+expect shown(Odds(1, 1)) == "0.5000"
+expect shown(Odds(1, 21)) == "0.0455"
 
 test "a score never looks certain" {
-  expect score_text(Odds(1_000_000, 1)) == ">0.9999"
-  expect score_text(Odds(1, 1_000_000)) == "<0.0001"
+  expect shown(Odds(1_000_000, 1)) == ">0.9999"
+  expect shown(Odds(1, 1_000_000)) == "<0.0001"
 }
 
 test "a score only looks to be on a threshold if it is" {
-  expect score_text(Odds(18, 2)) == "0.9000"
-  expect score_text(Odds(900_001, 100_000)) == ">0.9000"
-  expect score_text(Odds(899_999, 100_000)) == "<0.9000"
-  expect score_text(Odds(1, 4)) == "0.2000"
-  expect score_text(Odds(100_000, 400_001)) == "<0.2000"
+  expect shown(Odds(18, 2)) == "0.9000"
+  expect shown(Odds(900_001, 100_000)) == ">0.9000"
+  expect shown(Odds(899_999, 100_000)) == "<0.9000"
+  expect shown(Odds(1, 4)) == "0.2000"
+  expect shown(Odds(100_000, 400_001)) == "<0.2000"
+}
+
+test "nor does it look to be on the chosen threshold, and 0.9 keeps its marks" {
+  expect shown(Odds(19, 1), 9500) == "0.9500"
+  expect shown(Odds(950_001, 50_000), 9500) == ">0.9500"
+  expect shown(Odds(949_999, 50_000), 9500) == "<0.9500"
+  expect shown(Odds(900_001, 100_000), 9500) == ">0.9000"
+  expect shown(Odds(950_001, 50_000)) == "0.9500"
+  expect shown(Odds(99_999, 100_000), 5000) == "<0.5000"
+  expect shown(Odds(9998, 1), 9999) == "<0.9999"
+  expect shown(Odds(9999, 1), 9999) == "0.9999"
+  expect shown(Odds(10_000, 1), 9999) == ">0.9999"
 }

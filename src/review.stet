@@ -4,6 +4,7 @@ import ./mail { Folder, Label, Message }
 import ./old_filter { OldFilter, Verdict }
 import ./repairs { Scoring }
 import ./score { Score }
+import ./settings { Settings }
 import ./training { Training }
 import ./word_order { Order, Reordering, find_reordering, was_filed_in }
 
@@ -19,9 +20,9 @@ pub type Review {
   // **Explained.** The steps lead from the old folder to the new one, so a change always has one.
   claim leads(@steps, @verdict.folder, @score.folder())
 
-pub fn Review.new(training: Training, message: Message) -> Review {
+pub fn Review.new(training: Training, message: Message, settings: Settings) -> Review {
   spec evidence = message.words.map(word => training.counts_of(word))
-  claim result.score == score.score(training, message.words)
+  claim result.score == score.score(training, message.words, settings)
   claim result.label == message.label and result.title == message.title
   claim result.word_count == message.words.size
 
@@ -50,7 +51,8 @@ pub fn Review.new(training: Training, message: Message) -> Review {
       :unknown_words => every word in step.words { not training.knows(word) }
       :repeats => every word in step.words { message.words.count_of(word) > 1 }
       :weak_clues => every clue in result.score.clues { not step.words.has(clue.word) }
-      :tie => result.score.odds.junk.value() == 9 * result.score.odds.good.value()
+      :tie => result.score.odds.ratio().excess_over(settings.junk_above) == 0
+      :threshold => settings.junk_above.ten_thousandths != 9000
       :rounding | :rare_words => true
     }
   }
@@ -69,7 +71,7 @@ pub fn Review.new(training: Training, message: Message) -> Review {
 
   counts = message.words.map(word => training.counts_of(word))
   verdict = OldFilter.score(counts, training.totals)
-  scored = score.score(training, message.words)
+  scored = score.score(training, message.words, settings)
   Review {
     label: message.label,
     title: message.title,

@@ -1,6 +1,7 @@
 import ./explain { Cause }
 import ./fixtures { message, training_with }
 import ./old_filter { Underflow }
+import ./settings { defaults }
 
 fn review_of(text: Str) -> Review {
   rows: List<(Text, Int, Int)> = [
@@ -11,7 +12,7 @@ fn review_of(text: Str) -> Review {
     ("soon", 4, 6),
     ("tea", 2, 8),
   ]
-  Review(training_with(10, 10, rows), message(:good, text))
+  Review(training_with(10, 10, rows), message(:good, text), defaults)
 }
 
 fn causes(review: Review) -> List<Cause> { review.steps.map(step => step.cause) }

@@ -2,21 +2,27 @@
 import ./clue { Clue, ranks_are_ordered, tempered_odds }
 import ./mail { Folder, Message }
 import ./odds { Odds }
+import ./settings { Settings }
 import ./training { Training }
 
 pub const max_clues = 15
 
 // The clues are in order of rank, and `odds` is their product.
-pub data Score { clues: List<Clue>, odds: Odds }
+pub data Score { settings: Settings, clues: List<Clue>, odds: Odds }
 
 pub fn Score.folder(self) -> Folder {
-  // **The threshold.** Junk takes odds of more than 9 to 1, so a score of exactly 0.9 isn't junk.
-  claim (result == :junk) == (@odds.junk.value() > 9 * @odds.good.value())
+  // **The threshold.** Junk takes a score above it, so one that's exactly on it isn't junk.
+  claim (result == :junk) == (@excess() > 0)
 
-  @odds.folder()
+  @odds.folder(@settings.junk_above)
 }
 
-pub fn score(training: Training, words: [Text]) -> Score {
+// This is positive above the junk threshold, and 0 exactly on it.
+pub spec fn Score.excess(self) -> Int { @odds.ratio().excess_over(@settings.junk_above) }
+
+pub fn score(training: Training, words: [Text], settings: Settings) -> Score {
+  claim result.settings == settings
+
   // **No known words.** Such a message is always unsure.
   claim if every word in words { not training.knows(word) } { result.folder() == :unsure }
 
@@ -41,7 +47,7 @@ pub fn score(training: Training, words: [Text]) -> Score {
     any word in words { is_commoner_in_junk(training, word) }
   }
 
-  scored = score_distinct(training, distinct(words))
+  scored = score_distinct(training, distinct(words), settings)
   prove if scored.clues.size > 0 { is_clue_from(training, words, scored.clues[0]) }
   prove every clue in scored.clues {
     if clue.points_to_junk() { is_commoner_in_junk(training, clue.word) }
@@ -51,29 +57,38 @@ pub fn score(training: Training, words: [Text]) -> Score {
 }
 
 // **Order and repeats.** Two messages that are made of the same words get the same score.
-pub proof fn order_and_repeats_are_ignored(training: Training, first: [Text], second: [Text]) {
+pub proof fn order_and_repeats_are_ignored(
+  training: Training,
+  first: [Text],
+  second: [Text],
+  settings: Settings,
+) {
   require every word in first { second.has(word) }
   require every word in second { first.has(word) }
 
-  claim score(training, first) == score(training, second)
+  claim score(training, first, settings) == score(training, second, settings)
 
   same_members_sorted(distinct(first), distinct(second), (a, b) => a < b)
 }
 
 // **From the training mail.** These leave out the counts, so a slip in counting can't satisfy them.
-pub proof fn folders_rest_on_the_training_mail(lessons: [Message], words: [Text]) {
+pub proof fn folders_rest_on_the_training_mail(
+  lessons: [Message],
+  words: [Text],
+  settings: Settings,
+) {
   // A message that shares no word with the training mail is unsure.
   claim if Training(lessons) returns training {
     if every lesson in lessons {
       every word in words { not lesson.words.has(word) }
     } {
-      score(training, words).folder() == :unsure
+      score(training, words, settings).folder() == :unsure
     }
   }
 
   // A message is never junk unless it shares a word with a junk message.
   claim if Training(lessons) returns training {
-    if score(training, words).folder() == :junk {
+    if score(training, words, settings).folder() == :junk {
       any word in words {
         any lesson in lessons { lesson.label == :junk and lesson.words.has(word) }
       }
@@ -136,9 +151,9 @@ fn distinct(words: [Text]) -> List<Text> {
   sorted
 }
 
-fn score_distinct(training: Training, words: [Text]) -> Score {
+fn score_distinct(training: Training, words: [Text], settings: Settings) -> Score {
   proved require words.strictly_sorted((a, b) => a < b)
-  claim is_product(result.odds, result.clues)
+  claim result.settings == settings and is_product(result.odds, result.clues)
   claim result.clues.size <= 15 and has_distinct_words(result.clues)
   claim every word in words {
     if training.knows(word) {
@@ -152,7 +167,7 @@ fn score_distinct(training: Training, words: [Text]) -> Score {
   }
 
   clues = strongest(known_clues(training, words))
-  Score { odds: combined(clues), clues }
+  Score { settings, odds: combined(clues), clues }
 }
 
 fn known_clues(training: Training, words: [Text]) -> List<Clue> {

@@ -1,5 +1,6 @@
 import random
 import ./fixtures { training_with, words_of }
+import ./settings { defaults }
 
 fn small_training() -> Training {
   training_with(10, 10, [
@@ -11,7 +12,7 @@ fn small_training() -> Training {
   ])
 }
 
-fn score_of(text: Str) -> Score { score(small_training(), words_of(text)) }
+fn score_of(text: Str) -> Score { score(small_training(), words_of(text), defaults) }
 
 test "the clues' odds are multiplied" {
   scored = score_of("the cash prize for lunch")
@@ -39,7 +40,7 @@ test "when clues tie for the last place, good mail keeps it" {
   var rows = List<(Text, Int, Int)>()
   for number in 0..10 { rows += [("ad{number}", 1, 0), ("note{number}", 0, 1)] }
 
-  scored = score(training_with(1, 1, rows), rows.map(row => row.0))
+  scored = score(training_with(1, 1, rows), rows.map(row => row.0), defaults)
   expect scored.clues.count(clue => clue.points_to_junk()) == 5
   expect scored.odds.equals(Odds(1, 243))
 }
@@ -73,11 +74,11 @@ test "it matches a plain model, whatever the order and repeats" (seed: u64) {
     List.filled_by(counts.size, at => (words[at], counts[at].0, counts[at].1)),
   )
 
-  scored = score(training, words)
+  scored = score(training, words, defaults)
   ratio = scored.odds.junk.divide_to_float(scored.odds.good) else panic("15 clues fit in a float")
   expect (ratio.ln() - model_log_odds(junk_total, good_total, counts)).abs() < 1e-9
 
   var jumbled = words.flat_map(word => List.filled(1 + rng.below(3), word))
   rng.shuffle(edit jumbled)
-  expect score(training, jumbled) == scored
+  expect score(training, jumbled, defaults) == scored
 }

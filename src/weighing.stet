@@ -48,7 +48,8 @@ pub fn old_rule_folder(terms: [Term]) -> Folder {
   claim result == old_rule(product_of(terms))
 
   total = product(terms)
-  if total.equals(odds.junk_threshold()) { :junk } else { total.folder() }
+  if not odds.old_junk_threshold().is_above(total) { return :junk }
+  if odds.inbox_threshold().is_above(total) { :inbox } else { :unsure }
 }
 
 // Multiplying halves keeps the two factors about the same size, which is much quicker for a long

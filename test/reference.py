@@ -6,7 +6,7 @@ import random
 import re
 import struct
 import subprocess
-from collections import Counter
+from collections import Counter, namedtuple
 from fractions import Fraction
 from itertools import zip_longest
 from math import frexp, prod
@@ -23,6 +23,21 @@ REPAIRS = [
 ]
 ROUNDING = "rounding: the floats landed on the wrong side of a threshold"
 TIE = "a score exactly on the junk threshold is no longer junk"
+
+
+class Settings(namedtuple("Settings", "junk_above", defaults=["0.9"])):
+    @property
+    def threshold(self):
+        return Fraction(self.junk_above)
+
+    def __str__(self):
+        return f"--clues 15 --junk-above {self.junk_above:0<6}"
+
+    def options(self):
+        return ["--junk-above", self.junk_above]
+
+
+DEFAULTS = Settings()
 
 
 def f32(number):
@@ -58,11 +73,15 @@ def old_folder(score, junk=Fraction(9, 10), inbox=Fraction(1, 5)):
     return "junk" if score >= junk else "inbox" if score < inbox else "unsure"
 
 
-def score_text(score):
+def new_folder(score, threshold):
+    return "junk" if score > threshold else "inbox" if score < Fraction(1, 5) else "unsure"
+
+
+def score_text(score, threshold):
     rounded = round(score, 4)
     if rounded in (0, 1):
         return "<0.0001" if rounded == 0 else ">0.9999"
-    misleads = rounded != score and rounded in (Fraction(1, 5), Fraction(9, 10))
+    misleads = rounded != score and rounded in (Fraction(1, 5), Fraction(9, 10), threshold)
     return ("" if not misleads else "<" if score < rounded else ">") + f"{float(rounded):.4f}"
 
 
@@ -79,7 +98,8 @@ def movers(before, after, is_upward, shown):
 
 
 class Model:
-    def __init__(self, training):
+    def __init__(self, training, settings):
+        self.settings = settings
         self.totals = Counter(label for label, _ in training)
         self.seen = Counter((label, word) for label, words in training for word in set(words))
 
@@ -157,7 +177,8 @@ class Review:
         weights = model.weights(words)
         folders = [old_folder(combine(each)) for each in weights]
         self.label, self.score, self.old = label, combine(weights[-1]), model.float_folder(words)
-        self.new = "unsure" if self.score == Fraction(9, 10) else folders[-1]
+        threshold = model.settings.threshold
+        self.new, self.shown = new_folder(self.score, threshold), score_text(self.score, threshold)
         self.rows, self.faults = [], set()
 
         self.explain_floats(model, words, folders[0])
@@ -168,8 +189,11 @@ class Review:
                 is_upward = FOLDERS.index(after) > FOLDERS.index(before)
                 named = movers(weights[at], weights[at + 1], is_upward, shown)
                 self.add(repair, f"{before} -> {after} {repair}: {first_few(named)}")
-        if self.new != folders[-1]:
+        if self.new != folders[-1] and self.score == threshold:
             self.add("tie", f"junk -> unsure {TIE}")
+        elif self.new != folders[-1]:
+            reason = f"the junk threshold is now {float(threshold):.4f}"
+            self.add(f"threshold to {self.new}", f"{folders[-1]} -> {self.new} {reason}")
 
         for how in ORDERS:
             folder = model.float_folder(model.reorder(words, how))
@@ -177,7 +201,7 @@ class Review:
                 self.add("order", f"word order the old filter says {folder} with its {how}")
                 break
 
-        clues = [f"{word} {score_text(model.tempered(word))}" for word in model.clues(words)]
+        clues = [f"{word} {score_text(model.tempered(word), threshold)}" for word in model.clues(words)]
         self.rows.append(f"new clues {first_few(clues) or 'none'}")
 
     def explain_floats(self, model, words, exact):
@@ -207,11 +231,12 @@ VANISHED = {"luck", "both vanished", "one vanished"}
 ACCIDENTS = VANISHED | {"rounding", "order"}
 
 
-def expected_report(reviews):
+def expected_report(reviews, settings):
     """Returns the report's lines, with no blank ones and no padding."""
     numbered = list(enumerate(reviews, 1))
-    lines = ["# label old new new score title"]
-    lines += [f"{n} {r.label} {r.old} {r.new} {score_text(r.score)} t{n}" for n, r in numbered]
+    lines = [f"Settings: {settings}"] if str(settings) != str(DEFAULTS) else []
+    lines += ["# label old new new score title"]
+    lines += [f"{n} {r.label} {r.old} {r.new} {r.shown} t{n}" for n, r in numbered]
 
     changed = [(n, r) for n, r in numbered if r.old != r.new]
     accidents = [(n, r) for n, r in numbered if r.old == r.new and r.faults & ACCIDENTS]
@@ -278,20 +303,31 @@ def threshold_mail(rng):
     return training_with({**counts, "w0": [5, 5]}), [rng.sample(text, len(text)) for text in texts]
 
 
-def check(make_mail, seed):
+def random_settings(rng):
+    """Scores often land exactly on the round thresholds."""
+    rounds = ["0.5", "0.75", "0.9", "0.9375", "0.95", "0.9999"]
+    return Settings(rng.choice(rounds + [f"0.{rng.randint(5000, 9999)}"]))
+
+
+def run(*options):
+    """Returns what the program prints, and its lines, with no blank ones and no padding."""
+    output = subprocess.check_output([os.environ["PROGRAM"], *options, "training", "mail"], text=True)
+    return output, [" ".join(line.split()) for line in output.splitlines() if line]
+
+
+def check(make_mail, seed, settings=DEFAULTS):
     rng = random.Random(seed)
     training, texts = make_mail(rng)
     mail = [(rng.choice(["good", "junk"]), words) for words in texts]
     write("training", training)
     write("mail", mail)
-    report = subprocess.check_output([os.environ["PROGRAM"], "training", "mail"], text=True)
+    report, lines = run() if settings is DEFAULTS else run(*settings.options())
 
-    model = Model(training)
+    model = Model(training, settings)
     blocks = dict(re.findall(r"^#(\d+) .*\n((?:  .*\n)+)", report, re.M))
     reviews = [Review(model, *message, blocks.get(str(n), "")) for n, message in enumerate(mail, 1)]
-    lines = [" ".join(line.split()) for line in report.splitlines() if line]
-    for number, (said, expected) in enumerate(zip_longest(lines, expected_report(reviews)), 1):
-        assert said == expected, f"{make_mail.__name__}, seed {seed}, line {number}:\n{said}\n{expected}"
+    for number, (said, expected) in enumerate(zip_longest(lines, expected_report(reviews, settings)), 1):
+        assert said == expected, f"{make_mail.__name__}, seed {seed}, {settings}, line {number}:\n{said}\n{expected}"
     return reviews
 
 
@@ -306,3 +342,10 @@ for accident in ACCIDENTS:
     assert {accident} in sole_accidents, f"no folder stayed with only this accident: {accident}"
 for fault in VANISHED:
     assert any({fault, "rounding"} <= r.faults for r in reviews), f"rounding never came with {fault}"
+
+rng = random.Random(0)
+runs = [(varied_mail, seed) for seed in range(30)] + [(make, seed) for make in makers[1:] for seed in range(10)]
+reviews = [r for make, seed in runs for r in check(make, seed, random_settings(rng))]
+reached = {fault for r in reviews if r.old != r.new for fault in r.faults}
+last_steps = {"tie", "threshold to junk", "threshold to unsure"}
+assert reached == {*ACCIDENTS, *REPAIRS, *last_steps}, f"other settings only reached {reached}"

@@ -78,7 +78,9 @@ pub spec fn Scoring.has_terms(self, stage: Stage, terms: [Term]) -> Bool {
   @tallies(stage, terms, @words) and every term in terms { term.times > 0 }
 }
 
-pub spec fn is_reweighing(cause: Cause) -> Bool { cause is not :underflow | :rounding | :tie }
+pub spec fn is_reweighing(cause: Cause) -> Bool {
+  cause is not :underflow | :rounding | :tie | :threshold
+}
 
 // The stages on either side of a repair to how words are weighed.
 pub spec fn stages_around(cause: Cause) -> (Stage, Stage) {

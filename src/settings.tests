@@ -1,0 +1,35 @@
+test "every threshold is read exactly, however many of its zeros are written" {
+  for ten_thousandths in 0..10_000 {
+    var text = "0.{ten_thousandths.zero_pad(4)}"
+    expected: Threshold? = if ten_thousandths < 5000 { none } else { Threshold { ten_thousandths } }
+    if expected is some(threshold) { expect "{threshold}" == text }
+    loop {
+      expect Threshold.read(text) == expected
+      if text.pop() != '0' { break }
+    }
+  }
+}
+
+test "a threshold has to be `0.` and one to four digits" {
+  text = each(
+    "",
+    "0",
+    "0.",
+    ".9",
+    "00.9",
+    "0,9",
+    "1",
+    "1.0",
+    "0.90000",
+    "0.99999",
+    "+0.9",
+    "0.+999",
+    "0.-9",
+    " 0.9",
+    "0.9 ",
+    "0.9e0",
+    "0.9_9",
+    "0.\u{669}",
+  )
+  expect Threshold.read(text) is none
+}
