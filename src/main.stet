@@ -8,7 +8,7 @@ import ./mail { Message }
 import ./mail_file
 import ./report
 import ./review { Review }
-import ./settings { Settings, Threshold, defaults }
+import ./settings { ClueLimit, Settings, Threshold, defaults }
 import ./training { Training }
 
 // Rescores labeled mail, and explains where the old filter and the new one disagree.
@@ -22,13 +22,17 @@ Options is cli.Cli { training as "TRAINING", mail as "MAIL" }
 
 // A value is kept in a list so that cli checks each use of its option, and not just the last.
 data Choices {
+  clues: List<ClueLimit>,       // use the N strongest words (default 15)
   junk_above: List<Threshold>,  // junk a score above X, from 0.5 to 0.9999 (default 0.9)
 }
 
-Choices is cli.Cli { junk_above as "--junk-above X" }
+Choices is cli.Cli { clues as "--clues N", junk_above as "--junk-above X" }
 
 fn Choices.settings(self) -> Settings {
-  Settings { junk_above: @junk_above.last() else defaults.junk_above }
+  Settings {
+    clues: @clues.last() else defaults.clues,
+    junk_above: @junk_above.last() else defaults.junk_above,
+  }
 }
 
 data OptionsWithAnyFiles { choices: Choices, files: List<Text> }

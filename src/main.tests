@@ -408,8 +408,49 @@ test "the lowest threshold junks what leans that way, but not what's even or unk
   })
 }
 
+test "fewer clues leave out the weaker words, and good mail wins a tie" with scenarios {
+  expected = """
+    Settings: --clues 2 --junk-above 0.9000
+
+    #  label  old   new     new score  title
+    1  junk   junk  unsure     0.6786  Tie for second
+    2  junk   junk  junk       0.9942  Short
+
+    == Changed folders ==
+
+    #1 Tie for second (junk): junk -> unsure
+      junk -> unsure  weaker clues are left out: prize, win
+      new clues       cash 0.9500, lunch 0.1000
+
+                           inbox  unsure  junk
+    good mail, old filter      0       0     0
+    good mail, new filter      0       0     0
+    junk mail, old filter      0       0     2
+    junk mail, new filter      0       1     1
+
+    Changed folder: 1 of 2
+    Old verdict came from vanishing products: 0
+    Old verdict depended on word order: 0
+
+    """
+  with_tool("=== junk: Tie for second\ncash prize lunch win\n=== junk: Short\ncash prize\n", () => {
+    write_file("training", training_file(10, 10, [
+      ("cash", 9, 0),
+      ("prize", 4, 0),
+      ("win", 3, 0),
+      ("free", 2, 0),
+      ("offer", 10, 1),
+      ("the", 10, 10),
+      ("ant", 7, 2),
+      ("bee", 9, 5),
+      ("lunch", 0, 4),
+    ]))
+    expect run_command("--clues 2 training mail") == CommandResult { stdout: expected }
+  })
+}
+
 test "settings that are the defaults leave the report as it was" with scenarios {
-  options = each("--junk-above 0.9", "--junk-above 0.9000")
+  options = each("--junk-above 0.9", "--junk-above 0.9000", "--clues 15", "--clues 3 --clues 15")
   with_tool("", () => {
     write_file("training", sample_training)
     write_file("mail", sample_mail)
@@ -418,17 +459,26 @@ test "settings that are the defaults leave the report as it was" with scenarios 
   })
 }
 
+fn expect_refused_value(option: Str, bad: Str, good: Str) {
+  for command in [
+    "{option} {bad} training mail",
+    "{option}={bad} training mail",
+    "{option}={bad} {option} {good} training mail",
+    "training mail {option}",
+  ] {
+    result = run_command(command)
+    expect result.exit_code == 2 and result.stdout == "" and result.stderr.contains(option)
+  }
+}
+
 test "a bad or missing value is refused, by its option's name" with scenarios {
-  (option, value) = ("--junk-above", each("0.4999", "1", ".9", "0.90000", "-0.9", "x", ""))
   with_tool("", () => {
-    for command in [
-      "{option} {value} training mail",
-      "{option}={value} training mail",
-      "training mail {option}",
-      "{option}={value} {option} 0.9 training mail",
-    ] {
-      result = run_command(command)
-      expect result.exit_code == 2 and result.stdout == "" and result.stderr.contains(option)
+    for bad in ["0.4999", "1", ".9", "0.90000", "-0.9", "x", ""] {
+      expect_refused_value("--junk-above", bad, "0.9")
+    }
+
+    for bad in ["0", "201", "-1", "1.5", "1e2", "18446744073709551631", "x", ""] {
+      expect_refused_value("--clues", bad, "200")
     }
   })
 }

@@ -2,10 +2,8 @@
 import ./clue { Clue, ranks_are_ordered, tempered_odds }
 import ./mail { Folder, Message }
 import ./odds { Odds }
-import ./settings { Settings }
+import ./settings { ClueLimit, Settings }
 import ./training { Training }
-
-pub const max_clues = 15
 
 // The clues are in order of rank, and `odds` is their product.
 pub data Score { settings: Settings, clues: List<Clue>, odds: Odds }
@@ -32,13 +30,15 @@ pub fn score(training: Training, words: [Text], settings: Settings) -> Score {
   // **Its own words.** Each clue is a known word of the message, with that word's tempered odds.
   claim every clue in result.clues { is_clue_from(training, words, clue) }
 
-  // **Distinct.** There are at most 15 clues, and no word is used twice.
-  claim result.clues.size <= 15 and has_distinct_words(result.clues)
+  // **Distinct.** There are no more clues than were asked for, and no word is used twice.
+  claim result.clues.size <= settings.clues and has_distinct_words(result.clues)
 
-  // **Strongest.** A known word is only left out for 15 that rank at least as high.
+  // **Strongest.** A known word is only left out for that many that rank at least as high.
   claim every word in words {
     if training.knows(word) {
-      if clue_for(training, word) returns clue { is_kept_or_beaten(clue, result.clues) }
+      if clue_for(training, word) returns clue {
+        is_kept_or_beaten(clue, result.clues, settings.clues)
+      }
     }
   }
 
@@ -122,8 +122,8 @@ spec fn has_distinct_words(clues: [Clue]) -> Bool {
 
 spec fn is_ranked(clues: [Clue]) -> Bool { clues.sorted((a, b) => a.ranks_before(b)) }
 
-spec fn is_kept_or_beaten(clue: Clue, kept: [Clue]) -> Bool {
-  kept.has(clue) or (kept.size == 15 and every rival in kept { not clue.ranks_before(rival) })
+spec fn is_kept_or_beaten(clue: Clue, kept: [Clue], limit: Int) -> Bool {
+  kept.has(clue) or (kept.size == limit and every rival in kept { not clue.ranks_before(rival) })
 }
 
 pub spec fn junk_product(clues: [Clue]) -> Int {
@@ -154,10 +154,12 @@ fn distinct(words: [Text]) -> List<Text> {
 fn score_distinct(training: Training, words: [Text], settings: Settings) -> Score {
   proved require words.strictly_sorted((a, b) => a < b)
   claim result.settings == settings and is_product(result.odds, result.clues)
-  claim result.clues.size <= 15 and has_distinct_words(result.clues)
+  claim result.clues.size <= settings.clues and has_distinct_words(result.clues)
   claim every word in words {
     if training.knows(word) {
-      if clue_for(training, word) returns clue { is_kept_or_beaten(clue, result.clues) }
+      if clue_for(training, word) returns clue {
+        is_kept_or_beaten(clue, result.clues, settings.clues)
+      }
     }
   }
 
@@ -166,7 +168,7 @@ fn score_distinct(training: Training, words: [Text], settings: Settings) -> Scor
     any clue in result.clues { clue.points_to_junk() }
   }
 
-  clues = strongest(known_clues(training, words))
+  clues = strongest(known_clues(training, words), settings.clues)
   Score { settings, odds: combined(clues), clues }
 }
 
@@ -197,32 +199,32 @@ fn clue_for(training: Training, word: Str) -> Clue {
 }
 
 // Most of a long message's clues are turned away by one comparison, so this is quicker than a sort.
-fn strongest(clues: [Clue]) -> List<Clue> {
+fn strongest(clues: [Clue], limit: ClueLimit) -> List<Clue> {
   proved require has_distinct_words(clues)
-  claim result.size <= max_clues and has_distinct_words(result)
+  claim result.size <= limit and has_distinct_words(result)
   claim every clue in result { clues.has(clue) }
-  claim every clue in clues { is_kept_or_beaten(clue, result) }
+  claim every clue in clues { is_kept_or_beaten(clue, result, limit) }
 
   var kept = List<Clue>()
   for at, clue in clues {
     // The bar only rises, so a clue that's turned away never deserves a place later.
-    invariant every done in clues[..at] { is_kept_or_beaten(done, kept) }
+    invariant every done in clues[..at] { is_kept_or_beaten(done, kept, limit) }
 
-    offer(edit kept, clue)
+    offer(edit kept, clue, limit)
   }
 
   kept
 }
 
 // Gives the clue its place among those that are kept, and drops the last if there are too many.
-fn offer(edit kept: List<Clue>, clue: Clue) {
-  proved require kept.size <= max_clues and is_ranked(kept) and has_distinct_words(kept)
+fn offer(edit kept: List<Clue>, clue: Clue, limit: ClueLimit) {
+  proved require kept.size <= limit and is_ranked(kept) and has_distinct_words(kept)
   proved require every rival in kept { rival.word != clue.word }
-  claim kept.size <= max_clues and is_ranked(kept) and has_distinct_words(kept)
+  claim kept.size <= limit and is_ranked(kept) and has_distinct_words(kept)
   claim every rival in kept { rival == clue or (old kept).has(rival) }
-  claim is_kept_or_beaten(clue, kept)
+  claim is_kept_or_beaten(clue, kept, limit)
   claim every other: Clue {
-    if is_kept_or_beaten(other, old kept) { is_kept_or_beaten(other, kept) }
+    if is_kept_or_beaten(other, old kept, limit) { is_kept_or_beaten(other, kept, limit) }
   }
 
   var place = kept.size
@@ -234,9 +236,9 @@ fn offer(edit kept: List<Clue>, clue: Clue) {
   }
 
   proof ranks_are_ordered()
-  if place == max_clues { return }
+  if place == limit { return }
   kept.insert(place, clue)
-  kept.truncate(max_clues)
+  kept.truncate(limit)
 }
 
 fn combined(clues: [Clue]) -> Odds {

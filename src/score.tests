@@ -45,8 +45,24 @@ test "when clues tie for the last place, good mail keeps it" {
   expect scored.odds.equals(Odds(1, 243))
 }
 
-// The score as README.md words it, in floats, which are close enough for 15 clues.
-fn model_log_odds(junk_total: Int, good_total: Int, counts: [(Int, Int)]) -> F64 {
+test "one clue is the strongest word, and 200 can be far beyond a float" {
+  rows = List.filled_by(250, at => ("w{at.zero_pad(3)}", 100, 0)) + [("x", 0, 100)]
+  training = training_with(100, 100, rows)
+  words = rows.map(row => row.0)
+  expect score(training, words, Settings { clues: 1 }).clues.map(clue => clue.word) == ["x"]
+
+  most = score(training, words, Settings { clues: 200 })
+  expect most.clues.map(clue => clue.word) == ["x"] + words[..199]
+  expect most.odds.equals(Odds { junk: Odds(201, 1).junk.pow(198), good: odds.even().good })
+}
+
+// The score as README.md words it, in floats, which are close enough for 40 clues.
+fn model_log_odds(
+  junk_total: Int,
+  good_total: Int,
+  counts: [(Int, Int)],
+  settings: Settings,
+) -> F64 {
   var chances = List<F64>()
   for (junk, good) in counts {
     if junk + good == 0 { continue }
@@ -57,11 +73,12 @@ fn model_log_odds(junk_total: Int, good_total: Int, counts: [(Int, Int)]) -> F64
 
   chances.sort_by(chance => (-((chance - 0.5).abs() * 1e9).round(), chance))
   var log_odds = 0.0
-  for chance in chances.first_items(15) { log_odds += (chance / (1.0 - chance)).ln() }
+  for chance in chances.first_items(settings.clues) { log_odds += (chance / (1.0 - chance)).ln() }
   log_odds
 }
 
-test "it matches a plain model, whatever the order and repeats" (seed: u64) {
+test "it matches a plain model, whatever the order and repeats" (seed: u64, chosen: Settings) {
+  settings = each(defaults, chosen)
   var rng = random.new(seed)
   junk_total = 1 + rng.below(6)
   good_total = 1 + rng.below(6)
@@ -74,11 +91,11 @@ test "it matches a plain model, whatever the order and repeats" (seed: u64) {
     List.filled_by(counts.size, at => (words[at], counts[at].0, counts[at].1)),
   )
 
-  scored = score(training, words, defaults)
-  ratio = scored.odds.junk.divide_to_float(scored.odds.good) else panic("15 clues fit in a float")
-  expect (ratio.ln() - model_log_odds(junk_total, good_total, counts)).abs() < 1e-9
+  scored = score(training, words, settings)
+  ratio = scored.odds.junk.divide_to_float(scored.odds.good) else panic("40 clues fit in a float")
+  expect (ratio.ln() - model_log_odds(junk_total, good_total, counts, settings)).abs() < 1e-9
 
   var jumbled = words.flat_map(word => List.filled(1 + rng.below(3), word))
   rng.shuffle(edit jumbled)
-  expect score(training, jumbled, defaults) == scored
+  expect score(training, jumbled, settings) == scored
 }

@@ -18,9 +18,14 @@ pub Threshold is FromText {
   }
 }
 
-pub data Settings { junk_above: Threshold = Threshold { ten_thousandths: 9000 } }
+pub type ClueLimit = Int where 1 <= it <= 200
+
+pub data Settings {
+  clues: ClueLimit = 15,
+  junk_above: Threshold = Threshold { ten_thousandths: 9000 },
+}
 
 pub const defaults = Settings {}
 
 // Returns the options that choose these settings.
-pub fn Settings.as_options(self) -> Text { "--clues 15 --junk-above {@junk_above}" }
+pub fn Settings.as_options(self) -> Text { "--clues {@clues} --junk-above {@junk_above}" }

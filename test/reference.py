@@ -25,16 +25,16 @@ ROUNDING = "rounding: the floats landed on the wrong side of a threshold"
 TIE = "a score exactly on the junk threshold is no longer junk"
 
 
-class Settings(namedtuple("Settings", "junk_above", defaults=["0.9"])):
+class Settings(namedtuple("Settings", "clues junk_above", defaults=[15, "0.9"])):
     @property
     def threshold(self):
         return Fraction(self.junk_above)
 
     def __str__(self):
-        return f"--clues 15 --junk-above {self.junk_above:0<6}"
+        return f"--clues {self.clues} --junk-above {self.junk_above:0<6}"
 
     def options(self):
-        return ["--junk-above", self.junk_above]
+        return ["--clues", str(self.clues), "--junk-above", self.junk_above]
 
 
 DEFAULTS = Settings()
@@ -150,7 +150,7 @@ class Model:
         def rank(word):
             return -abs(self.tempered(word) - HALF), self.tempered(word), word
 
-        return sorted(filter(self.sightings, set(words)), key=rank)[:15]
+        return sorted(filter(self.sightings, set(words)), key=rank)[: self.settings.clues]
 
     def weights(self, words):
         """Returns each word's share of the odds in exact arithmetic, and after each of REPAIRS."""
@@ -306,7 +306,8 @@ def threshold_mail(rng):
 def random_settings(rng):
     """Scores often land exactly on the round thresholds."""
     rounds = ["0.5", "0.75", "0.9", "0.9375", "0.95", "0.9999"]
-    return Settings(rng.choice(rounds + [f"0.{rng.randint(5000, 9999)}"]))
+    junk_above = rng.choice(rounds + [f"0.{rng.randint(5000, 9999)}"])
+    return Settings(rng.choice([1, 2, 3, 15, 30, 200]), junk_above)
 
 
 def run(*options):
