@@ -108,7 +108,8 @@ pub fn explain(training: Training, words: [Text], verdict: Verdict, scored: Scor
   trail.reweigh(:repeats, known, once)
 
   tempered = once.map(term => {
-    Term { ..term, odds: tempered_odds(training.counts_of(term.word), training.totals) }
+    counts = training.counts_of(term.word)
+    Term { ..term, odds: tempered_odds(counts, training.totals, scored.settings.balance) }
   })
 
   proof tally_has_the_product(scoring, :tempered, tempered, words)

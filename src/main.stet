@@ -22,7 +22,8 @@ Options is cli.Cli { training as "TRAINING", mail as "MAIL" }
 
 // A value is kept in a list so that cli checks each use of its option, and not just the last.
 data Choices {
-  clues: List<ClueLimit>,       // use the N strongest words (default 15)
+  balance: Bool,  // stop the larger training pile from making its words look well tried
+  clues: List<ClueLimit>,  // use the N strongest words (default 15)
   junk_above: List<Threshold>,  // junk a score above X, from 0.5 to 0.9999 (default 0.9)
 }
 
@@ -30,6 +31,7 @@ Choices is cli.Cli { clues as "--clues N", junk_above as "--junk-above X" }
 
 fn Choices.settings(self) -> Settings {
   Settings {
+    balance: @balance,
     clues: @clues.last() else defaults.clues,
     junk_above: @junk_above.last() else defaults.junk_above,
   }

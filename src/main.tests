@@ -408,6 +408,56 @@ test "the lowest threshold junks what leans that way, but not what's even or unk
   })
 }
 
+test "balance tempers the words of the larger pile" with scenarios {
+  expected = """
+    Settings: --balance --clues 15 --junk-above 0.9000
+
+    #  label  old    new     new score  title
+    1  good   junk   unsure     0.6667  Garden
+    2  good   junk   unsure     0.8333  Hose
+    3  junk   junk   junk       0.9524  Prize
+    4  good   inbox  unsure     0.2308  Lunch
+
+    == Changed folders ==
+
+    #1 Garden (good): junk -> unsure
+      junk -> unsure  rare words are tempered: garden
+      new clues       garden 0.6667, the 0.5000
+
+    #2 Hose (good): junk -> unsure
+      junk -> unsure  rare words are tempered: garden, hose
+      new clues       hose 0.7143, garden 0.6667
+
+    #4 Lunch (good): inbox -> unsure
+      inbox -> unsure  rare words are tempered: lunch
+      new clues        lunch 0.2308
+
+                           inbox  unsure  junk
+    good mail, old filter      1       0     2
+    good mail, new filter      0       3     0
+    junk mail, old filter      0       0     1
+    junk mail, new filter      0       0     1
+
+    Changed folder: 3 of 4
+    Old verdict came from vanishing products: 0
+    Old verdict depended on word order: 0
+
+    """
+  mail = "=== good: Garden\nthe garden\n=== good: Hose\ngarden hose\n=== junk: Prize\ncash prize\n"
+    + "=== good: Lunch\nlunch\n"
+  with_tool(mail, () => {
+    write_file("training", training_file(8, 2, [
+      ("cash", 8, 0),
+      ("prize", 6, 0),
+      ("garden", 2, 0),
+      ("hose", 3, 0),
+      ("lunch", 1, 2),
+      ("the", 8, 2),
+    ]))
+    expect run_command("--balance training mail") == CommandResult { stdout: expected }
+  })
+}
+
 test "fewer clues leave out the weaker words, and good mail wins a tie" with scenarios {
   expected = """
     Settings: --clues 2 --junk-above 0.9000

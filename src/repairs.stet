@@ -31,7 +31,7 @@ pub spec fn Scoring.odds_of(self, stage: Stage, word: Text) -> Ratio {
   counts = @training.counts_of(word)
   match stage {
     :exact | :known_only | :once_each => old_ratio(counts, @training.totals)
-    :tempered | :strongest => tempered_ratio(counts, @training.totals)
+    :tempered | :strongest => tempered_ratio(counts, @training.totals, @score.settings.balance)
   }
 }
 

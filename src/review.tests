@@ -3,7 +3,7 @@ import ./fixtures { message, training_with }
 import ./old_filter { Underflow }
 import ./settings { defaults }
 
-fn review_of(text: Str) -> Review {
+fn review_of(text: Str, settings: Settings = defaults) -> Review {
   rows: List<(Text, Int, Int)> = [
     ("the", 9, 9),
     ("win", 10, 0),
@@ -12,7 +12,7 @@ fn review_of(text: Str) -> Review {
     ("soon", 4, 6),
     ("tea", 2, 8),
   ]
-  Review(training_with(10, 10, rows), message(:good, text), defaults)
+  Review(training_with(10, 10, rows), message(:good, text), settings)
 }
 
 fn causes(review: Review) -> List<Cause> { review.steps.map(step => step.cause) }
@@ -56,4 +56,19 @@ test "word order is an accident even if the order that was written gave the righ
   expect not review.has_step(:rounding) and not review.came_from_underflow()
   expect review.reordering == Reordering { order: :reversed, folder: :unsure }
   expect review.was_accident()
+}
+
+test "no setting changes an old verdict, or whether it was an accident" (settings: Settings) {
+  for text in [
+    "win",
+    "cash now",
+    "now soon now cash",
+    "the ".repeat(144) + "soon ".repeat(4),
+    "tea " + "unknown ".repeat(300),
+  ] {
+    (usual, chosen) = (review_of(text), review_of(text, settings))
+    expect chosen.verdict == usual.verdict and chosen.reordering == usual.reordering
+    expect chosen.was_accident() == usual.was_accident()
+    expect chosen.came_from_underflow() == usual.came_from_underflow()
+  }
 }

@@ -28,7 +28,7 @@ pub fn score(training: Training, words: [Text], settings: Settings) -> Score {
   claim is_product(result.odds, result.clues)
 
   // **Its own words.** Each clue is a known word of the message, with that word's tempered odds.
-  claim every clue in result.clues { is_clue_from(training, words, clue) }
+  claim every clue in result.clues { is_clue_from(training, words, clue, settings.balance) }
 
   // **Distinct.** There are no more clues than were asked for, and no word is used twice.
   claim result.clues.size <= settings.clues and has_distinct_words(result.clues)
@@ -36,7 +36,7 @@ pub fn score(training: Training, words: [Text], settings: Settings) -> Score {
   // **Strongest.** A known word is only left out for that many that rank at least as high.
   claim every word in words {
     if training.knows(word) {
-      if clue_for(training, word) returns clue {
+      if clue_for(training, word, settings.balance) returns clue {
         is_kept_or_beaten(clue, result.clues, settings.clues)
       }
     }
@@ -48,7 +48,10 @@ pub fn score(training: Training, words: [Text], settings: Settings) -> Score {
   }
 
   scored = score_distinct(training, distinct(words), settings)
-  prove if scored.clues.size > 0 { is_clue_from(training, words, scored.clues[0]) }
+  prove if scored.clues.size > 0 {
+    is_clue_from(training, words, scored.clues[0], settings.balance)
+  }
+
   prove every clue in scored.clues {
     if clue.points_to_junk() { is_commoner_in_junk(training, clue.word) }
   }
@@ -100,7 +103,7 @@ pub proof fn folders_rest_on_the_training_mail(
 pub spec fn Score.is_drawn_from(self, training: Training, words: [Text]) -> Bool {
   is_product(@odds, @clues)
     and has_distinct_words(@clues)
-    and every clue in @clues { is_clue_from(training, words, clue) }
+    and every clue in @clues { is_clue_from(training, words, clue, @settings.balance) }
 }
 
 spec fn is_commoner_in_junk(training: Training, word: Text) -> Bool {
@@ -108,10 +111,10 @@ spec fn is_commoner_in_junk(training: Training, word: Text) -> Bool {
   counts.junk * training.totals.good > counts.good * training.totals.junk
 }
 
-spec fn is_clue_from(training: Training, words: [Text], clue: Clue) -> Bool {
+spec fn is_clue_from(training: Training, words: [Text], clue: Clue, balance: Bool) -> Bool {
   words.has(clue.word)
     and training.knows(clue.word)
-    and clue.is_tempered_from(training.counts_of(clue.word), training.totals)
+    and clue.is_tempered_from(training.counts_of(clue.word), training.totals, balance)
 }
 
 spec fn has_distinct_words(clues: [Clue]) -> Bool {
@@ -157,27 +160,27 @@ fn score_distinct(training: Training, words: [Text], settings: Settings) -> Scor
   claim result.clues.size <= settings.clues and has_distinct_words(result.clues)
   claim every word in words {
     if training.knows(word) {
-      if clue_for(training, word) returns clue {
+      if clue_for(training, word, settings.balance) returns clue {
         is_kept_or_beaten(clue, result.clues, settings.clues)
       }
     }
   }
 
-  claim every clue in result.clues { is_clue_from(training, words, clue) }
+  claim every clue in result.clues { is_clue_from(training, words, clue, settings.balance) }
   claim if result.folder() == :junk {
     any clue in result.clues { clue.points_to_junk() }
   }
 
-  clues = strongest(known_clues(training, words), settings.clues)
+  clues = strongest(known_clues(training, words, settings.balance), settings.clues)
   Score { settings, odds: combined(clues), clues }
 }
 
-fn known_clues(training: Training, words: [Text]) -> List<Clue> {
+fn known_clues(training: Training, words: [Text], balance: Bool) -> List<Clue> {
   proved require words.strictly_sorted((a, b) => a < b)
-  claim every clue in result { is_clue_from(training, words, clue) }
+  claim every clue in result { is_clue_from(training, words, clue, balance) }
   claim has_distinct_words(result)
   claim every word in words {
-    if training.knows(word) { result.has(clue_for(training, word)) }
+    if training.knows(word) { result.has(clue_for(training, word, balance)) }
   }
 
   var clues = List<Clue>()
@@ -185,17 +188,17 @@ fn known_clues(training: Training, words: [Text]) -> List<Clue> {
     invariant every clue in clues { words[..at].has(clue.word) }
     invariant has_distinct_words(clues)
     invariant every done in words[..at] {
-      if training.knows(done) { clues.has(clue_for(training, done)) }
+      if training.knows(done) { clues.has(clue_for(training, done, balance)) }
     }
 
-    if training.knows(word) { clues.push(clue_for(training, word)) }
+    if training.knows(word) { clues.push(clue_for(training, word, balance)) }
   }
 
   clues
 }
 
-fn clue_for(training: Training, word: Str) -> Clue {
-  Clue { word, odds: tempered_odds(training.counts_of(word), training.totals) }
+fn clue_for(training: Training, word: Str, balance: Bool) -> Clue {
+  Clue { word, odds: tempered_odds(training.counts_of(word), training.totals, balance) }
 }
 
 // Most of a long message's clues are turned away by one comparison, so this is quicker than a sort.

@@ -67,8 +67,14 @@ fn model_log_odds(
   for (junk, good) in counts {
     if junk + good == 0 { continue }
     junk_rate = F64(junk) / F64(junk_total)
-    chance = junk_rate / (junk_rate + F64(good) / F64(good_total))
-    chances.push((0.5 + F64(junk + good) * chance) / F64(1 + junk + good))
+    both_rates = junk_rate + F64(good) / F64(good_total)
+    seen = if settings.balance {
+      F64(min(junk_total, good_total)) * both_rates
+    } else {
+      F64(junk + good)
+    }
+
+    chances.push((0.5 + seen * junk_rate / both_rates) / (1.0 + seen))
   }
 
   chances.sort_by(chance => (-((chance - 0.5).abs() * 1e9).round(), chance))

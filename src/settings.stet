@@ -21,6 +21,7 @@ pub Threshold is FromText {
 pub type ClueLimit = Int where 1 <= it <= 200
 
 pub data Settings {
+  balance: Bool = false,
   clues: ClueLimit = 15,
   junk_above: Threshold = Threshold { ten_thousandths: 9000 },
 }
@@ -28,4 +29,7 @@ pub data Settings {
 pub const defaults = Settings {}
 
 // Returns the options that choose these settings.
-pub fn Settings.as_options(self) -> Text { "--clues {@clues} --junk-above {@junk_above}" }
+pub fn Settings.as_options(self) -> Text {
+  always_shown = "--clues {@clues} --junk-above {@junk_above}"
+  if @balance { "--balance {always_shown}" } else { always_shown }
+}

@@ -25,16 +25,16 @@ ROUNDING = "rounding: the floats landed on the wrong side of a threshold"
 TIE = "a score exactly on the junk threshold is no longer junk"
 
 
-class Settings(namedtuple("Settings", "clues junk_above", defaults=[15, "0.9"])):
+class Settings(namedtuple("Settings", "balance clues junk_above", defaults=[False, 15, "0.9"])):
     @property
     def threshold(self):
         return Fraction(self.junk_above)
 
     def __str__(self):
-        return f"--clues {self.clues} --junk-above {self.junk_above:0<6}"
+        return "--balance " * self.balance + f"--clues {self.clues} --junk-above {self.junk_above:0<6}"
 
     def options(self):
-        return ["--clues", str(self.clues), "--junk-above", self.junk_above]
+        return ["--balance"] * self.balance + ["--clues", str(self.clues), "--junk-above", self.junk_above]
 
 
 DEFAULTS = Settings()
@@ -117,7 +117,9 @@ class Model:
         return min(max(self.chance(word), Fraction(1, 100)), Fraction(99, 100))
 
     def tempered(self, word):
-        return (HALF + self.sightings(word) * self.chance(word)) / (1 + self.sightings(word))
+        balanced = min(self.totals.values()) * sum(self.rates(word))
+        n = balanced if self.settings.balance else self.sightings(word)
+        return (HALF + n * self.chance(word)) / (1 + n)
 
     def float_chance(self, word):
         if not self.sightings(word):
@@ -307,7 +309,7 @@ def random_settings(rng):
     """Scores often land exactly on the round thresholds."""
     rounds = ["0.5", "0.75", "0.9", "0.9375", "0.95", "0.9999"]
     junk_above = rng.choice(rounds + [f"0.{rng.randint(5000, 9999)}"])
-    return Settings(rng.choice([1, 2, 3, 15, 30, 200]), junk_above)
+    return Settings(rng.choice([False, True]), rng.choice([1, 2, 3, 15, 30, 200]), junk_above)
 
 
 def run(*options):
