@@ -230,16 +230,10 @@ fn offer(edit kept: List<Clue>, clue: Clue, limit: ClueLimit) {
     if is_kept_or_beaten(other, old kept, limit) { is_kept_or_beaten(other, kept, limit) }
   }
 
-  var place = kept.size
-  while place > 0 and clue.outranks(kept[place - 1]) {
-    invariant 0 <= place <= kept.size
-      and every at in place..kept.size { clue.ranks_before(kept[at]) }
-
-    place -= 1
-  }
-
   proof ranks_are_ordered()
-  if place == limit { return }
+  if kept.size == limit and not clue.outranks(kept[limit - 1]) { return }
+
+  place = kept.partition_point(rival => not clue.outranks(rival))
   kept.insert(place, clue)
   kept.truncate(limit)
 }
