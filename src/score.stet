@@ -15,6 +15,13 @@ pub fn Score.folder(self) -> Folder {
   @odds.folder(@settings.junk_above)
 }
 
+// The odds that the message would have had with a lower limit on its clues.
+pub fn Score.odds_of_first(self, limit: ClueLimit) -> Odds {
+  require limit <= @settings.clues
+
+  combined(@clues.first_items(limit))
+}
+
 // This is positive above the junk threshold, and 0 exactly on it.
 pub spec fn Score.excess(self) -> Int { @odds.ratio().excess_over(@settings.junk_above) }
 

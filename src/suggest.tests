@@ -1,0 +1,60 @@
+import random
+import ./fixtures { message, threshold, training_with }
+import ./settings { defaults }
+
+test "when every setting costs the same, the first is suggested" {
+  training = training_with(1, 1, [])
+  comparison = compare(training, [message(:good, "hi"), message(:junk, "")])
+  expect comparison.suggested == Trial { settings: defaults, good_junked: 0, junk_missed: 1 }
+  expect comparison.rows.all(row => row.settings.junk_above == threshold(9000))
+}
+
+test "a good message in junk costs as much as ten that are missed" {
+  (junk, expected) = each((9, 9900), (10, 9000), (11, 9000))
+  mail = [message(:good, "win")] + List.filled(junk, message(:junk, "win"))
+  comparison = compare(training_with(10, 10, [("win", 10, 0)]), mail)
+  expect comparison.suggested.settings == Settings { junk_above: threshold(expected) }
+}
+
+test "the mail needs both labels" {
+  training = training_with(1, 1, [])
+  expect compare(training, [message(:good, "")]) fails NothingToTry { label: :junk }
+  expect compare(training, [message(:junk, "")]) fails NothingToTry { label: :good }
+  expect compare(training, []) fails NothingToTry { .. }
+}
+
+// Scores all the mail afresh for each of the ticket's 24 settings.
+fn plain_trials(training: Training, mail: [Message]) -> List<Trial> {
+  var trials = List<Trial>()
+  for balance in [false, true] {
+    for clues in [15, 50, 150] {
+      for units in [9000, 9900, 9990, 9999] {
+        settings = Settings { balance, clues, junk_above: threshold(units) }
+        junked = mail.filter(letter => score(training, letter.words, settings).folder() == :junk)
+        good_junked = junked.count(letter => letter.label == :good)
+        junk_missed = mail.count(letter => letter.label == :junk) - (junked.size - good_junked)
+        trials.push(Trial { settings, good_junked, junk_missed })
+      }
+    }
+  }
+
+  trials
+}
+
+test "it matches trying each setting by itself, on messages with many tied clues" {
+  var rng = random.new(each(0..20))
+  (junk, good) = (1 + rng.below(8), 1 + rng.below(8))
+  rows = List.filled_by(220, at => ("w{at}", rng.below(junk + 1), rng.below(good + 1)))
+  mail = List.filled_by(8, at => {
+    words = List.filled_by(rng.below(600), _ => rows[rng.below(rows.size)].0)
+    Message { label: Label.all[at % 2], title: "", words }
+  })
+
+  training = training_with(junk, good, rows)
+  trials = plain_trials(training, mail)
+  expect compare(training, mail) == Comparison {
+    rows: trials.chunks(4).map(row => row.sorted_by(trial => trial.cost())[0]),
+    with_defaults: trials.first_where(trial => trial.settings == defaults) else panic("not tried"),
+    suggested: trials.sorted_by(trial => trial.cost())[0],
+  }
+}
