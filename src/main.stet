@@ -9,6 +9,7 @@ import ./mail_file
 import ./report
 import ./review { Review }
 import ./settings { ClueLimit, Settings, Threshold, defaults }
+import ./suggest
 import ./training { Training }
 
 // Rescores labeled mail, and explains where the old filter and the new one disagree.
@@ -25,7 +26,10 @@ data Choices {
   balance: Bool,  // stop the larger training pile from making its words look well tried
   clues: List<ClueLimit>,  // use the N strongest words (default 15)
   junk_above: List<Threshold>,  // junk a score above X, from 0.5 to 0.9999 (default 0.9)
+  suggest: Bool,  // in place of the report, compare 24 settings on MAIL
 }
+  where not suggest or (not balance and clues.is_empty() and junk_above.is_empty()),
+    "--suggest can't be given with --balance, --clues or --junk-above"
 
 Choices is cli.Cli { clues as "--clues N", junk_above as "--junk-above X" }
 
@@ -72,11 +76,32 @@ fn train(file: cli.File) -> Training {
   }
 }
 
+fn rescore(training: Training, file: cli.File, settings: Settings) -> Text {
+  reviews = read_mail(file).map(message => Review(training, message, settings))
+  report.report(reviews, settings)
+}
+
+fn compare_settings(training: Training, file: cli.File) -> Text {
+  messages = read_mail(file)
+  comparison = suggest.compare(training, messages) catch e {
+    fail Failure {
+      exit_code: 1,
+      message: "{file}: there's no {e.label.name} mail to try settings on",
+    }
+  }
+
+  report.suggestion(comparison)
+}
+
 fn run(options: Options) {
   training = train(options.training)
-  settings = options.choices.settings()
-  reviews = read_mail(options.mail).map(message => Review(training, message, settings))
-  io.with_stdout(add => add(report.report(reviews, settings))) catch e {
+  output = if options.choices.suggest {
+    compare_settings(training, options.mail)
+  } else {
+    rescore(training, options.mail, options.choices.settings())
+  }
+
+  io.with_stdout(add => add(output)) catch e {
     fail Failure { exit_code: 3, message: "the output is incomplete: {e}" }
   }
 }

@@ -532,3 +532,105 @@ test "a bad or missing value is refused, by its option's name" with scenarios {
     }
   })
 }
+
+// Five times as much junk as good mail to learn from, and junk that's padded with good words.
+fn with_lopsided_mail(scene: fn()) {
+  junk_words = List.filled_by(25, at => "j{10 + at}")
+  good_words = List.filled_by(15, at => "g{10 + at}")
+  var rows: List<(Text, Int, Int)> = [
+    ("cash", 20, 0),
+    ("prize", 15, 0),
+    ("click", 10, 0),
+    ("lunch", 0, 4),
+  ]
+  for word in "offer garden hose shed rake seeds".words() { rows.push((word, 2, 0)) }
+  rows += junk_words.map(word => (word, 4, 0)) + good_words.map(word => (word, 0, 1))
+
+  mail = "=== good: Garden\ngarden hose shed rake seeds\n=== good: Lunch\nlunch\n"
+    + "=== junk: Click\ncash prize click\n=== junk: Offer\ncash prize offer\n=== junk: Cash\ncash\n"
+    + "=== junk: Padded\n{(good_words + junk_words).join(" ")}\n"
+  with_tool(mail, () => {
+    write_file("training", training_file(20, 4, rows))
+    scene()
+  })
+}
+
+test "a suggestion compares six rows, and names the first that's cheapest" with scenarios {
+  expected = """
+    balance  clues  junk above  good junked  junk missed  cost
+    no          15      0.9999            0            2     2
+    no          50      0.9999            0            2     2
+    no         150      0.9999            0            2     2
+    yes         15      0.9900            0            2     2
+    yes         50      0.9900            0            1     1
+    yes        150      0.9900            0            1     1
+
+    Cost of the defaults: 10
+    Suggested: --balance --clues 50 --junk-above 0.9900
+
+    """
+  with_lopsided_mail(() => {
+    expect run_command("--suggest training mail") == CommandResult { stdout: expected }
+  })
+}
+
+test "the suggested settings give the counts in their row" with scenarios {
+  expected = """
+    Settings: --balance --clues 50 --junk-above 0.9900
+
+    #  label  old    new     new score  title
+    1  good   junk   unsure     0.9497  Garden
+    2  good   inbox  inbox      0.1000  Lunch
+    3  junk   junk   junk       0.9968  Click
+    4  junk   junk   junk       0.9913  Offer
+    5  junk   junk   unsure     0.9000  Cash
+    6  junk   junk   junk       0.9994  Padded
+
+    == Changed folders ==
+
+    #1 Garden (good): junk -> unsure
+      junk -> unsure  the junk threshold is now 0.9900
+      new clues       garden 0.6429, hose 0.6429, rake 0.6429, seeds 0.6429, shed 0.6429
+
+    #5 Cash (junk): junk -> unsure
+      junk -> unsure  the junk threshold is now 0.9900
+      new clues       cash 0.9000
+
+                           inbox  unsure  junk
+    good mail, old filter      1       0     1
+    good mail, new filter      1       1     0
+    junk mail, old filter      0       0     4
+    junk mail, new filter      0       1     3
+
+    Changed folder: 2 of 6
+    Old verdict came from vanishing products: 0
+    Old verdict depended on word order: 0
+
+    """
+  with_lopsided_mail(() => {
+    expect run_command("--balance --clues 50 --junk-above 0.9900 training mail")
+      == CommandResult { stdout: expected }
+  })
+}
+
+test "a suggestion needs mail of both kinds" with scenarios {
+  (mail, missing) =
+    each(("=== good: Only good\nthe\n", "junk"), ("=== junk\n", "good"), ("", "junk"))
+  with_tool(mail, () => {
+    write_file("training", leaning_lessons())
+    expect run_command("--suggest training mail") == CommandResult {
+      exit_code: 1,
+      stderr: "rescore: mail: there's no {missing} mail to try settings on\n",
+    }
+  })
+}
+
+test "a suggestion can't be given a setting, even its default" with scenarios {
+  setting = each("--balance", "--clues 15", "--junk-above 0.9")
+  with_tool(lessons, () => {
+    for options in ["--suggest {setting}", "{setting} --suggest"] {
+      result = run_command("{options} training mail")
+      expect result.exit_code == 2 and result.stdout == "" and result.stderr.contains("--suggest")
+    }
+  })
+}

@@ -1,4 +1,4 @@
-// Words the reviews for a person to read.
+// Words the reviews, or a comparison of settings, for a person to read.
 import printf
 import unicode
 import ./explain { Step }
@@ -6,6 +6,7 @@ import ./mail { Folder, Label }
 import ./odds { Odds }
 import ./review { Review }
 import ./settings { Settings, Threshold, defaults }
+import ./suggest { Comparison }
 
 const max_words_shown = 5
 
@@ -138,4 +139,24 @@ fn tally(reviews: [Review], label: Label, folder_of: fn(Review) -> Folder) -> Li
   Folder.all.map(folder => {
     "{reviews.count(review => review.label == label and folder_of(review) == folder)}"
   })
+}
+
+pub fn suggestion(comparison: Comparison) -> Text {
+  var rows: List<List<Text>> = [
+    ["balance", "clues", "junk above", "good junked", "junk missed", "cost"],
+  ]
+  for trial in comparison.rows {
+    rows.push([
+      if trial.settings.balance { "yes" } else { "no" },
+      "{trial.settings.clues}",
+      "{trial.settings.junk_above}",
+      "{trial.good_junked}",
+      "{trial.junk_missed}",
+      "{trial.cost()}",
+    ])
+  }
+
+  unicode.format_table(rows, [:left, :right, :right, :right, :right, :right])
+    + "\nCost of the defaults: {comparison.with_defaults.cost()}\n"
+    + "Suggested: {comparison.suggested.settings.as_options()}\n"
 }

@@ -1,5 +1,6 @@
 #!/bin/sh
 # Rescores a message of a million words, a file of 20,000 messages, and long lines of equals signs.
+# Then it suggests settings for 3,000 messages of 300 words.
 set -eu
 
 printf '=== junk\nwin the\n=== junk\nwin\n=== junk\nwin\n=== junk\nwin the\n=== junk\nwin\n' > training
@@ -22,3 +23,18 @@ awk 'BEGIN {
 }' > mail
 "$PROGRAM" training mail > out
 grep -q '^1  good .* Rules$' out
+
+# Each kind has 1,000 words of its own, and 3,000 that it shares with the other.
+labeled_mail() {
+  awk -v junk="$1" -v good="$2" 'BEGIN {
+    srand(junk)
+    for (i = 0; i < junk + good; i++) {
+      print (i < junk ? "=== junk" : "=== good")
+      for (j = 0; j < 300; j++) print "w" int(rand() * 4000) + (i < junk ? 0 : 1000)
+    }
+  }'
+}
+labeled_mail 3000 500 > training
+labeled_mail 1500 1500 > mail
+"$PROGRAM" --suggest training mail > out
+grep -qE '^yes +150 +0.9000 +0 +0 +0$' out

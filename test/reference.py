@@ -334,6 +334,42 @@ def check(make_mail, seed, settings=DEFAULTS):
     return reviews
 
 
+def mistakes(training, mail, settings):
+    model = Model(training, settings)
+    junked = [label for label, words in mail if combine(model.weights(words)[-1]) > settings.threshold]
+    return junked.count("good"), sum(label == "junk" for label, _ in mail) - junked.count("junk")
+
+
+def check_suggestion(seed):
+    """Also runs the suggested settings, and returns them."""
+    rng = random.Random(seed)
+    vocabulary = [f"w{number}" for number in range(120)]
+    pools = {"junk": vocabulary[:105], "good": vocabulary[15:]}
+    training = [(label, rng.sample(pools[label], 30)) for label in pools for _ in range(rng.choice([2, 3, 12]))]
+    mail = [(label, rng.sample(pools[label], rng.choice([2, 10, 40, 90]))) for label in [*pools] * 4]
+    write("training", training)
+    write("mail", mail)
+
+    thresholds = "0.9", "0.99", "0.999", "0.9999"
+    rows = [[Settings(on, clues, x) for x in thresholds] for on in (False, True) for clues in (15, 50, 150)]
+    counts = {settings: mistakes(training, mail, settings) for row in rows for settings in row}
+    costs = {settings: 10 * junked + missed for settings, (junked, missed) in counts.items()}
+    best = min(costs, key=costs.get)
+    expected = ["balance clues junk above good junked junk missed cost"]
+    for row in rows:
+        settings = min(row, key=costs.get)
+        cells = settings.clues, f"{settings.junk_above:0<6}", *counts[settings], costs[settings]
+        expected.append(" ".join(map(str, ["yes" if settings.balance else "no", *cells])))
+    expected += [f"Cost of the defaults: {costs[DEFAULTS]}", f"Suggested: {best}"]
+    output, lines = run("--suggest")
+    assert lines == expected, f"suggestion, seed {seed}:\n{output}\n" + "\n".join(expected)
+
+    report, _ = run(*lines[-1].split()[1:])
+    good, junk = [[*map(int, row.split())] for row in re.findall(r"mail, new filter(.*)", report)]
+    assert (good[2], junk[0] + junk[1]) == counts[best], f"suggested settings, seed {seed}"
+    return best
+
+
 makers = varied_mail, borderline_mail, threshold_mail
 reviews = [r for make in makers for seed in range(30) for r in check(make, seed)]
 
@@ -352,3 +388,7 @@ reviews = [r for make, seed in runs for r in check(make, seed, random_settings(r
 reached = {fault for r in reviews if r.old != r.new for fault in r.faults}
 last_steps = {"tie", "threshold to junk", "threshold to unsure"}
 assert reached == {*ACCIDENTS, *REPAIRS, *last_steps}, f"other settings only reached {reached}"
+
+suggested = [check_suggestion(seed) for seed in range(12)]
+for name, values in zip(Settings._fields, zip(*suggested)):
+    assert len(set(values)) > 1, f"every suggestion had the same {name}"
