@@ -55,6 +55,16 @@ pub fn tempered_odds(counts: Counts, totals: Totals, balance: Bool) -> Odds {
   // The odds are 1 + 2 n p to 1 + 2 n (1 - p), scaled up to whole numbers. A balanced n is the sum
   // of the rates over the larger total.
   (junk, good) = rates(counts, totals)
+  proof if balance {
+    balanced_formula(junk_rate, good_rate, smaller, max(totals.junk, totals.good), per)
+  }
+
+  prove if counts.junk <= totals.junk and counts.good <= totals.good {
+    junk_rate <= totals.junk * totals.good and good_rate <= totals.junk * totals.good
+  }
+
+  prove totals.junk * totals.good == smaller * max(totals.junk, totals.good)
+  prove (2 * smaller + 1) * junk_rate >= 0 and (2 * smaller + 1) * good_rate >= 0
   scale = if balance { big.Integer.from_int(max(totals.junk, totals.good)) } else { junk.add(good) }
   weight = if balance { 2 } else { 2 * (counts.junk + counts.good) }
   Odds { junk: scale.add(junk.mul_int(weight)), good: scale.add(good.mul_int(weight)) }
@@ -74,6 +84,13 @@ pub spec fn tempered_ratio(counts: Counts, totals: Totals, balance: Bool) -> Rat
     junk: junk_rate + good_rate + weight * junk_rate,
     good: junk_rate + good_rate + weight * good_rate,
   }
+}
+
+proof fn balanced_formula(junk: Int, good: Int, smaller: Int, larger: Int, per: Int) {
+  require per == smaller * larger
+  claim (larger + 2 * junk) * 2 * (per + smaller * (junk + good)) * (junk + good)
+    == (2 * larger + 2 * junk + 2 * good)
+      * (per * (junk + good) + 2 * smaller * (junk + good) * junk)
 }
 
 // **Equal piles.** With as much junk as good mail, balance changes no word's odds.

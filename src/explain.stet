@@ -2,7 +2,7 @@
 // each repair that moves the message is a step.
 import ./clue { tempered_odds }
 import ./mail { Folder }
-import ./odds
+import ./odds { Ratio }
 import ./old_filter { Verdict }
 import ./repairs { Scoring, clues_have_the_product, movers_are_blamed, tally_has_the_product }
 import ./score { Score }
@@ -127,9 +127,23 @@ pub fn explain(training: Training, words: [Text], verdict: Verdict, scored: Scor
 
   // The weights are now the new filter's, so the only difference left is where junk begins.
   proof clues_have_the_product(scored.clues, strongest)
+  proof last_step_follows_the_threshold(scored, product_of(strongest))
   if scored.odds.equals(odds.on(scored.settings.junk_above)) { trail.move(:tie, scored.folder()) }
   trail.move(:threshold, scored.folder())
   trail.steps
+}
+
+proof fn last_step_follows_the_threshold(scored: Score, ratio: Ratio) {
+  require ratio == scored.odds.ratio()
+
+  chosen = scored.settings.junk_above.ten_thousandths
+  from = old_rule(ratio)
+  to = scored.folder()
+  claim if from != to {
+    (chosen < 9000 and scored.excess() > 0 and from == :unsure and to == :junk)
+      or (chosen > 9000 and scored.excess() < 0 and from == :junk and to == :unsure)
+      or (scored.excess() == 0 and from == :junk and to == :unsure)
+  }
 }
 
 fn old_terms(training: Training, words: [Text]) -> List<Term> {

@@ -72,11 +72,20 @@ pub fn Review.new(training: Training, message: Message, settings: Settings) -> R
   counts = message.words.map(word => training.counts_of(word))
   verdict = OldFilter.score(counts, training.totals)
   scored = score.score(training, message.words, settings)
+  steps = explain.explain(training, message.words, verdict, scored)
+  prove every step in steps {
+    if step.cause == :weak_clues {
+      every word in step.words {
+        every clue in scored.clues { clue.word != word }
+      }
+    }
+  }
+
   Review {
     label: message.label,
     title: message.title,
     word_count: message.words.size,
-    steps: explain.explain(training, message.words, verdict, scored),
+    steps,
     reordering: find_reordering(counts, training.totals, verdict.folder),
     verdict,
     score: scored,

@@ -241,8 +241,19 @@ fn offer(edit kept: List<Clue>, clue: Clue, limit: ClueLimit) {
   if kept.size == limit and not clue.outranks(kept[limit - 1]) { return }
 
   place = kept.partition_point(rival => not clue.outranks(rival))
+  proof neighbors_settle_the_place(kept, clue, place)
   kept.insert(place, clue)
   kept.truncate(limit)
+}
+
+proof fn neighbors_settle_the_place(ranked: [Clue], clue: Clue, place: Int) {
+  require is_ranked(ranked) and 0 <= place <= ranked.size
+  require place == 0 or not clue.ranks_before(ranked[place - 1])
+  require place == ranked.size or clue.ranks_before(ranked[place])
+  claim every at in 0..place { not clue.ranks_before(ranked[at]) }
+  claim every at in place..ranked.size { clue.ranks_before(ranked[at]) }
+
+  ranks_are_ordered()
 }
 
 fn combined(clues: [Clue]) -> Odds {
