@@ -1,4 +1,6 @@
 // The new scorer, which multiplies the tempered odds of a message's strongest distinct words.
+part proofs/score
+
 import ./clue { Clue, ranks_are_ordered, tempered_odds }
 import ./mail { Folder, Message }
 import ./odds { Odds }
@@ -18,6 +20,7 @@ pub fn Score.folder(self) -> Folder {
 // The odds that the message would have had with a lower limit on its clues.
 pub fn Score.odds_of_first(self, limit: ClueLimit) -> Odds {
   require limit <= @settings.clues
+  claim is_product(result, @clues.first_items(limit))
 
   combined(@clues.first_items(limit))
 }
@@ -79,6 +82,21 @@ pub proof fn order_and_repeats_are_ignored(
   claim score(training, first, settings) == score(training, second, settings)
 
   same_members_sorted(distinct(first), distinct(second), (a, b) => a < b)
+}
+
+// **Fewer clues.** One ranking serves for every lower limit, and for every threshold.
+pub proof fn fewer_clues_are_the_first(
+  training: Training,
+  words: [Text],
+  more: Settings,
+  fewer: Settings,
+) {
+  require fewer.balance == more.balance and fewer.clues <= more.clues
+
+  claim if score(training, words, more) returns wide
+      and score(training, words, fewer) returns narrow {
+    narrow.clues == wide.clues.first_items(fewer.clues)
+  }
 }
 
 // **From the training mail.** These leave out the counts, so a slip in counting can't satisfy them.
@@ -211,15 +229,19 @@ fn clue_for(training: Training, word: Str, balance: Bool) -> Clue {
 // Most of a long message's clues are turned away by one comparison, so this is quicker than a sort.
 fn strongest(clues: [Clue], limit: ClueLimit) -> List<Clue> {
   proved require has_distinct_words(clues)
+  claim result == ranking(clues).first_items(limit)
   claim result.size <= limit and has_distinct_words(result)
   claim every clue in result { clues.has(clue) }
   claim every clue in clues { is_kept_or_beaten(clue, result, limit) }
 
   var kept = List<Clue>()
   for at, clue in clues {
+    invariant kept == ranking(clues[..at]).first_items(limit)
+
     // The bar only rises, so a clue that's turned away never deserves a place later.
     invariant every done in clues[..at] { is_kept_or_beaten(done, kept, limit) }
 
+    proof only_the_first_matter(ranking(clues[..at]), clue, limit)
     offer(edit kept, clue, limit)
   }
 
@@ -230,6 +252,7 @@ fn strongest(clues: [Clue], limit: ClueLimit) -> List<Clue> {
 fn offer(edit kept: List<Clue>, clue: Clue, limit: ClueLimit) {
   proved require kept.size <= limit and is_ranked(kept) and has_distinct_words(kept)
   proved require every rival in kept { rival.word != clue.word }
+  claim kept == with_clue(old kept, clue).first_items(limit)
   claim kept.size <= limit and is_ranked(kept) and has_distinct_words(kept)
   claim every rival in kept { rival == clue or (old kept).has(rival) }
   claim is_kept_or_beaten(clue, kept, limit)
@@ -244,16 +267,6 @@ fn offer(edit kept: List<Clue>, clue: Clue, limit: ClueLimit) {
   proof neighbors_settle_the_place(kept, clue, place)
   kept.insert(place, clue)
   kept.truncate(limit)
-}
-
-proof fn neighbors_settle_the_place(ranked: [Clue], clue: Clue, place: Int) {
-  require is_ranked(ranked) and 0 <= place <= ranked.size
-  require place == 0 or not clue.ranks_before(ranked[place - 1])
-  require place == ranked.size or clue.ranks_before(ranked[place])
-  claim every at in 0..place { not clue.ranks_before(ranked[at]) }
-  claim every at in place..ranked.size { clue.ranks_before(ranked[at]) }
-
-  ranks_are_ordered()
 }
 
 fn combined(clues: [Clue]) -> Odds {

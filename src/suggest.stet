@@ -1,8 +1,10 @@
 // Tries settings on labeled mail, and finds the ones whose mistakes cost least.
+part proofs/suggest
+
 import ./mail { Folder, Label, Message }
 import ./odds { Odds }
-import ./score { score }
-import ./settings { ClueLimit, Settings, Threshold }
+import ./score { fewer_clues_are_the_first, score }
+import ./settings { ClueLimit, Settings, Threshold, defaults }
 import ./training { Training }
 
 const clue_limits: [ClueLimit; 3] = [15, 50, 150]
@@ -18,7 +20,11 @@ const thresholds: [Threshold; 4] = [
 // The mistakes that the new filter makes with these settings.
 pub data Trial { settings: Settings, good_junked: Size, junk_missed: Size }
 
-pub fn Trial.cost(self) -> Int { 10 * @good_junked + @junk_missed }
+pub fn Trial.cost(self) -> Int {
+  claim result == @exact_cost()
+
+  10 * @good_junked + @junk_missed
+}
 
 // Each row has the cheapest threshold for one balance and number of clues.
 pub data Comparison { rows: List<Trial>, with_defaults: Trial, suggested: Trial }
@@ -27,32 +33,66 @@ pub data Comparison { rows: List<Trial>, with_defaults: Trial, suggested: Trial 
 pub data NothingToTry { label: Label }
 
 pub fn compare(training: Training, mail: [Message]) -> Comparison {
+  // **Both labels.** Mail is only refused for a label that no message has.
+  claim succeeds == every label: Label {
+    any message in mail { message.label == label }
+  }
+
+  // **Suggested.** Its counts are those of a run with its settings, and none of the 24 beats it.
+  claim if succeeds { result.suggested.is_best_of(training, mail, 0, 24) }
+
+  // **Rows.** The same goes for each row among its four, and the suggestion is one of the rows.
+  claim if succeeds {
+    result.rows.size == 6
+      and result.rows.has(result.suggested)
+      and every row, trial in result.rows { trial.is_best_of(training, mail, 4 * row, 4 * row + 4) }
+  }
+
+  // **Defaults.** They're really what's compared with, and a suggestion never does worse.
+  claim if succeeds {
+    result.with_defaults.settings == defaults
+      and result.with_defaults.is_true_of(training, mail)
+      and result.suggested.exact_cost() <= result.with_defaults.exact_cost()
+  }
+
   for label in [Label.junk, Label.good] {
     if not mail.any(message => message.label == label) { fail NothingToTry { label } }
   }
 
   trials = trials_for(training, mail, balance: false) + trials_for(training, mail, balance: true)
-  Comparison {
-    rows: List.filled_by(6, row => cheapest(trials[4 * row..4 * row + 4])),
-    with_defaults: trials[0],
-    suggested: cheapest(trials),
+  rows = List.filled_by(6, row => cheapest(trials[4 * row..4 * row + 4]))
+  suggested = cheapest(rows)
+  prove every row in 0..6 { rows[row].is_best_of(training, mail, 4 * row, 4 * row + 4) } by {
+    first_cheapest_is_best(training, mail, trials, 4 * row, 4 * row + 4, rows[row])
   }
+
+  Comparison { rows, with_defaults: trials[0], suggested }
 }
 
 // A tie goes to the first.
 fn cheapest(trials: [Trial]) -> Trial {
   require trials.size > 0
+  claim result.is_first_cheapest_of(trials)
 
   trials.min_by(trial => trial.cost()) else panic("there's a trial")
 }
 
 fn trials_for(training: Training, mail: [Message], balance: Bool) -> List<Trial> {
+  spec first = if balance { 12 } else { 0 }
+  claim result.size == 12 and are_trials_from(first, result, training, mail)
+
   scores = mail.map(message => odds_by_limit(training, message.words, balance))
   var trials = List<Trial>()
   for at, clues in clue_limits {
-    for junk_above in thresholds {
+    invariant trials.size == 4 * at and are_trials_from(first, trials, training, mail)
+
+    for done, junk_above in thresholds {
+      invariant trials.size == 4 * at + done and are_trials_from(first, trials, training, mail)
+
       folders = scores.map(odds => odds[at].folder(junk_above))
-      trials.push(count_mistakes(Settings { balance, clues, junk_above }, mail, folders))
+      trials.push(
+        count_mistakes(proof_only(training), Settings { balance, clues, junk_above }, mail, folders)
+      )
     }
   }
 
@@ -61,13 +101,52 @@ fn trials_for(training: Training, mail: [Message], balance: Bool) -> List<Trial>
 
 // Ranking a message's words is the slow part, so it's done once for all of `clue_limits`.
 fn odds_by_limit(training: Training, words: [Text], balance: Bool) -> List<Odds> {
-  widest = score(training, words, Settings { balance, clues: most_clues })
+  claim result.size == clue_limits.size
+  claim every at in 0..clue_limits.size {
+    every settings: Settings {
+      if settings.balance == balance
+          and settings.clues == clue_limits[at]
+          and score(training, words, settings) returns scored {
+        result[at].ratio() == scored.odds.ratio()
+      }
+    }
+  }
+
+  most = Settings { balance, clues: most_clues }
+  widest = score(training, words, most)
+  prove every settings: Settings {
+    if settings.balance == balance
+        and settings.clues <= most_clues
+        and score(training, words, settings) returns scored {
+      scored.clues == widest.clues.first_items(settings.clues)
+    }
+  } by {
+    if settings.balance == balance and settings.clues <= most_clues {
+      fewer_clues_are_the_first(training, words, most, settings)
+    }
+  }
+
   clue_limits.map(limit => widest.odds_of_first(limit))
 }
 
-fn count_mistakes(settings: Settings, mail: [Message], folders: [Folder]) -> Trial {
+fn count_mistakes(
+  training: ProofOnly<Training>,
+  settings: Settings,
+  mail: [Message],
+  folders: [Folder],
+) -> Trial {
+  proved require folders.size == mail.size and every at, message in mail {
+    if score(training, message.words, settings) returns scored {
+      (folders[at] == :junk) == (scored.excess() > 0)
+    }
+  }
+
+  claim result.settings == settings and result.is_true_of(training, mail)
+
   var trial = Trial { settings, good_junked: 0, junk_missed: 0 }
   for at, message in mail {
+    invariant trial.settings == settings and trial.is_true_of(training, mail[..at])
+
     if message.label == :good and folders[at] == :junk { trial.good_junked += 1 }
     if message.label == :junk and folders[at] != :junk { trial.junk_missed += 1 }
   }
