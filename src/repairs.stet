@@ -119,3 +119,12 @@ pub spec fn Scoring.is_explained_by(self, steps: [Step], repaired: Int) -> Bool 
       }
     }
 }
+
+// **Settings.** No new score, whatever its settings, changes what the floats are blamed for.
+pub proof fn accidents_ignore_the_settings(scoring: Scoring, other: Score) {
+  rescored = Scoring { ..scoring, score: other }
+  claim rescored.folders_around(:underflow) == scoring.folders_around(:underflow)
+  claim rescored.folders_around(:rounding) == scoring.folders_around(:rounding)
+
+  exact_product_ignores_the_score(scoring, other, scoring.words)
+}

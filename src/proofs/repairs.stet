@@ -183,3 +183,7 @@ pub proof fn movers_are_blamed(
     )
   }
 }
+
+proof fn exact_product_ignores_the_score(scoring: Scoring, other: Score, words: [Text]) {
+  claim Scoring { ..scoring, score: other }.product(:exact, words) == scoring.product(:exact, words)
+}
