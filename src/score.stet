@@ -237,6 +237,7 @@ fn strongest(clues: [Clue], limit: ClueLimit) -> List<Clue> {
   var kept = List<Clue>()
   for at, clue in clues {
     invariant kept == ranking(clues[..at]).first_items(limit)
+    invariant every rival in kept { clues[..at].has(rival) }
 
     // The bar only rises, so a clue that's turned away never deserves a place later.
     invariant every done in clues[..at] { is_kept_or_beaten(done, kept, limit) }
