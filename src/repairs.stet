@@ -125,6 +125,4 @@ pub proof fn accidents_ignore_the_settings(scoring: Scoring, other: Score) {
   rescored = Scoring { ..scoring, score: other }
   claim rescored.folders_around(:underflow) == scoring.folders_around(:underflow)
   claim rescored.folders_around(:rounding) == scoring.folders_around(:rounding)
-
-  exact_product_ignores_the_score(scoring, other, scoring.words)
 }

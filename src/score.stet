@@ -242,7 +242,6 @@ fn strongest(clues: [Clue], limit: ClueLimit) -> List<Clue> {
     // The bar only rises, so a clue that's turned away never deserves a place later.
     invariant every done in clues[..at] { is_kept_or_beaten(done, kept, limit) }
 
-    proof only_the_first_matter(ranking(clues[..at]), clue, limit)
     offer(edit kept, clue, limit)
   }
 

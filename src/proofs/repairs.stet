@@ -147,13 +147,6 @@ proof fn factors_keep_their_order(a: Ratio, b: Ratio, c: Ratio, d: Ratio, is_upw
   claim not a.times(c).shifts_to(b.times(d), is_upward)
 }
 
-proof fn folders_follow_odds(before: Ratio, after: Ratio) {
-  require before.is_positive() and after.is_positive()
-  claim if old_rule(after) != old_rule(before) {
-    before.shifts_to(after, Int(old_rule(after)) > Int(old_rule(before)))
-  }
-}
-
 // What `movers` returns for a changed folder is the blamed words, and there's at least one.
 pub proof fn movers_are_blamed(
   scoring: Scoring,
@@ -177,13 +170,5 @@ pub proof fn movers_are_blamed(
   shifted_terms_are_blamed(scoring, cause, before, after, is_upward)
   if named.size == 0 {
     a_shift_has_a_word(scoring, cause, scoring.words.size, is_upward)
-    folders_follow_odds(
-      scoring.product(first, scoring.words),
-      scoring.product(second, scoring.words),
-    )
   }
-}
-
-proof fn exact_product_ignores_the_score(scoring: Scoring, other: Score, words: [Text]) {
-  claim Scoring { ..scoring, score: other }.product(:exact, words) == scoring.product(:exact, words)
 }

@@ -12,11 +12,6 @@ spec fn with_clue(ranked: [Clue], clue: Clue) -> [Clue] {
   ranked[..place] + [clue] + ranked[place..]
 }
 
-proof fn only_the_first_matter(ranked: [Clue], clue: Clue, limit: ClueLimit) {
-  claim with_clue(ranked.first_items(limit), clue).first_items(limit)
-    == with_clue(ranked, clue).first_items(limit)
-}
-
 proof fn neighbors_settle_the_place(ranked: [Clue], clue: Clue, place: Int) {
   require is_ranked(ranked) and 0 <= place <= ranked.size
   require place == 0 or not clue.ranks_before(ranked[place - 1])
