@@ -41,6 +41,35 @@ It exits with 1 for a mistake in a file, 2 for a wrong command line or a file th
 and 3 if the output was lost. Both files are held in memory. Learning from 30 MB of mail and
 rescoring 15 MB takes about 3 seconds and 400 MB.
 
+## Fitting it to your mail
+Three settings go before the files. They combine freely, and only affect the new filter. If any
+isn't its default, the report begins with a line that gives them.
+
+| Setting | What it does | Default |
+|-|-|-|
+| `--balance` | counts words as if both training piles were the size of the smaller | off |
+| `--clues N` | uses the N strongest words, from 1 to 200 | 15 |
+| `--junk-above X` | junks a score above X, which is `0.` and one to four digits, and at least 0.5 | 0.9 |
+
+**Try `--balance` when you have far more of one kind of training mail than the other.** With 3,000
+junk and 500 good, many harmless words turn up only in junk, just because there's more of it. They
+look well tried, and send good mail to junk. With equal piles, `--balance` changes no score.
+
+To find out what to try, use `--suggest`, with none of the three, and mail that has both labels:
+
+    tmp/main --suggest training.txt other-mail.txt
+
+In place of the report, it compares 24 settings: without balance and then with it, for each of those
+15, 50 and 150 clues, and for each of those X of 0.9, 0.99, 0.999 and 0.9999. A setting costs 10 for
+each good message in junk, and 1 for each junk message anywhere else. Each balance and number of
+clues gets a row, with its cheapest X. Then come the cost of the defaults, and the cheapest setting
+of all. Every tie goes to the setting that's tried first. It takes about 3 seconds for 5,000 messages
+of 600 words.
+
+**A suggestion only fits the mail that it was tried on, and that shouldn't be the training mail.**
+The filter has already seen every word of that, so it does far better there than it will on new
+mail. Keep some of your mail out of training, and try the settings on that.
+
 ## The two filters
 Both use the old word splitter. It joins emoji and wide spaces (U+3000) to words, and only lowers A
 to Z, so "cash💰" isn't "cash", and "É" isn't "é".
@@ -55,8 +84,11 @@ and G is the product of 1 minus each. Below 0.2 is the inbox, and what's not inb
 | An unknown word | has a chance of 0.4 | is ignored |
 | A repeated word | counts each time | counts once |
 | A word that's in n training messages | p, kept between 0.01 and 0.99 | (0.5 + n p) / (1 + n) |
-| Words used | all | the 15 farthest from 0.5, and good ones win a tie |
-| Junk | 0.9 or more | more than 0.9 |
+| Words used | all | the N farthest from 0.5, and good ones win a tie |
+| Junk | 0.9 or more | more than X |
+
+With `--balance`, the n in that formula is m (j + g), where m is the smaller of the junk and good
+training totals. It may be a fraction, and is exact.
 
 To explain a change, the command repairs the old filter one row at a time, from the top, and lists
 each repair that moves the message, with the words that moved it. Arithmetic takes two repairs,
@@ -64,13 +96,18 @@ underflow and then rounding. Between them lies the folder that the old filter wo
 floats rounded just as they do, but could be as small as they like with no loss of precision. A
 message can have both steps, even where the second undoes the first.
 
+The repairs up to the words used are judged by the old filter's thresholds, whatever X is. One last
+step then leads to the new folder, if that differs. It blames a tie if the score is exactly X, and
+otherwise the new threshold.
+
 To test word order, it runs the C scorer again with the words reversed, junkiest first and junkiest
 last. A message that survives those three might still be moved by some other order, so the report's
 count can be too low.
 
 ## What's proved
 The proofs start from each message's label and list of words, and end at the review of a message,
-before it's printed. They're about calls that finish, so they say nothing about time or memory.
+or a comparison of settings, before it's printed. They hold under every setting. They're about calls
+that finish, so they say nothing about time or memory.
 
 **Training**
 - The counts are those of the training mail: a word counts once for each message that has it, and
@@ -79,11 +116,13 @@ before it's printed. They're about calls that finish, so they say nothing about 
 **The new score**
 - Reordering or repeating a message's words never changes its new score.
 - A message that shares no word with the training mail is unsure.
-- A message is junk exactly when its new score is above 0.9, so one on the threshold is unsure.
-- The new score is the exact product of its clues. They're at most 15 different known words of the
-  message, tempered as above, and a known word is only left out for 15 that are at least as strong.
+- A message is junk exactly when its new score is above X, so one on the threshold is unsure.
+- The new score is the exact product of its clues. They're at most N different known words of the
+  message, tempered as above, and a known word is only left out for N that are at least as strong.
 - Tempering never changes which way a word points, and a word that's in n messages is never
   stronger than 2n + 1 to 1.
+- With `--balance`, no word is stronger than 2m + 1 to 1, and with equal piles its odds are the same
+  as without.
 - A junk message has a word that's commoner in junk than in good mail.
 
 **The explanations.** These hold whatever the C answers, and take its answers as given.
@@ -94,7 +133,8 @@ before it's printed. They're about calls that finish, so they say nothing about 
   src/repairs.stet defines them word by word.
 - A step for unknown, repeated, rare or weak words names at least one word. It names exactly the
   words of the message that the repair pushed the way that the message went, each once.
-- A tie is only blamed on a score of exactly 0.9.
+- A tie is only blamed on a score of exactly X. Otherwise, an X below 0.9 is only blamed for taking a
+  message from unsure to junk, one above 0.9 for the reverse, and 0.9 itself for nothing.
 - There's a step for underflow exactly when the old folder isn't the one that the C says it would
   choose without underflow, and a step for rounding exactly when that one isn't what exact arithmetic
   gives. So an old verdict that the floats got wrong always has a step.
@@ -104,6 +144,14 @@ before it's printed. They're about calls that finish, so they say nothing about 
 - When word order is blamed, the C scorer was given the message's own words in the order that's
   named, and answered with the folder that's named, which isn't the old one. When it isn't blamed,
   the C scorer gave the old folder for all three orders.
+- No setting changes what the C scorer is asked, or whether its answers count as an accident.
+
+**Suggestions**
+- Each row, the suggestion and the defaults have the counts that the new score gives with those
+  settings, on the same training and mail. The suggestion is one of the six rows.
+- None of the 24 settings costs less than the suggestion, and none that's tried before it costs the
+  same. That holds for each row too, among its four.
+- Mail is only refused if it lacks junk or good messages.
 
 ## What's only tested
 - All of the C, which runs in a sandbox: the splitter, the float scorer, its folder without
@@ -112,11 +160,13 @@ before it's printed. They're about calls that finish, so they say nothing about 
 - Two rankings that use floats: which words are junkiest, for the two sorted orders, and which of a
   step's words matter most, and so which five are shown.
 - Reading the files, with the refusal of hidden headings and what happens when files are joined.
-- The exit codes, and printing the report, with its sections and totals.
+- Reading the options, the exit codes, and printing the comparison and the report, with its sections,
+  totals and rounded scores.
 
 test/reference.py compares every line of the built program's report with a separate model, on random
 mail. It fails unless that mail reaches each cause of a changed folder, each kind of accident by
-itself in a folder that stays, and rounding together with each kind of underflow.
+itself in a folder that stays, and rounding together with each kind of underflow. It does
+the same comparison under random settings, and for `--suggest`, whose suggestions it then runs.
 
 Indexes, counts and the C's answers are checked against their types as the program runs, wherever
 the compiler can't prove that they fit. A failed check stops the program.
