@@ -12,6 +12,10 @@ test "spaces around a heading's label and title don't matter" {
   expect parse("===junk:A\n===  good  :  B  \n") == parse("=== junk: A\n=== good: B\n")
 }
 
+test "a line with only a wide space is accepted before the first heading" {
+  expect parse("\u{3000}\n=== good\nlunch\n") == parse("=== good\nlunch\n")
+}
+
 test "a file from Windows reads the same" {
   expect parse("\u{feff}=== good: Lunch\r\nat\r\nnoon\r\n") == parse("=== good: Lunch\nat\nnoon\n")
 }
