@@ -49,4 +49,5 @@ They hold under every setting, and the junk threshold is the one that `--junk-ab
   decides which of them are among those that are used.
 - A list of words or clues shows the five that matter most, and says how many more there are.
 - A setting that's given its default value gets no Settings line, but is still refused with `--suggest`.
-- If an option is given twice, its last value is used.
+- If an option is given twice, both values are checked, and the last is used. Options may also come
+  after the files, and N may have a `+` or zeros before it.
