@@ -1,14 +1,18 @@
 # Notes
 
 ## Open questions about the spec
-None.
+- Should `--inbox-below` above 0.5 send a message with no known words to the inbox? Its score is 0.5,
+  and the ticket for that setting sends every score below Y there. But SPEC.md says that such a
+  message is always unsure, and the ticket doesn't mention that rule, so it stays unsure (rule 2).
+  A message whose known words come to 0.5 does go to the inbox.
 
 ## Rules that must always hold
-They hold under every setting, and the junk threshold is the one that `--junk-above` sets.
+They hold under every setting. The junk threshold is the one that `--junk-above` sets, and the inbox
+threshold is the one that `--inbox-below` sets.
 
 1. Reordering a message's words, or repeating any of them any number of times, never changes its new
    score.
-2. A message with no known words is always marked unsure.
+2. A message with no known words is always marked unsure, even if the inbox threshold is above 0.5.
 3. A score exactly on the junk threshold never sends a message to the junk folder.
 4. However long a message is, its new score is exact. Nothing is rounded, and nothing vanishes.
 5. A message is never sent to junk unless one of its own words points to junk.
@@ -22,6 +26,8 @@ They hold under every setting, and the junk threshold is the one that `--junk-ab
 11. No setting changes an old verdict, or whether it counts as an accident.
 12. The suggested settings, run on the same files, give exactly the counts in their row, and none of
     the 24 that are tried costs less.
+13. The inbox threshold never changes a score, and never moves a message into junk or out of it.
+14. Raising the inbox threshold never takes a message out of the inbox.
 
 ## Other rules
 - A word is known if it's in at least one training message.
@@ -44,10 +50,12 @@ They hold under every setting, and the junk threshold is the one that `--junk-ab
 - A message whose folder stays the same is only explained if its old verdict came from underflow,
   rounding or word order.
 - Scores are shown to four places, with `<` or `>` where rounding would suggest 0, 1, 0.2, 0.9 or
-  the chosen junk threshold.
+  either chosen threshold.
 - Clues that are equally strong and point the same way go in the order of their bytes, which also
   decides which of them are among those that are used.
 - A list of words or clues shows the five that matter most, and says how many more there are.
 - A setting that's given its default value gets no Settings line, but is still refused with `--suggest`.
+- The Settings line only gives `--inbox-below` if it isn't 0.2, and then gives it last.
 - If an option is given twice, both values are checked, and the last is used. Options may also come
   after the files, and N may have a `+` or zeros before it.
+- Every Y that's given has to be at most the junk threshold that's used, wherever that's given.
