@@ -19,7 +19,7 @@ pub type Cause =
   | rare_words
   | weak_clues
   | tie
-  | threshold
+  | junk_threshold
 
 // `words` are those that moved the message, most influential first. Arithmetic faults have none.
 pub data Step { cause: Cause, from: Folder, to: Folder, words: List<Text> = [] }
@@ -85,7 +85,7 @@ pub fn explain(training: Training, words: [Text], verdict: Verdict, scored: Scor
   // **Thresholds.** A lower one is only blamed for junking a message, a higher one for sparing it,
   // and 0.9 for nothing.
   claim every step in result {
-    if step.cause == :threshold {
+    if step.cause == :junk_threshold {
       chosen = scored.settings.junk_above.ten_thousandths
       (chosen < 9000 and scored.excess() > 0 and step.from == :unsure and step.to == :junk)
         or (chosen > 9000 and scored.excess() < 0 and step.from == :junk and step.to == :unsure)
@@ -129,7 +129,7 @@ pub fn explain(training: Training, words: [Text], verdict: Verdict, scored: Scor
   proof clues_have_the_product(scored.clues, strongest)
   proof last_step_follows_the_threshold(scored, product_of(strongest))
   if scored.odds.equals(odds.on(scored.settings.junk_above)) { trail.move(:tie, scored.folder()) }
-  trail.move(:threshold, scored.folder())
+  trail.move(:junk_threshold, scored.folder())
   trail.steps
 }
 

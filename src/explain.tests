@@ -86,10 +86,10 @@ test "a tie is a score on the chosen threshold, and only a step if the old one j
 
 test "another threshold is the last step, and earlier ones are judged by 0.9" {
   expect steps_for([("prize", 4, 0)], "prize", Settings { junk_above: threshold(9500) })
-    == [Step { cause: :threshold, from: :junk, to: :unsure }]
+    == [Step { cause: :junk_threshold, from: :junk, to: :unsure }]
   expect steps_for([("zurich", 1, 0)], "zurich", Settings { junk_above: threshold(7000) }) == [
     Step { cause: :rare_words, from: :junk, to: :unsure, words: ["zurich"] },
-    Step { cause: :threshold, from: :unsure, to: :junk },
+    Step { cause: :junk_threshold, from: :unsure, to: :junk },
   ]
 }
 
@@ -109,7 +109,7 @@ test "each step names what it blames" (entries: List<(Seen, Seen, Repeats)>, cho
   scored = score.score(training, words_of(text), settings)
   on_threshold = scored.odds.equals(odds.on(settings.junk_above))
   for step in steps_for(rows, text, settings) {
-    expect step.words.is_empty() == (step.cause is :underflow | :rounding | :tie | :threshold)
+    expect step.words.is_empty() == (step.cause is :underflow | :rounding | :tie | :junk_threshold)
     expect match step.cause {
       :underflow | :rounding => true
       :unknown_words => step.words.all(word => not training.knows(word))
@@ -117,7 +117,7 @@ test "each step names what it blames" (entries: List<(Seen, Seen, Repeats)>, cho
       :rare_words => step.words.all(word => training.knows(word))
       :weak_clues => step.words.all(word => scored.clues.all(clue => clue.word != word))
       :tie => on_threshold and step.from == :junk
-      :threshold => not on_threshold and settings.junk_above != defaults.junk_above
+      :junk_threshold => not on_threshold and settings.junk_above != defaults.junk_above
     }
   }
 }

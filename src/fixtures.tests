@@ -1,9 +1,9 @@
 // Helpers that the other tests share.
 import ./mail { Label, Message }
-import ./settings { Threshold }
+import ./settings { JunkThreshold }
 import ./training { Training }
 
-pub fn threshold(ten_thousandths: Int) -> Threshold { Threshold { ten_thousandths } }
+pub fn threshold(ten_thousandths: Int) -> JunkThreshold { JunkThreshold { ten_thousandths } }
 
 pub fn words_of(text: Str) -> List<Text> { text.words().map(word => "{word}") }
 

@@ -8,7 +8,7 @@ import ./mail { Message }
 import ./mail_file
 import ./report
 import ./review { Review }
-import ./settings { ClueLimit, Settings, Threshold, defaults }
+import ./settings { ClueLimit, Settings, JunkThreshold, defaults }
 import ./suggest
 import ./training { Training }
 
@@ -25,7 +25,7 @@ Options is cli.Cli { training as "TRAINING", mail as "MAIL" }
 data Choices {
   balance: Bool,  // stop the larger training pile from making its words look well tried
   clues: List<ClueLimit>,  // use the N strongest words (default 15)
-  junk_above: List<Threshold>,  // junk a score above X, from 0.5 to 0.9999 (default 0.9)
+  junk_above: List<JunkThreshold>,  // junk a score above X, from 0.5 to 0.9999 (default 0.9)
   suggest: Bool,  // in place of the report, compare 24 settings on MAIL
 }
   where not suggest or (not balance and clues.is_empty() and junk_above.is_empty()),

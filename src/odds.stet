@@ -1,7 +1,7 @@
 // Exact odds that a message is junk, and the folder that they earn.
 import big
 import ./mail { Folder }
-import ./settings { Threshold }
+import ./settings { JunkThreshold }
 
 type Positive = big.Integer where it.sign() > 0
 
@@ -19,15 +19,15 @@ pub fn Odds.new(junk: Int, good: Int) -> Odds {
 pub fn even() -> Odds { Odds(1, 1) }
 
 // The odds of a score that's exactly on the threshold.
-pub fn on(threshold: Threshold) -> Odds {
+pub fn on(threshold: JunkThreshold) -> Odds {
   Odds(threshold.ten_thousandths, 10_000 - threshold.ten_thousandths)
 }
 
 // A score of 0.9, which no setting changes.
 pub fn old_junk_threshold() -> Odds { Odds(9, 1) }
 
-// A score of 0.2.
-pub fn inbox_threshold() -> Odds { Odds(1, 4) }
+// A score of 0.2, which no setting changes.
+pub fn old_inbox_threshold() -> Odds { Odds(1, 4) }
 
 // Combines two pieces of evidence.
 pub fn Odds.times(self, other: Odds) -> Odds {
@@ -45,7 +45,7 @@ pub fn Odds.is_above(self, other: Odds) -> Bool {
 
 pub fn Odds.equals(self, other: Odds) -> Bool { not @is_above(other) and not other.is_above(self) }
 
-pub fn Odds.folder(self, junk_above: Threshold) -> Folder {
+pub fn Odds.folder(self, junk_above: JunkThreshold) -> Folder {
   spec total = @junk.value() + @good.value()
 
   // **Thresholds.** Junk takes a score above its own, and the inbox takes one below 0.2.
@@ -57,7 +57,7 @@ pub fn Odds.folder(self, junk_above: Threshold) -> Folder {
 
   if @is_above(on(junk_above)) {
     :junk
-  } else if inbox_threshold().is_above(self) {
+  } else if old_inbox_threshold().is_above(self) {
     :inbox
   } else {
     :unsure
@@ -74,7 +74,7 @@ pub spec fn no_evidence() -> Ratio { Ratio { junk: 1, good: 1 } }
 pub spec fn Ratio.is_positive(self) -> Bool { @junk > 0 and @good > 0 }
 
 // How far the score is above the threshold, in units that only keep its sign.
-pub spec fn Ratio.excess_over(self, threshold: Threshold) -> Int {
+pub spec fn Ratio.excess_over(self, threshold: JunkThreshold) -> Int {
   10_000 * @junk - threshold.ten_thousandths * (@junk + @good)
 }
 

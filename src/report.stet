@@ -5,7 +5,7 @@ import ./explain { Step }
 import ./mail { Folder, Label }
 import ./odds { Odds }
 import ./review { Review }
-import ./settings { Settings, Threshold, defaults }
+import ./settings { Settings, JunkThreshold, defaults }
 import ./suggest { Comparison }
 
 const max_words_shown = 5
@@ -80,7 +80,7 @@ fn reason(review: Review, step: Step) -> Text {
     :rare_words => "rare words are tempered: {words}"
     :weak_clues => "weaker clues are left out: {words}"
     :tie => "a score exactly on the junk threshold is no longer junk"
-    :threshold => "the junk threshold is now {review.score.settings.junk_above}"
+    :junk_threshold => "the junk threshold is now {review.score.settings.junk_above}"
   }
 }
 
@@ -99,7 +99,7 @@ fn first_few(items: [Text]) -> Text {
 
 // Rounds a score to four places, but never so that it seems to be certain, or on a threshold, when
 // it isn't.
-fn score_text(score: Odds, junk_above: Threshold) -> Text {
+fn score_text(score: Odds, junk_above: JunkThreshold) -> Text {
   rounded = score.junk.mul_int(10_000).div_rounded(score.junk.add(score.good), :half_even)
   units = rounded?.to_int() else panic("a score is between 0 and 1")
   if units == 0 { return "<0.0001" }
@@ -109,7 +109,7 @@ fn score_text(score: Odds, junk_above: Threshold) -> Text {
   shown = Odds(units, 10_000 - units)
   is_threshold = units == junk_above.ten_thousandths
     or shown.equals(odds.old_junk_threshold())
-    or shown.equals(odds.inbox_threshold())
+    or shown.equals(odds.old_inbox_threshold())
   if not is_threshold or score.equals(shown) { return digits }
   if score.is_above(shown) { ">{digits}" } else { "<{digits}" }
 }

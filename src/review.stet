@@ -52,7 +52,7 @@ pub fn Review.new(training: Training, message: Message, settings: Settings) -> R
       :repeats => every word in step.words { message.words.count_of(word) > 1 }
       :weak_clues => every clue in result.score.clues { not step.words.has(clue.word) }
       :tie => result.score.odds.ratio().excess_over(settings.junk_above) == 0
-      :threshold => settings.junk_above.ten_thousandths != 9000
+      :junk_threshold => settings.junk_above.ten_thousandths != 9000
       :rounding | :rare_words => true
     }
   }

@@ -1,20 +1,20 @@
 // What the user may adjust. These only affect the new filter.
 
 // A score from 0.5 to 0.9999. Below 0.5, a message with no known words would be junk.
-pub data Threshold { ten_thousandths: Int } where 5000 <= ten_thousandths <= 9999
+pub data JunkThreshold { ten_thousandths: Int } where 5000 <= ten_thousandths <= 9999
 
-pub Threshold is Shown {
+pub JunkThreshold is Shown {
   fn text(self) -> Text { "0.{@ten_thousandths}" }
 }
 
-pub Threshold is FromText {
+pub JunkThreshold is FromText {
   misfit = "has to be `0.` and one to four digits, and at least 0.5"
 
-  fn read(text: Str) -> Threshold? {
+  fn read(text: Str) -> JunkThreshold? {
     digits = try text.strip_prefix("0.")
     if not (1 <= digits.size <= 4) { return none }
     ten_thousandths = try digits.pad_end(4, '0').parse_digits(10)
-    if 5000 <= ten_thousandths <= 9999 { Threshold { ten_thousandths } } else { none }
+    if 5000 <= ten_thousandths <= 9999 { JunkThreshold { ten_thousandths } } else { none }
   }
 }
 
@@ -23,7 +23,7 @@ pub type ClueLimit = Int where 1 <= it <= 200
 pub data Settings {
   balance: Bool = false,
   clues: ClueLimit = 15,
-  junk_above: Threshold = Threshold { ten_thousandths: 9000 },
+  junk_above: JunkThreshold = JunkThreshold { ten_thousandths: 9000 },
 }
 
 pub const defaults = Settings {}

@@ -1,10 +1,15 @@
 test "every threshold is read exactly, however many of its zeros are written" {
   for ten_thousandths in 0..10_000 {
     var text = "0.{ten_thousandths.zero_pad(4)}"
-    expected: Threshold? = if ten_thousandths < 5000 { none } else { Threshold { ten_thousandths } }
+    expected: JunkThreshold? = if ten_thousandths < 5000 {
+      none
+    } else {
+      JunkThreshold { ten_thousandths }
+    }
+
     if expected is some(threshold) { expect "{threshold}" == text }
     loop {
-      expect Threshold.read(text) == expected
+      expect JunkThreshold.read(text) == expected
       if text.pop() != '0' { break }
     }
   }
@@ -31,5 +36,5 @@ test "a threshold has to be `0.` and one to four digits" {
     "0.9_9",
     "0.\u{669}",
   )
-  expect Threshold.read(text) is none
+  expect JunkThreshold.read(text) is none
 }

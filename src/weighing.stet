@@ -49,7 +49,7 @@ pub fn old_rule_folder(terms: [Term]) -> Folder {
 
   total = product(terms)
   if not odds.old_junk_threshold().is_above(total) { return :junk }
-  if odds.inbox_threshold().is_above(total) { :inbox } else { :unsure }
+  if odds.old_inbox_threshold().is_above(total) { :inbox } else { :unsure }
 }
 
 // Multiplying halves keeps the two factors about the same size, which is much quicker for a long
