@@ -11,11 +11,32 @@ pub JunkThreshold is FromText {
   misfit = "has to be `0.` and one to four digits, and at least 0.5"
 
   fn read(text: Str) -> JunkThreshold? {
-    digits = try text.strip_prefix("0.")
-    if not (1 <= digits.size <= 4) { return none }
-    ten_thousandths = try digits.pad_end(4, '0').parse_digits(10)
+    ten_thousandths = try parse_ten_thousandths(text)
     if 5000 <= ten_thousandths <= 9999 { JunkThreshold { ten_thousandths } } else { none }
   }
+}
+
+// A score from 0.0001 to 0.9999.
+pub data InboxThreshold { ten_thousandths: Int } where 1 <= ten_thousandths <= 9999
+
+pub InboxThreshold is Shown {
+  fn text(self) -> Text { "0.{@ten_thousandths.zero_pad(4)}" }
+}
+
+pub InboxThreshold is FromText {
+  misfit = "has to be `0.` and one to four digits, and above 0"
+
+  fn read(text: Str) -> InboxThreshold? {
+    ten_thousandths = try parse_ten_thousandths(text)
+    if 1 <= ten_thousandths <= 9999 { InboxThreshold { ten_thousandths } } else { none }
+  }
+}
+
+// Reads `0.` and one to four digits.
+fn parse_ten_thousandths(text: Str) -> Int? {
+  digits = try text.strip_prefix("0.")
+  if not (1 <= digits.size <= 4) { return none }
+  digits.pad_end(4, '0').parse_digits(10)
 }
 
 pub type ClueLimit = Int where 1 <= it <= 200

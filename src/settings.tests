@@ -15,6 +15,20 @@ test "every threshold is read exactly, however many of its zeros are written" {
   }
 }
 
+test "so is every inbox threshold, which is printed with four digits" {
+  for ten_thousandths in 1..10_000 {
+    var text = "0.{ten_thousandths.zero_pad(4)}"
+    expect "{InboxThreshold { ten_thousandths }}" == text
+    loop {
+      expect InboxThreshold.read(text) == InboxThreshold { ten_thousandths }
+      if text.pop() != '0' { break }
+    }
+  }
+}
+
+expect InboxThreshold.read("0.0") is none
+expect InboxThreshold.read("0.0000") is none
+
 test "a threshold has to be `0.` and one to four digits" {
   text = each(
     "",
@@ -37,4 +51,5 @@ test "a threshold has to be `0.` and one to four digits" {
     "0.\u{669}",
   )
   expect JunkThreshold.read(text) is none
+  expect InboxThreshold.read(text) is none
 }
