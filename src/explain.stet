@@ -6,11 +6,12 @@ import ./odds { Ratio }
 import ./old_filter { Verdict }
 import ./repairs { Scoring, clues_have_the_product, movers_are_blamed, tally_has_the_product }
 import ./score { Score }
+import ./settings { defaults }
 import ./training { Training }
 import ./weighing { Term, movers, old_odds, old_ratio, old_rule, old_rule_folder, product_of }
 
-// The faults of the old filter, in the order that they're repaired. No message has both of the last
-// two.
+// The faults of the old filter, in the order that they're repaired. No message has both a tie and a
+// step for the junk threshold.
 pub type Cause =
   | underflow
   | rounding
@@ -20,6 +21,7 @@ pub type Cause =
   | weak_clues
   | tie
   | junk_threshold
+  | inbox_threshold
 
 // `words` are those that moved the message, most influential first. Arithmetic faults have none.
 pub data Step { cause: Cause, from: Folder, to: Folder, words: List<Text> = [] }
@@ -125,20 +127,24 @@ pub fn explain(training: Training, words: [Text], verdict: Verdict, scored: Scor
   proof tally_has_the_product(scoring, :strongest, strongest, words)
   trail.reweigh(:weak_clues, tempered, strongest)
 
-  // The weights are now the new filter's, so the only difference left is where junk begins.
+  // The weights are now the new filter's, so all that's left is where junk begins, and then
+  // where the inbox ends.
   proof clues_have_the_product(scored.clues, strongest)
-  proof last_step_follows_the_threshold(scored, product_of(strongest))
-  if scored.odds.equals(odds.on(scored.settings.junk_above)) { trail.move(:tie, scored.folder()) }
-  trail.move(:junk_threshold, scored.folder())
+  proof junk_step_follows_the_threshold(scored, product_of(strongest))
+  junk_above = scored.settings.junk_above
+  with_old_inbox = scored.odds.folder(junk_above, defaults.inbox_below)
+  if scored.odds.equals(odds.on(junk_above)) { trail.move(:tie, with_old_inbox) }
+  trail.move(:junk_threshold, with_old_inbox)
+  trail.move(:inbox_threshold, scored.folder())
   trail.steps
 }
 
-proof fn last_step_follows_the_threshold(scored: Score, ratio: Ratio) {
+proof fn junk_step_follows_the_threshold(scored: Score, ratio: Ratio) {
   require ratio == scored.odds.ratio()
 
   chosen = scored.settings.junk_above.ten_thousandths
   from = old_rule(ratio)
-  to = scored.folder()
+  to = scored.odds.folder(scored.settings.junk_above, defaults.inbox_below)
   claim if from != to {
     (chosen < 9000 and scored.excess() > 0 and from == :unsure and to == :junk)
       or (chosen > 9000 and scored.excess() < 0 and from == :junk and to == :unsure)

@@ -1,4 +1,4 @@
-import ./fixtures { threshold, training_with, words_of }
+import ./fixtures { inbox_threshold, threshold, training_with, words_of }
 import ./old_filter { OldFilter }
 import ./settings { Settings, defaults }
 
@@ -84,13 +84,36 @@ test "a tie is a score on the chosen threshold, and only a step if the old one j
   expect steps_for([("free", 3, 1)], "free", Settings { junk_above: threshold(7000) }).is_empty()
 }
 
-test "another threshold is the last step, and earlier ones are judged by 0.9" {
+test "another junk threshold follows the other steps, which are judged by 0.9" {
   expect steps_for([("prize", 4, 0)], "prize", Settings { junk_above: threshold(9500) })
     == [Step { cause: :junk_threshold, from: :junk, to: :unsure }]
   expect steps_for([("zurich", 1, 0)], "zurich", Settings { junk_above: threshold(7000) }) == [
     Step { cause: :rare_words, from: :junk, to: :unsure, words: ["zurich"] },
     Step { cause: :junk_threshold, from: :unsure, to: :junk },
   ]
+}
+
+test "the inbox threshold is the last step, and earlier ones are judged by 0.2" {
+  expect steps_for([("lunch", 0, 4)], "lunch", Settings { inbox_below: inbox_threshold(500) })
+    == [Step { cause: :inbox_threshold, from: :inbox, to: :unsure }]
+  expect steps_for([("shed", 0, 1)], "shed", Settings { inbox_below: inbox_threshold(7000) }) == [
+    Step { cause: :rare_words, from: :inbox, to: :unsure, words: ["shed"] },
+    Step { cause: :inbox_threshold, from: :unsure, to: :inbox },
+  ]
+}
+
+test "a message may have a step for each threshold" {
+  settings = Settings { junk_above: threshold(9900), inbox_below: inbox_threshold(9500) }
+  expect steps_for([("prize", 4, 0)], "prize", settings) == [
+    Step { cause: :junk_threshold, from: :junk, to: :unsure },
+    Step { cause: :inbox_threshold, from: :unsure, to: :inbox },
+  ]
+}
+
+test "the inbox threshold doesn't move a message with no known words" {
+  settings = Settings { inbox_below: inbox_threshold(7000) }
+  expect steps_for([], "", settings).is_empty()
+  expect steps_for([], "a b c c", settings) == steps_for([], "a b c c")
 }
 
 type Seen = Int where 0 <= it <= 10
@@ -109,7 +132,8 @@ test "each step names what it blames" (entries: List<(Seen, Seen, Repeats)>, cho
   scored = score.score(training, words_of(text), settings)
   on_threshold = scored.odds.equals(odds.on(settings.junk_above))
   for step in steps_for(rows, text, settings) {
-    expect step.words.is_empty() == (step.cause is :underflow | :rounding | :tie | :junk_threshold)
+    expect step.words.is_empty()
+      == (step.cause is :underflow | :rounding | :tie | :junk_threshold | :inbox_threshold)
     expect match step.cause {
       :underflow | :rounding => true
       :unknown_words => step.words.all(word => not training.knows(word))
@@ -118,6 +142,8 @@ test "each step names what it blames" (entries: List<(Seen, Seen, Repeats)>, cho
       :weak_clues => step.words.all(word => scored.clues.all(clue => clue.word != word))
       :tie => on_threshold and step.from == :junk
       :junk_threshold => not on_threshold and settings.junk_above != defaults.junk_above
+      :inbox_threshold =>
+        settings.inbox_below != defaults.inbox_below and step.from != :junk and step.to != :junk
     }
   }
 }

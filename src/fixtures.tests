@@ -1,9 +1,13 @@
 // Helpers that the other tests share.
 import ./mail { Label, Message }
-import ./settings { JunkThreshold }
+import ./settings { InboxThreshold, JunkThreshold }
 import ./training { Training }
 
 pub fn threshold(ten_thousandths: Int) -> JunkThreshold { JunkThreshold { ten_thousandths } }
+
+pub fn inbox_threshold(ten_thousandths: Int) -> InboxThreshold {
+  InboxThreshold { ten_thousandths }
+}
 
 pub fn words_of(text: Str) -> List<Text> { text.words().map(word => "{word}") }
 

@@ -1,7 +1,7 @@
 // Exact odds that a message is junk, and the folder that they earn.
 import big
 import ./mail { Folder }
-import ./settings { JunkThreshold }
+import ./settings { InboxThreshold, JunkThreshold }
 
 type Positive = big.Integer where it.sign() > 0
 
@@ -19,9 +19,9 @@ pub fn Odds.new(junk: Int, good: Int) -> Odds {
 pub fn even() -> Odds { Odds(1, 1) }
 
 // The odds of a score that's exactly on the threshold.
-pub fn on(threshold: JunkThreshold) -> Odds {
-  Odds(threshold.ten_thousandths, 10_000 - threshold.ten_thousandths)
-}
+pub fn on(threshold: JunkThreshold) -> Odds { of_score(threshold.ten_thousandths) }
+
+fn of_score(ten_thousandths: Int) -> Odds { Odds(ten_thousandths, 10_000 - ten_thousandths) }
 
 // A score of 0.9, which no setting changes.
 pub fn old_junk_threshold() -> Odds { Odds(9, 1) }
@@ -45,19 +45,20 @@ pub fn Odds.is_above(self, other: Odds) -> Bool {
 
 pub fn Odds.equals(self, other: Odds) -> Bool { not @is_above(other) and not other.is_above(self) }
 
-pub fn Odds.folder(self, junk_above: JunkThreshold) -> Folder {
+pub fn Odds.folder(self, junk_above: JunkThreshold, inbox_below: InboxThreshold) -> Folder {
+  require inbox_below.ten_thousandths <= junk_above.ten_thousandths
   spec total = @junk.value() + @good.value()
 
-  // **Thresholds.** Junk takes a score above its own, and the inbox takes one below 0.2.
+  // **Thresholds.** Junk takes a score above its own, and the inbox takes one below its own.
   claim (result == :junk) == (10_000 * @junk.value() > junk_above.ten_thousandths * total)
-  claim (result == :inbox) == (10 * @junk.value() < 2 * total)
+  claim (result == :inbox) == (10_000 * @junk.value() < inbox_below.ten_thousandths * total)
 
   // **Ties.** A score exactly on the junk threshold is unsure.
   claim if @equals(on(junk_above)) { result == :unsure }
 
   if @is_above(on(junk_above)) {
     :junk
-  } else if old_inbox_threshold().is_above(self) {
+  } else if of_score(inbox_below.ten_thousandths).is_above(self) {
     :inbox
   } else {
     :unsure
@@ -76,6 +77,10 @@ pub spec fn Ratio.is_positive(self) -> Bool { @junk > 0 and @good > 0 }
 // How far the score is above the threshold, in units that only keep its sign.
 pub spec fn Ratio.excess_over(self, threshold: JunkThreshold) -> Int {
   10_000 * @junk - threshold.ten_thousandths * (@junk + @good)
+}
+
+pub spec fn Ratio.is_below(self, threshold: InboxThreshold) -> Bool {
+  10_000 * @junk < threshold.ten_thousandths * (@junk + @good)
 }
 
 pub spec fn Ratio.is_above(self, other: Ratio) -> Bool { @junk * other.good > other.junk * @good }

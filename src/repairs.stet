@@ -55,6 +55,12 @@ pub spec fn Scoring.folder_after_tie(self) -> Folder {
   if @score.excess() == 0 { :unsure } else { @folder_at(:strongest) }
 }
 
+// Junk begins where it was chosen to, but the inbox still ends at 0.2.
+pub spec fn Scoring.folder_with_old_inbox(self) -> Folder {
+  if @score.excess() > 0 { return :junk }
+  if @folder_at(:strongest) == :inbox { :inbox } else { :unsure }
+}
+
 // The message's folder just before the fault is repaired, and just after.
 pub spec fn Scoring.folders_around(self, cause: Cause) -> (Folder, Folder) {
   match cause {
@@ -65,7 +71,8 @@ pub spec fn Scoring.folders_around(self, cause: Cause) -> (Folder, Folder) {
     :rare_words => (@folder_at(:once_each), @folder_at(:tempered))
     :weak_clues => (@folder_at(:tempered), @folder_at(:strongest))
     :tie => (@folder_at(:strongest), @folder_after_tie())
-    :junk_threshold => (@folder_after_tie(), @score.folder())
+    :junk_threshold => (@folder_after_tie(), @folder_with_old_inbox())
+    :inbox_threshold => (@folder_with_old_inbox(), @score.folder())
   }
 }
 
@@ -81,7 +88,7 @@ pub spec fn Scoring.blames(self, cause: Cause, word: Text, is_upward: Bool) -> B
   old_odds = @odds_of(:exact, word)
   new_odds = @odds_of(:tempered, word)
   @words.has(word) and match cause {
-    :underflow | :rounding | :tie | :junk_threshold => false
+    :underflow | :rounding | :tie | :junk_threshold | :inbox_threshold => false
     :unknown_words => not is_known and is_upward
     :repeats =>
       is_known and @words.count_of(word) > 1 and old_odds.shifts_to(no_evidence(), is_upward)
@@ -105,7 +112,8 @@ pub spec fn Scoring.bears_out(self, step: Step) -> Bool {
   @is_moved_by(step.cause)
     and (step.from, step.to) == @folders_around(step.cause)
     and @blames_just(step.cause, step.words, Int(step.to) > Int(step.from))
-    and (step.words.size == 0) == (step.cause is :underflow | :rounding | :tie | :junk_threshold)
+    and (step.words.size == 0)
+      == (step.cause is :underflow | :rounding | :tie | :junk_threshold | :inbox_threshold)
 }
 
 // True if there's a true step for each of the first `repaired` faults that moves the message, in

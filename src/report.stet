@@ -81,6 +81,7 @@ fn reason(review: Review, step: Step) -> Text {
     :weak_clues => "weaker clues are left out: {words}"
     :tie => "a score exactly on the junk threshold is no longer junk"
     :junk_threshold => "the junk threshold is now {review.score.settings.junk_above}"
+    :inbox_threshold => "the inbox threshold is now {review.score.settings.inbox_below}"
   }
 }
 

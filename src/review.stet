@@ -53,6 +53,7 @@ pub fn Review.new(training: Training, message: Message, settings: Settings) -> R
       :weak_clues => every clue in result.score.clues { not step.words.has(clue.word) }
       :tie => result.score.odds.ratio().excess_over(settings.junk_above) == 0
       :junk_threshold => settings.junk_above.ten_thousandths != 9000
+      :inbox_threshold => settings.inbox_below.ten_thousandths != 2000
       :rounding | :rare_words => true
     }
   }

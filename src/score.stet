@@ -14,7 +14,10 @@ pub fn Score.folder(self) -> Folder {
   // **The threshold.** Junk takes a score above it, so one that's exactly on it isn't junk.
   claim (result == :junk) == (@excess() > 0)
 
-  @odds.folder(@settings.junk_above)
+  folder = @odds.folder(@settings.junk_above, @settings.inbox_below)
+
+  // With no known words the score is 0.5, which may be below the inbox threshold.
+  if folder == :inbox and @clues.is_empty() { :unsure } else { folder }
 }
 
 // The odds that the message would have had with a lower limit on its clues.

@@ -1,5 +1,5 @@
 import random
-import ./fixtures { training_with, words_of }
+import ./fixtures { inbox_threshold, training_with, words_of }
 import ./settings { defaults }
 
 fn small_training() -> Training {
@@ -12,7 +12,9 @@ fn small_training() -> Training {
   ])
 }
 
-fn score_of(text: Str) -> Score { score(small_training(), words_of(text), defaults) }
+fn score_of(text: Str, settings: Settings = defaults) -> Score {
+  score(small_training(), words_of(text), settings)
+}
 
 test "the clues' odds are multiplied" {
   scored = score_of("the cash prize for lunch")
@@ -24,6 +26,14 @@ test "the clues' odds are multiplied" {
 test "a message with no known words is unsure" {
   expect score_of("").folder() == :unsure
   expect score_of("quite new words").folder() == :unsure
+}
+
+test "it stays unsure when the inbox takes other scores of 0.5" {
+  settings = Settings { inbox_below: inbox_threshold(each(5001, 7000, 9000)) }
+  expect score_of("", settings).folder() == :unsure
+  expect score_of("quite new words", settings).folder() == :unsure
+  expect score_of("the new words", settings).folder() == :inbox
+  expect score_of("win lunch", settings).folder() == :inbox
 }
 
 test "a score exactly on the junk threshold is unsure" {

@@ -45,7 +45,8 @@ pub data Settings {
   balance: Bool = false,
   clues: ClueLimit = 15,
   junk_above: JunkThreshold = JunkThreshold { ten_thousandths: 9000 },
-}
+  inbox_below: InboxThreshold = InboxThreshold { ten_thousandths: 2000 },
+} where inbox_below.ten_thousandths <= junk_above.ten_thousandths
 
 pub const defaults = Settings {}
 

@@ -89,7 +89,7 @@ fn trials_for(training: Training, mail: [Message], balance: Bool) -> List<Trial>
     for done, junk_above in thresholds {
       invariant trials.size == 4 * at + done and are_trials_from(first, trials, training, mail)
 
-      folders = scores.map(odds => odds[at].folder(junk_above))
+      folders = scores.map(odds => odds[at].folder(junk_above, defaults.inbox_below))
       trials.push(
         count_mistakes(proof_only(training), Settings { balance, clues, junk_above }, mail, folders)
       )

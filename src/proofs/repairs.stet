@@ -79,7 +79,7 @@ pub spec fn Scoring.has_terms(self, stage: Stage, terms: [Term]) -> Bool {
 }
 
 pub spec fn is_reweighing(cause: Cause) -> Bool {
-  cause is not :underflow | :rounding | :tie | :junk_threshold
+  cause is not :underflow | :rounding | :tie | :junk_threshold | :inbox_threshold
 }
 
 // The stages on either side of a repair to how words are weighed.
