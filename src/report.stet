@@ -5,7 +5,7 @@ import ./explain { Step }
 import ./mail { Folder, Label }
 import ./odds { Odds }
 import ./review { Review }
-import ./settings { Settings, JunkThreshold, defaults }
+import ./settings { Settings, defaults }
 import ./suggest { Comparison }
 
 const max_words_shown = 5
@@ -29,7 +29,7 @@ fn listing(reviews: [Review]) -> Text {
       review.label.name,
       review.verdict.folder.name,
       review.score.folder().name,
-      score_text(review.score.odds, review.score.settings.junk_above),
+      score_text(review.score.odds, review.score.settings),
       review.title,
     ])
   }
@@ -61,8 +61,8 @@ fn details(number: Int, review: Review) -> Text {
     rows.push(["word order", "the old filter says {found.folder} with {found.order.description}"])
   }
 
-  junk_above = review.score.settings.junk_above
-  clues = review.score.clues.map(clue => "{clue.word} {score_text(clue.odds, junk_above)}")
+  settings = review.score.settings
+  clues = review.score.clues.map(clue => "{clue.word} {score_text(clue.odds, settings)}")
   rows.push(["new clues", if clues.is_empty() { "none" } else { first_few(clues) }])
 
   title = printf.replace_control_chars(review.title)
@@ -100,7 +100,7 @@ fn first_few(items: [Text]) -> Text {
 
 // Rounds a score to four places, but never so that it seems to be certain, or on a threshold, when
 // it isn't.
-fn score_text(score: Odds, junk_above: JunkThreshold) -> Text {
+fn score_text(score: Odds, settings: Settings) -> Text {
   rounded = score.junk.mul_int(10_000).div_rounded(score.junk.add(score.good), :half_even)
   units = rounded?.to_int() else panic("a score is between 0 and 1")
   if units == 0 { return "<0.0001" }
@@ -108,7 +108,8 @@ fn score_text(score: Odds, junk_above: JunkThreshold) -> Text {
 
   digits = "0.{units.zero_pad(4)}"
   shown = Odds(units, 10_000 - units)
-  is_threshold = units == junk_above.ten_thousandths
+  is_threshold = units == settings.junk_above.ten_thousandths
+    or units == settings.inbox_below.ten_thousandths
     or shown.equals(odds.old_junk_threshold())
     or shown.equals(odds.old_inbox_threshold())
   if not is_threshold or score.equals(shown) { return digits }

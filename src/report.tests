@@ -1,6 +1,13 @@
-import ./fixtures { threshold }
+import ./fixtures { inbox_threshold, threshold }
 
-fn shown(score: Odds, junk_above: Int = 9000) -> Text { score_text(score, threshold(junk_above)) }
+fn shown(score: Odds, junk_above: Int = 9000, inbox_below: Int = 2000) -> Text {
+  settings = Settings {
+    junk_above: threshold(junk_above),
+    inbox_below: inbox_threshold(inbox_below),
+  }
+
+  score_text(score, settings)
+}
 
 expect shown(Odds(1, 1)) == "0.5000"
 expect shown(Odds(1, 21)) == "0.0455"
@@ -28,4 +35,15 @@ test "nor does it look to be on the chosen threshold, and 0.9 keeps its marks" {
   expect shown(Odds(9998, 1), 9999) == "<0.9999"
   expect shown(Odds(9999, 1), 9999) == "0.9999"
   expect shown(Odds(10_000, 1), 9999) == ">0.9999"
+}
+
+test "nor on the chosen inbox threshold, and 0.2 keeps its marks" {
+  expect shown(Odds(7, 3), inbox_below: 7000) == "0.7000"
+  expect shown(Odds(700_001, 300_000), inbox_below: 7000) == ">0.7000"
+  expect shown(Odds(699_999, 300_000), inbox_below: 7000) == "<0.7000"
+  expect shown(Odds(100_000, 400_001), inbox_below: 7000) == "<0.2000"
+  expect shown(Odds(699_999, 300_000)) == "0.7000"
+  expect shown(Odds(1, 10_000), inbox_below: 1) == "<0.0001"
+  expect shown(Odds(1, 9999), inbox_below: 1) == "0.0001"
+  expect shown(Odds(1, 9998), inbox_below: 1) == ">0.0001"
 }
