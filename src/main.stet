@@ -8,7 +8,7 @@ import ./mail { Message }
 import ./mail_file
 import ./report
 import ./review { Review }
-import ./settings { ClueLimit, Settings, JunkThreshold, defaults }
+import ./settings { ClueLimit, InboxThreshold, JunkThreshold, Settings, defaults }
 import ./suggest
 import ./training { Training }
 
@@ -26,18 +26,29 @@ data Choices {
   balance: Bool,  // stop the larger training pile from making its words look well tried
   clues: List<ClueLimit>,  // use the N strongest words (default 15)
   junk_above: List<JunkThreshold>,  // junk a score above X, from 0.5 to 0.9999 (default 0.9)
+  inbox_below: List<InboxThreshold>,  // send a score below Y to the inbox, at most X (default 0.2)
   suggest: Bool,  // in place of the report, compare 24 settings on MAIL
 }
-  where not suggest or (not balance and clues.is_empty() and junk_above.is_empty()),
-    "--suggest can't be given with --balance, --clues or --junk-above"
+  where not suggest
+      or (not balance and clues.is_empty() and junk_above.is_empty() and inbox_below.is_empty()),
+    "--suggest can't be given with --balance, --clues, --junk-above or --inbox-below",
+    are_at_most(inbox_below, junk_above.last() else defaults.junk_above),
+    "--inbox-below can't be above the junk threshold"
 
-Choices is cli.Cli { clues as "--clues N", junk_above as "--junk-above X" }
+fn are_at_most(inbox_thresholds: [InboxThreshold], junk_above: JunkThreshold) -> Bool {
+  inbox_thresholds.all(inbox_below => inbox_below.ten_thousandths <= junk_above.ten_thousandths)
+}
+
+Choices is cli.Cli {
+  clues as "--clues N", junk_above as "--junk-above X", inbox_below as "--inbox-below Y"
+}
 
 fn Choices.settings(self) -> Settings {
   Settings {
     balance: @balance,
     clues: @clues.last() else defaults.clues,
     junk_above: @junk_above.last() else defaults.junk_above,
+    inbox_below: @inbox_below.last() else defaults.inbox_below,
   }
 }
 

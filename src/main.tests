@@ -499,8 +499,247 @@ test "fewer clues leave out the weaker words, and good mail wins a tie" with sce
   })
 }
 
+fn graded_lessons() -> Text {
+  training_file(10, 10, [
+    ("cash", 9, 0),
+    ("prize", 5, 0),
+    ("win", 4, 0),
+    ("free", 3, 1),
+    ("offer", 3, 2),
+    ("the", 10, 10),
+    ("garden", 0, 1),
+    ("hose", 0, 2),
+    ("lunch", 0, 4),
+    ("mum", 0, 9),
+    ("dad", 0, 10),
+  ])
+}
+
+test "a higher inbox threshold takes what's below it, and not what's on it" with scenarios {
+  expected = """
+    Settings: --clues 15 --junk-above 0.9000 --inbox-below 0.7000
+
+    #  label  old     new     new score  title
+    1  good   unsure  inbox      0.5833  Below it
+    2  good   unsure  unsure     0.7000  On it
+    3  good   inbox   inbox      0.2500  There and back
+    4  good   unsure  inbox      0.5000  Even
+    5  junk   junk    junk       0.9500  Still junk
+
+    == Changed folders ==
+
+    #1 Below it (good): unsure -> inbox
+      unsure -> inbox  the inbox threshold is now 0.7000
+      new clues        offer 0.5833, the 0.5000
+
+    #4 Even (good): unsure -> inbox
+      unsure -> inbox  the inbox threshold is now 0.7000
+      new clues        lunch 0.1000, win 0.9000
+
+                           inbox  unsure  junk
+    good mail, old filter      1       3     0
+    good mail, new filter      3       1     0
+    junk mail, old filter      0       0     1
+    junk mail, new filter      0       0     1
+
+    Changed folder: 2 of 5
+    Old verdict came from vanishing products: 0
+    Old verdict depended on word order: 0
+
+    """
+  mail = "=== good: Below it\nthe offer\n=== good: On it\nfree\n"
+    + "=== good: There and back\ngarden\n=== good: Even\nwin lunch\n"
+    + "=== junk: Still junk\ncash\n"
+  with_tool(mail, () => {
+    write_file("training", graded_lessons())
+    expect run_command("--inbox-below 0.7 training mail") == CommandResult { stdout: expected }
+  })
+}
+
+test "a lower inbox threshold leaves more mail unsure" with scenarios {
+  expected = """
+    Settings: --clues 15 --junk-above 0.9000 --inbox-below 0.0500
+
+    #  label  old    new     new score  title
+    1  good   inbox  unsure     0.1000  Above it
+    2  good   inbox  unsure     0.0500  On it
+    3  good   inbox  inbox      0.0455  Below it
+
+    == Changed folders ==
+
+    #1 Above it (good): inbox -> unsure
+      inbox -> unsure  the inbox threshold is now 0.0500
+      new clues        lunch 0.1000
+
+    #2 On it (good): inbox -> unsure
+      inbox -> unsure  the inbox threshold is now 0.0500
+      new clues        mum 0.0500
+
+                           inbox  unsure  junk
+    good mail, old filter      3       0     0
+    good mail, new filter      1       2     0
+    junk mail, old filter      0       0     0
+    junk mail, new filter      0       0     0
+
+    Changed folder: 2 of 3
+    Old verdict came from vanishing products: 0
+    Old verdict depended on word order: 0
+
+    """
+  mail = "=== good: Above it\nlunch\n=== good: On it\nmum\n=== good: Below it\ndad\n"
+  with_tool(mail, () => {
+    write_file("training", graded_lessons())
+    expect run_command("--inbox-below 0.05 training mail") == CommandResult { stdout: expected }
+  })
+}
+
+test "each threshold has its step, and scores and clues are marked near the inbox's"
+    with scenarios {
+  expected = """
+    Settings: --clues 15 --junk-above 0.9900 --inbox-below 0.9167
+
+    #  label  old   new     new score  title
+    1  junk   junk  inbox     <0.9167  Both thresholds
+    2  junk   junk  unsure     0.9500  Between
+    3  junk   junk  junk       0.9952  Above both
+
+    == Changed folders ==
+
+    #1 Both thresholds (junk): junk -> inbox
+      junk -> unsure   the junk threshold is now 0.9900
+      unsure -> inbox  the inbox threshold is now 0.9167
+      new clues        prize <0.9167
+
+    #2 Between (junk): junk -> unsure
+      junk -> unsure  the junk threshold is now 0.9900
+      new clues       cash 0.9500
+
+                           inbox  unsure  junk
+    good mail, old filter      0       0     0
+    good mail, new filter      0       0     0
+    junk mail, old filter      0       0     3
+    junk mail, new filter      1       1     1
+
+    Changed folder: 2 of 3
+    Old verdict came from vanishing products: 0
+    Old verdict depended on word order: 0
+
+    """
+  mail = "=== junk: Both thresholds\nprize\n=== junk: Between\ncash\n"
+    + "=== junk: Above both\ncash prize\n"
+  with_tool(mail, () => {
+    write_file("training", graded_lessons())
+    expect run_command("--inbox-below 0.9167 --junk-above 0.99 training mail")
+      == CommandResult { stdout: expected }
+  })
+}
+
+test "the inbox may end where junk begins" with scenarios {
+  expected = """
+    Settings: --balance --clues 2 --junk-above 0.9000 --inbox-below 0.9000
+
+    #  label  old   new     new score  title
+    1  junk   junk  unsure     0.9000  On both
+    2  junk   junk  inbox      0.8333  Below both
+    3  junk   junk  junk       0.9878  Above both
+
+    == Changed folders ==
+
+    #1 On both (junk): junk -> unsure
+      junk -> unsure  a score exactly on the junk threshold is no longer junk
+      new clues       win 0.9000
+
+    #2 Below both (junk): junk -> inbox
+      junk -> unsure   rare words are tempered: free
+      unsure -> inbox  the inbox threshold is now 0.9000
+      new clues        free 0.8333
+
+                           inbox  unsure  junk
+    good mail, old filter      0       0     0
+    good mail, new filter      0       0     0
+    junk mail, old filter      0       0     3
+    junk mail, new filter      1       1     1
+
+    Changed folder: 2 of 3
+    Old verdict came from vanishing products: 0
+    Old verdict depended on word order: 0
+
+    """
+  mail =
+    "=== junk: On both\nwin\n=== junk: Below both\nfree\n" + "=== junk: Above both\nwin cash free\n"
+  with_tool(mail, () => {
+    write_file("training", training_file(8, 4, [
+      ("win", 8, 0),
+      ("cash", 8, 0),
+      ("free", 4, 0),
+      ("lunch", 0, 4),
+    ]))
+    expect run_command("--balance --clues 2 --inbox-below 0.9 training mail")
+      == CommandResult { stdout: expected }
+  })
+}
+
+test "an inbox threshold of 0.2 isn't among the settings that are shown" with scenarios {
+  expected = """
+    Settings: --clues 3 --junk-above 0.9000
+
+    #  label  old    new     new score  title
+    1  good   inbox  unsure     0.2500  Garden
+    2  good   inbox  inbox      0.1667  Hose
+
+    == Changed folders ==
+
+    #1 Garden (good): inbox -> unsure
+      inbox -> unsure  rare words are tempered: garden
+      new clues        garden 0.2500
+
+                           inbox  unsure  junk
+    good mail, old filter      2       0     0
+    good mail, new filter      1       1     0
+    junk mail, old filter      0       0     0
+    junk mail, new filter      0       0     0
+
+    Changed folder: 1 of 2
+    Old verdict came from vanishing products: 0
+    Old verdict depended on word order: 0
+
+    """
+  mail = "=== good: Garden\ngarden\n=== good: Hose\nhose\n"
+  with_tool(mail, () => {
+    write_file("training", graded_lessons())
+    expect run_command("--inbox-below 0.20 --clues 3 training mail")
+      == CommandResult { stdout: expected }
+  })
+}
+
+test "a message with no known words stays unsure, wherever the inbox ends" with scenarios {
+  expected = """
+    #  label  old     new     new score  title
+    1  junk   unsure  unsure     0.5000  Empty
+    2  junk   inbox   unsure     0.5000  Strange
+
+    == Changed folders ==
+
+    #2 Strange (junk): inbox -> unsure
+      inbox -> unsure  unknown words no longer count as good: ch3ap, n0w, p1lls, v1agra
+      new clues        none
+
+    """
+  inbox_below = each("0.5", "0.5001", "0.7", "0.9")
+  with_tool("=== junk: Empty\n=== junk: Strange\nch3ap v1agra p1lls n0w\n", () => {
+    expect run_command("--inbox-below {inbox_below} training mail").stdout.contains(expected)
+  })
+}
+
 test "settings that are the defaults leave the report as it was" with scenarios {
-  options = each("--junk-above 0.9", "--junk-above 0.9000", "--clues 15", "--clues 3 --clues 15")
+  options = each(
+    "--junk-above 0.9",
+    "--junk-above 0.9000",
+    "--clues 15",
+    "--clues 3 --clues 15",
+    "--inbox-below 0.2",
+    "--inbox-below 0.7 --inbox-below 0.2000",
+  )
   with_tool("", () => {
     write_file("training", sample_training)
     write_file("mail", sample_mail)
@@ -529,6 +768,24 @@ test "a bad or missing value is refused, by its option's name" with scenarios {
 
     for bad in ["0", "201", "-1", "1.5", "1e2", "18446744073709551631", "x", ""] {
       expect_refused_value("--clues", bad, "200")
+    }
+
+    for bad in ["0.0", "0.0000", "0", "0.9001", "1", ".2", "0.20000", "-0.2", "x", ""] {
+      expect_refused_value("--inbox-below", bad, "0.2")
+    }
+  })
+}
+
+test "the inbox can't end above the junk threshold, whichever is given first" with scenarios {
+  options = each(
+    "--inbox-below 0.7001 --junk-above 0.7",
+    "--junk-above 0.7 --inbox-below 0.7001",
+    "--junk-above 0.99 --inbox-below 0.95 --junk-above 0.9",
+  )
+  with_tool(lessons, () => {
+    expect run_command("{options} training mail") == CommandResult {
+      exit_code: 2,
+      stderr: "rescore: --inbox-below can't be above the junk threshold (see --help)\n",
     }
   })
 }
@@ -626,7 +883,7 @@ test "a suggestion needs mail of both kinds" with scenarios {
 }
 
 test "a suggestion can't be given a setting, even its default" with scenarios {
-  setting = each("--balance", "--clues 15", "--junk-above 0.9")
+  setting = each("--balance", "--clues 15", "--junk-above 0.9", "--inbox-below 0.2")
   with_tool(lessons, () => {
     for options in ["--suggest {setting}", "{setting} --suggest"] {
       result = run_command("{options} training mail")

@@ -52,6 +52,8 @@ pub const defaults = Settings {}
 
 // Returns the options that choose these settings.
 pub fn Settings.as_options(self) -> Text {
-  always_shown = "--clues {@clues} --junk-above {@junk_above}"
-  if @balance { "--balance {always_shown}" } else { always_shown }
+  var options = if @balance { "--balance " } else { "" }
+  options.add("--clues {@clues} --junk-above {@junk_above}")
+  if @inbox_below != defaults.inbox_below { options.add(" --inbox-below {@inbox_below}") }
+  options
 }

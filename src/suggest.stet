@@ -4,7 +4,7 @@ part proofs/suggest
 import ./mail { Folder, Label, Message }
 import ./odds { Odds }
 import ./score { fewer_clues_are_the_first, score }
-import ./settings { ClueLimit, Settings, JunkThreshold, defaults }
+import ./settings { ClueLimit, JunkThreshold, Settings, defaults }
 import ./training { Training }
 
 const clue_limits: [ClueLimit; 3] = [15, 50, 150]
