@@ -25,16 +25,22 @@ ROUNDING = "rounding: the floats landed on the wrong side of a threshold"
 TIE = "a score exactly on the junk threshold is no longer junk"
 
 
-class Settings(namedtuple("Settings", "balance clues junk_above", defaults=[False, 15, "0.9"])):
+class Settings(namedtuple("Settings", "balance clues junk_above inbox_below", defaults=[False, 15, "0.9", "0.2"])):
     @property
     def threshold(self):
         return Fraction(self.junk_above)
 
+    @property
+    def inbox(self):
+        return Fraction(self.inbox_below)
+
     def __str__(self):
-        return "--balance " * self.balance + f"--clues {self.clues} --junk-above {self.junk_above:0<6}"
+        inbox = f" --inbox-below {self.inbox_below:0<6}" * (self.inbox != Fraction(1, 5))
+        return "--balance " * self.balance + f"--clues {self.clues} --junk-above {self.junk_above:0<6}" + inbox
 
     def options(self):
-        return ["--balance"] * self.balance + ["--clues", str(self.clues), "--junk-above", self.junk_above]
+        inbox = ["--inbox-below", self.inbox_below] * (self.inbox != Fraction(1, 5))
+        return inbox + ["--balance"] * self.balance + ["--clues", str(self.clues), "--junk-above", self.junk_above]
 
 
 DEFAULTS = Settings()
@@ -73,15 +79,15 @@ def old_folder(score, junk=Fraction(9, 10), inbox=Fraction(1, 5)):
     return "junk" if score >= junk else "inbox" if score < inbox else "unsure"
 
 
-def new_folder(score, threshold):
-    return "junk" if score > threshold else "inbox" if score < Fraction(1, 5) else "unsure"
+def new_folder(score, junk, inbox=Fraction(1, 5)):
+    return "junk" if score > junk else "inbox" if score < inbox else "unsure"
 
 
-def score_text(score, threshold):
+def score_text(score, settings):
     rounded = round(score, 4)
     if rounded in (0, 1):
         return "<0.0001" if rounded == 0 else ">0.9999"
-    misleads = rounded != score and rounded in (Fraction(1, 5), Fraction(9, 10), threshold)
+    misleads = rounded != score and rounded in (Fraction(1, 5), Fraction(9, 10), settings.threshold, settings.inbox)
     return ("" if not misleads else "<" if score < rounded else ">") + f"{float(rounded):.4f}"
 
 
@@ -179,8 +185,10 @@ class Review:
         weights = model.weights(words)
         folders = [old_folder(combine(each)) for each in weights]
         self.label, self.score, self.old = label, combine(weights[-1]), model.float_folder(words)
-        threshold = model.settings.threshold
-        self.new, self.shown = new_folder(self.score, threshold), score_text(self.score, threshold)
+        self.settings, threshold, inbox = model.settings, model.settings.threshold, model.settings.inbox
+        self.has_known_words = any(map(model.sightings, words))
+        self.new = new_folder(self.score, threshold, inbox) if self.has_known_words else "unsure"
+        self.shown = score_text(self.score, self.settings)
         self.rows, self.faults = [], set()
 
         self.explain_floats(model, words, folders[0])
@@ -191,11 +199,15 @@ class Review:
                 is_upward = FOLDERS.index(after) > FOLDERS.index(before)
                 named = movers(weights[at], weights[at + 1], is_upward, shown)
                 self.add(repair, f"{before} -> {after} {repair}: {first_few(named)}")
-        if self.new != folders[-1] and self.score == threshold:
+        with_old_inbox = new_folder(self.score, threshold)
+        if with_old_inbox != folders[-1] and self.score == threshold:
             self.add("tie", f"junk -> unsure {TIE}")
-        elif self.new != folders[-1]:
+        elif with_old_inbox != folders[-1]:
             reason = f"the junk threshold is now {float(threshold):.4f}"
-            self.add(f"threshold to {self.new}", f"{folders[-1]} -> {self.new} {reason}")
+            self.add(f"threshold to {with_old_inbox}", f"{folders[-1]} -> {with_old_inbox} {reason}")
+        if self.new != with_old_inbox:
+            reason = f"the inbox threshold is now {float(inbox):.4f}"
+            self.add(f"inbox threshold to {self.new}", f"{with_old_inbox} -> {self.new} {reason}")
 
         for how in ORDERS:
             folder = model.float_folder(model.reorder(words, how))
@@ -203,7 +215,7 @@ class Review:
                 self.add("order", f"word order the old filter says {folder} with its {how}")
                 break
 
-        clues = [f"{word} {score_text(model.tempered(word), threshold)}" for word in model.clues(words)]
+        clues = [f"{word} {score_text(model.tempered(word), self.settings)}" for word in model.clues(words)]
         self.rows.append(f"new clues {first_few(clues) or 'none'}")
 
     def explain_floats(self, model, words, exact):
@@ -312,6 +324,12 @@ def random_settings(rng):
     return Settings(rng.choice([False, True]), rng.choice([1, 2, 3, 15, 30, 200]), junk_above)
 
 
+def with_random_inbox(rng, settings):
+    rounds = ["0.0001", "0.05", "0.1", "0.25", "0.5", "0.5001", "0.75", "0.8333", "0.9", settings.junk_above]
+    choices = rounds + [f"0.{rng.randint(1, 9999):04}"]
+    return settings._replace(inbox_below=rng.choice([y for y in choices if Fraction(y) <= settings.threshold]))
+
+
 def run(*options):
     """Returns what the program prints, and its lines, with no blank ones and no padding."""
     output = subprocess.check_output([os.environ["PROGRAM"], *options, "training", "mail"], text=True)
@@ -389,6 +407,18 @@ reached = {fault for r in reviews if r.old != r.new for fault in r.faults}
 last_steps = {"tie", "threshold to junk", "threshold to unsure"}
 assert reached == {*ACCIDENTS, *REPAIRS, *last_steps}, f"other settings only reached {reached}"
 
+runs = [(varied_mail, seed) for seed in range(16)] + [(make, seed) for make in makers[1:] for seed in range(3)]
+reviews = [r for make, seed in runs for r in check(make, seed, with_random_inbox(rng, random_settings(rng)))]
+inbox_cases = {
+    "a move into the inbox": lambda r: "inbox threshold to inbox" in r.faults and r.old != r.new,
+    "a move out of the inbox": lambda r: "inbox threshold to unsure" in r.faults and r.old != r.new,
+    "a step for each threshold": lambda r: {"threshold to unsure", "inbox threshold to inbox"} <= r.faults and r.old != r.new,
+    "a score on the inbox threshold": lambda r: r.has_known_words and r.score == r.settings.inbox,
+    "no known words below the inbox threshold": lambda r: not r.has_known_words and r.score < r.settings.inbox,
+}
+for name, is_case in inbox_cases.items():
+    assert any(map(is_case, reviews)), f"other inbox thresholds never reached {name}"
+
 suggested = [check_suggestion(seed) for seed in range(12)]
-for name, values in zip(Settings._fields, zip(*suggested)):
+for name, values in zip(["balance", "clues", "junk_above"], zip(*suggested)):
     assert len(set(values)) > 1, f"every suggestion had the same {name}"
