@@ -84,13 +84,23 @@ pub fn explain(training: Training, words: [Text], verdict: Verdict, scored: Scor
     }
   }
 
-  // **Thresholds.** A lower one is only blamed for junking a message, a higher one for sparing it,
+  // **Junk.** A lower threshold is only blamed for junking a message, a higher one for sparing it,
   // and 0.9 for nothing.
   claim every step in result {
     if step.cause == :junk_threshold {
       chosen = scored.settings.junk_above.ten_thousandths
       (chosen < 9000 and scored.excess() > 0 and step.from == :unsure and step.to == :junk)
         or (chosen > 9000 and scored.excess() < 0 and step.from == :junk and step.to == :unsure)
+    }
+  }
+
+  // **The inbox.** A threshold above 0.2 is only blamed for taking a message from unsure to the
+  // inbox, one below it for the reverse, and 0.2 for nothing.
+  claim every step in result {
+    if step.cause == :inbox_threshold {
+      chosen = scored.settings.inbox_below.ten_thousandths
+      (chosen > 2000 and step.from == :unsure and step.to == :inbox)
+        or (chosen < 2000 and step.from == :inbox and step.to == :unsure)
     }
   }
 
@@ -135,6 +145,7 @@ pub fn explain(training: Training, words: [Text], verdict: Verdict, scored: Scor
   with_old_inbox = scored.odds.folder(junk_above, defaults.inbox_below)
   if scored.odds.equals(odds.on(junk_above)) { trail.move(:tie, with_old_inbox) }
   trail.move(:junk_threshold, with_old_inbox)
+  proof inbox_step_follows_the_threshold(scored, with_old_inbox)
   trail.move(:inbox_threshold, scored.folder())
   trail.steps
 }
@@ -149,6 +160,18 @@ proof fn junk_step_follows_the_threshold(scored: Score, ratio: Ratio) {
     (chosen < 9000 and scored.excess() > 0 and from == :unsure and to == :junk)
       or (chosen > 9000 and scored.excess() < 0 and from == :junk and to == :unsure)
       or (scored.excess() == 0 and from == :junk and to == :unsure)
+  }
+}
+
+proof fn inbox_step_follows_the_threshold(scored: Score, from: Folder) {
+  require from == scored.odds.folder(scored.settings.junk_above, defaults.inbox_below)
+  require if scored.clues.size == 0 { scored.odds.ratio() == odds.no_evidence() }
+
+  chosen = scored.settings.inbox_below.ten_thousandths
+  to = scored.folder()
+  claim if from != to {
+    (chosen > 2000 and from == :unsure and to == :inbox)
+      or (chosen < 2000 and from == :inbox and to == :unsure)
   }
 }
 

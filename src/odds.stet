@@ -83,6 +83,15 @@ pub spec fn Ratio.is_below(self, threshold: InboxThreshold) -> Bool {
   10_000 * @junk < threshold.ten_thousandths * (@junk + @good)
 }
 
+pub proof fn below_one_is_below_a_higher(
+  ratio: Ratio,
+  lower: InboxThreshold,
+  higher: InboxThreshold,
+) {
+  require ratio.is_positive() and lower.ten_thousandths <= higher.ten_thousandths
+  claim if ratio.is_below(lower) { ratio.is_below(higher) }
+}
+
 pub spec fn Ratio.is_above(self, other: Ratio) -> Bool { @junk * other.good > other.junk * @good }
 
 // True if going from these odds to the others moves a score up, or else down.

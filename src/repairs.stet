@@ -8,6 +8,7 @@ import ./mail { Folder }
 import ./odds { Ratio, no_evidence }
 import ./old_filter { Verdict }
 import ./score { Score, good_product, junk_product }
+import ./settings { InboxThreshold, Settings }
 import ./training { Training }
 import ./weighing { Term, are_shifted_words, old_ratio, old_rule, product_of }
 
@@ -133,4 +134,19 @@ pub proof fn accidents_ignore_the_settings(scoring: Scoring, other: Score) {
   rescored = Scoring { ..scoring, score: other }
   claim rescored.folders_around(:underflow) == scoring.folders_around(:underflow)
   claim rescored.folders_around(:rounding) == scoring.folders_around(:rounding)
+}
+
+// **The other steps.** The inbox threshold has no say in any step but its own.
+pub proof fn other_steps_ignore_the_inbox_threshold(
+  scoring: Scoring,
+  inbox_below: InboxThreshold,
+  step: Step,
+) {
+  require inbox_below.ten_thousandths <= scoring.score.settings.junk_above.ten_thousandths
+  require step.cause != :inbox_threshold
+
+  settings = Settings { ..scoring.score.settings, inbox_below }
+  rescored = Scoring { ..scoring, score: Score { ..scoring.score, settings } }
+  claim rescored.folders_around(step.cause) == scoring.folders_around(step.cause)
+  claim rescored.bears_out(step) == scoring.bears_out(step)
 }

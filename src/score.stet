@@ -3,7 +3,7 @@ part proofs/score
 
 import ./clue { Clue, ranks_are_ordered, tempered_odds }
 import ./mail { Folder, Message }
-import ./odds { Odds }
+import ./odds { Odds, below_one_is_below_a_higher }
 import ./settings { ClueLimit, Settings }
 import ./training { Training }
 
@@ -13,6 +13,7 @@ pub data Score { settings: Settings, clues: List<Clue>, odds: Odds }
 pub fn Score.folder(self) -> Folder {
   // **The threshold.** Junk takes a score above it, so one that's exactly on it isn't junk.
   claim (result == :junk) == (@excess() > 0)
+  claim (result == :inbox) == (@clues.size > 0 and @odds.ratio().is_below(@settings.inbox_below))
 
   folder = @odds.folder(@settings.junk_above, @settings.inbox_below)
 
@@ -36,6 +37,11 @@ pub fn score(training: Training, words: [Text], settings: Settings) -> Score {
 
   // **No known words.** Such a message is always unsure.
   claim if every word in words { not training.knows(word) } { result.folder() == :unsure }
+
+  // **The inbox.** It takes any other message exactly when its score is below the inbox threshold.
+  claim if any word in words { training.knows(word) } {
+    (result.folder() == :inbox) == result.odds.ratio().is_below(settings.inbox_below)
+  }
 
   // **Exact.** The score is the product of its clues, with nothing rounded.
   claim is_product(result.odds, result.clues)
@@ -99,6 +105,37 @@ pub proof fn fewer_clues_are_the_first(
   claim if score(training, words, more) returns wide
       and score(training, words, fewer) returns narrow {
     narrow.clues == wide.clues.first_items(fewer.clues)
+  }
+}
+
+// **Moving the inbox threshold.** These compare two runs that differ in nothing else.
+pub proof fn inbox_threshold_only_moves_the_inbox(
+  training: Training,
+  words: [Text],
+  lower: Settings,
+  higher: Settings,
+) {
+  require lower.balance == higher.balance and lower.clues == higher.clues
+  require lower.junk_above == higher.junk_above
+  require lower.inbox_below.ten_thousandths <= higher.inbox_below.ten_thousandths
+
+  // It never changes a score.
+  claim if score(training, words, lower) returns low
+      and score(training, words, higher) returns high {
+    low.clues == high.clues and low.odds.ratio() == high.odds.ratio()
+  }
+
+  // It never moves a message into junk or out of it.
+  claim (score(training, words, lower).folder() == :junk)
+    == (score(training, words, higher).folder() == :junk)
+
+  // Raising it never takes a message out of the inbox.
+  claim if score(training, words, lower).folder() == :inbox {
+    score(training, words, higher).folder() == :inbox
+  }
+
+  if score(training, words, lower) returns low {
+    below_one_is_below_a_higher(low.odds.ratio(), lower.inbox_below, higher.inbox_below)
   }
 }
 

@@ -7,6 +7,7 @@ spec fn is_tried_at(settings: Settings, number: Int) -> Bool {
     and settings.balance == (number >= 12)
     and settings.clues == [15, 50, 150][number / 4 % 3]
     and settings.junk_above.ten_thousandths == [9000, 9900, 9990, 9999][number % 4]
+    and settings.inbox_below.ten_thousandths == 2000
 }
 
 spec fn finishes(training: Training, mail: [Message], settings: Settings) -> Bool {
