@@ -15,6 +15,10 @@ awk 'BEGIN { for (i = 0; i < 20000; i++) print "=== good\na" i, "b" i, "c" i, "d
 "$PROGRAM" training mail > out
 grep -qF 'Changed folder: 20000 of 20000' out
 
+# None of those words is known, so the messages stay unsure wherever the inbox ends.
+"$PROGRAM" --inbox-below 0.9 training mail > out
+grep -qE '^good mail, new filter +0 +20000 +0$' out
+
 awk 'BEGIN {
   print "=== good: Rules"
   for (i = 0; i < 2000000; i++) printf "="
