@@ -42,7 +42,7 @@ and 3 if the output was lost. Both files are held in memory. Learning from 30 MB
 rescoring 15 MB takes about 3 seconds and 400 MB.
 
 ## Fitting it to your mail
-Three settings go before the files. They combine freely, and only affect the new filter. If any
+Four settings go before the files. They combine in any order, and only affect the new filter. If any
 isn't its default, the report begins with a line that gives them.
 
 | Setting | What it does | Default |
@@ -50,12 +50,18 @@ isn't its default, the report begins with a line that gives them.
 | `--balance` | counts words as if both training piles were the size of the smaller | off |
 | `--clues N` | uses the N strongest words, from 1 to 200 | 15 |
 | `--junk-above X` | junks a score above X, which is `0.` and one to four digits, and at least 0.5 | 0.9 |
+| `--inbox-below Y` | sends a score below Y to the inbox. Y is written like X, and is above 0 and at most X | 0.2 |
+
+**A higher Y lets more junk into the inbox,** as well as leaving less good mail unsure. Above 0.5, it
+lets in messages whose words lean toward junk. So check the report's last table for junk in the inbox
+before you settle on a Y. A score exactly on Y is unsure. So is a message with no known words,
+whatever Y is, though its score of 0.5 may be below Y.
 
 **Try `--balance` when you have far more of one kind of training mail than the other.** With 3,000
 junk and 500 good, many harmless words turn up only in junk, just because there's more of it. They
 look well tried, and send good mail to junk. With equal piles, `--balance` changes no score.
 
-To find out what to try, use `--suggest`, with none of the three, and mail that has both labels:
+To find out what to try, use `--suggest`, with none of the four, and mail that has both labels:
 
     tmp/main --suggest training.txt other-mail.txt
 
@@ -63,8 +69,8 @@ In place of the report, it compares 24 settings: without balance and then with i
 15, 50 and 150 clues, and for each of those X of 0.9, 0.99, 0.999 and 0.9999. A setting costs 10 for
 each good message in junk, and 1 for each junk message anywhere else. Each balance and number of
 clues gets a row, with its cheapest X. Then come the cost of the defaults, and the cheapest setting
-of all. Every tie goes to the setting that's tried first. It takes about 3 seconds for 5,000 messages
-of 600 words.
+of all. Every tie goes to the setting that's tried first. Y changes no cost, so none is suggested. It
+takes about 3 seconds for 5,000 messages of 600 words.
 
 **A suggestion only fits the mail that it was tried on, and that shouldn't be the training mail.**
 The filter has already seen every word of that, so it does far better there than it will on new
@@ -76,7 +82,7 @@ to Z, so "cash💰" isn't "cash", and "É" isn't "é".
 
 A word's chance p is j / (j + g), where j is the share of the junk training messages that have it,
 and g is the share of the good ones. A score is J / (J + G), where J is the product of the chances,
-and G is the product of 1 minus each. Below 0.2 is the inbox, and what's not inbox or junk is unsure.
+and G is the product of 1 minus each. What's not inbox or junk is unsure.
 
 | | Old | New |
 |-|-|-|
@@ -86,6 +92,7 @@ and G is the product of 1 minus each. Below 0.2 is the inbox, and what's not inb
 | A word that's in n training messages | p, kept between 0.01 and 0.99 | (0.5 + n p) / (1 + n) |
 | Words used | all | the N farthest from 0.5, and good ones win a tie |
 | Junk | 0.9 or more | more than X |
+| Inbox | less than 0.2 | less than Y, if any word is known |
 
 With `--balance`, the n in that formula is m (j + g), where m is the smaller of the junk and good
 training totals. It may be a fraction, and is exact.
@@ -96,9 +103,9 @@ underflow and then rounding. Between them lies the folder that the old filter wo
 floats rounded just as they do, but could be as small as they like with no loss of precision. A
 message can have both steps, even where the second undoes the first.
 
-The repairs up to the words used are judged by the old filter's thresholds, whatever X is. One last
-step then leads to the new folder, if that differs. It blames a tie if the score is exactly X, and
-otherwise the new threshold.
+The repairs up to the words used are judged by the old filter's thresholds, whatever X and Y are. The
+next step is for X, if that moves the message while the inbox still ends at 0.2. It blames a tie if
+the score is exactly X, and otherwise the junk threshold. The last is for Y, if that then moves it.
 
 To test word order, it runs the C scorer again with the words reversed, junkiest first and junkiest
 last. A message that survives those three might still be moved by some other order, so the report's
@@ -117,6 +124,9 @@ that finish, so they say nothing about time or memory.
 - Reordering or repeating a message's words never changes its new score.
 - A message that shares no word with the training mail is unsure.
 - A message is junk exactly when its new score is above X, so one on the threshold is unsure.
+- A message is in the inbox exactly when it has a known word and its new score is below Y.
+- Y never changes a score or its clues, and never moves a message into junk or out of it. Raising Y
+  never takes a message out of the inbox.
 - The new score is the exact product of its clues. They're at most N different known words of the
   message, tempered as above, and a known word is only left out for N that are at least as strong.
 - Tempering never changes which way a word points, and a word that's in n messages is never
@@ -135,6 +145,9 @@ that finish, so they say nothing about time or memory.
   words of the message that the repair pushed the way that the message went, each once.
 - A tie is only blamed on a score of exactly X. Otherwise, an X below 0.9 is only blamed for taking a
   message from unsure to junk, one above 0.9 for the reverse, and 0.9 itself for nothing.
+- A Y above 0.2 is only blamed for taking a message from unsure to the inbox, one below 0.2 for the
+  reverse, and 0.2 itself for nothing. Y has no say in which other steps there are, or in their
+  folders and the words that they blame.
 - There's a step for underflow exactly when the old folder isn't the one that the C says it would
   choose without underflow, and a step for rounding exactly when that one isn't what exact arithmetic
   gives. So an old verdict that the floats got wrong always has a step.
@@ -166,7 +179,8 @@ that finish, so they say nothing about time or memory.
 test/reference.py compares every line of the built program's report with a separate model, on random
 mail. It fails unless that mail reaches each cause of a changed folder, each kind of accident by
 itself in a folder that stays, and rounding together with each kind of underflow. It does
-the same comparison under random settings, and for `--suggest`, whose suggestions it then runs.
+the same comparison under random settings, including Y, and for `--suggest`, whose suggestions it
+then runs.
 
 Indexes, counts and the C's answers are checked against their types as the program runs, wherever
 the compiler can't prove that they fit. A failed check stops the program.
