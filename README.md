@@ -112,13 +112,13 @@ last. A message that survives those three might still be moved by some other ord
 count can be too low.
 
 ## What's proved
-The proofs start from each message's label and list of words, and end at the review of a message,
-or a comparison of settings, before it's printed. They hold under every setting. They're about calls
-that finish, so they say nothing about time or memory.
+The proofs begin once the files and options have been read, and each message has been split into
+words. They end before anything is printed. They hold under every setting, and say nothing about
+time or memory. As above, N is the number of clues, X the junk threshold and Y the inbox threshold.
 
 **Training**
-- The counts are those of the training mail: a word counts once for each message that has it, and
-  is known if any does. Training is only refused if it lacks junk or good mail.
+- A word counts once for each training message that has it, and is known if any does.
+- Training mail that could be read is only refused if it lacks junk or good messages.
 
 **The new score**
 - Reordering or repeating a message's words never changes its new score.
@@ -127,44 +127,47 @@ that finish, so they say nothing about time or memory.
 - A message is in the inbox exactly when it has a known word and its new score is below Y.
 - Y never changes a score or its clues, and never moves a message into junk or out of it. Raising Y
   never takes a message out of the inbox.
-- The new score is the exact product of its clues. They're at most N different known words of the
-  message, tempered as above, and a known word is only left out for N that are at least as strong.
-- Tempering never changes which way a word points, and a word that's in n messages is never
-  stronger than 2n + 1 to 1.
-- With `--balance`, no word is stronger than 2m + 1 to 1, and with equal piles its odds are the same
-  as without.
+- The new score combines its clues exactly, with nothing rounded. The clues are at most N different
+  known words of the message, and a known word is only left out for N that are at least as strong.
+- Each clue is tempered by the formula in "The two filters". That never changes which way a word
+  points, and a word that's in n training messages never has odds beyond 2n + 1 to 1.
+- With `--balance`, no word has odds beyond 2m + 1 to 1, where m is the size of the smaller training
+  pile. With equal piles, `--balance` changes no word's odds.
 - A junk message has a word that's commoner in junk than in good mail.
 
-**The explanations.** These hold whatever the C answers, and take its answers as given.
+**The explanations.** A step is a line such as `junk -> unsure`, with its reason. These rules take
+the C code's answers as given, since the C is only tested.
 - The old verdict is the C scorer's answer for the message's words, in the order they were written.
 - A message's steps lead from its old folder to its new one with no gap, so every change has one.
-- There's a step for each repair that moves the message, and for no other. Once the arithmetic is
-  repaired, its folders are those of the exact score before and after that repair, as
-  src/repairs.stet defines them word by word.
-- A step for unknown, repeated, rare or weak words names at least one word. It names exactly the
-  words of the message that the repair pushed the way that the message went, each once.
+- There's a step for each repair that moves the message, and for no other. After the steps for
+  underflow and rounding, a step's two folders come from the exact scores before and after its repair.
+- A step for unknown, repeated, rare or weak words has at least one word. It has exactly the words
+  that the repair pushed the way that the message went, each once.
+- **A word that's listed under "rare words are tempered" may not be rare, or any weaker.** It's only
+  proved that its new chance pushed the message that way. The same repair drops the old limits of 0.01
+  and 0.99, so the step also lists common words that got stronger.
 - A tie is only blamed on a score of exactly X. Otherwise, an X below 0.9 is only blamed for taking a
   message from unsure to junk, one above 0.9 for the reverse, and 0.9 itself for nothing.
 - A Y above 0.2 is only blamed for taking a message from unsure to the inbox, one below 0.2 for the
   reverse, and 0.2 itself for nothing. Y has no say in which other steps there are, or in their
   folders and the words that they blame.
-- There's a step for underflow exactly when the old folder isn't the one that the C says it would
-  choose without underflow, and a step for rounding exactly when that one isn't what exact arithmetic
-  gives. So an old verdict that the floats got wrong always has a step.
-- An old verdict counts as coming from vanishing products exactly when it has a step for underflow,
-  or the C reported that both products vanished. It counts as an accident exactly when that's so,
-  or it has a step for rounding, or word order is blamed.
-- When word order is blamed, the C scorer was given the message's own words in the order that's
-  named, and answered with the folder that's named, which isn't the old one. When it isn't blamed,
-  the C scorer gave the old folder for all three orders.
-- No setting changes what the C scorer is asked, or whether its answers count as an accident.
+- An old verdict that the floats got wrong always has a step. Underflow is blamed exactly when the C
+  would choose another folder without it. Rounding is blamed exactly when the folder without
+  underflow isn't the one that exact arithmetic gives.
+- An old verdict counts as coming from vanishing products exactly when underflow is blamed, or both
+  products vanished. It counts as an accident exactly when it came from vanishing products, or
+  rounding or word order is blamed.
+- When word order is blamed, the C scorer really filed the same words, in the order that's named, in
+  the other folder that's named. When it isn't blamed, all three orders gave the old folder. Nothing
+  is proved about any other order.
+- No setting has a say in the old verdict, or in what counts as an accident.
 
 **Suggestions**
 - Each row, the suggestion and the defaults have the counts that the new score gives with those
   settings, on the same training and mail. The suggestion is one of the six rows.
 - None of the 24 settings costs less than the suggestion, and none that's tried before it costs the
-  same. That holds for each row too, among its four.
-- Mail is only refused if it lacks junk or good messages.
+  same. In the same way, each row has the first of its four values of X that costs least.
+- Mail that could be read is only refused if it lacks junk or good messages.
 
 ## What's only tested
 - All of the C, which runs in a sandbox: the splitter, the float scorer, its folder without
