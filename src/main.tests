@@ -469,7 +469,7 @@ test "fewer clues leave out the weaker words, and good mail wins a tie" with sce
     == Changed folders ==
 
     #1 Tie for second (junk): junk -> unsure
-      junk -> unsure  weaker clues are left out: prize, win
+      junk -> unsure  equally strong clues lost the tie for a place: prize
       new clues       cash 0.9500, lunch 0.1000
 
                            inbox  unsure  junk
@@ -494,6 +494,89 @@ test "fewer clues leave out the weaker words, and good mail wins a tie" with sce
       ("ant", 7, 2),
       ("bee", 9, 5),
       ("lunch", 0, 4),
+    ]))
+    expect run_command("--clues 2 training mail") == CommandResult { stdout: expected }
+  })
+}
+
+test "clues that only lost a tie aren't called weaker" with scenarios {
+  expected = """
+    #  label  old   new    new score  title
+    1  junk   junk  inbox    <0.0001  Offer
+
+    == Changed folders ==
+
+    #1 Offer (junk): junk -> inbox
+      junk -> inbox  equally strong clues lost the tie for a place: j0, j1, j10, j11, j12 and 15 more
+      new clues      g0 0.0833, g1 0.0833, g10 0.0833, g11 0.0833, g12 0.0833 and 10 more
+
+                           inbox  unsure  junk
+    good mail, old filter      0       0     0
+    good mail, new filter      0       0     0
+    junk mail, old filter      0       0     1
+    junk mail, new filter      1       0     0
+
+    Changed folder: 1 of 1
+    Old verdict came from vanishing products: 0
+    Old verdict depended on word order: 0
+
+    """
+  junk_words = List.filled_by(20, at => "j{at}")
+  good_words = List.filled_by(15, at => "g{at}")
+  rows: List<(Text, Int, Int)> =
+    junk_words.map(word => (word, 5, 0)) + good_words.map(word => (word, 0, 5))
+  with_tool("=== junk: Offer\n{(junk_words + good_words).join(" ")}\n", () => {
+    write_file("training", training_file(5, 5, rows))
+    expect run_command("training mail") == CommandResult { stdout: expected }
+  })
+}
+
+test "weaker clues and tied clues each have a step, if they move the message" with scenarios {
+  expected = """
+    Settings: --clues 2 --junk-above 0.9000
+
+    #  label  old   new     new score  title
+    1  junk   junk  inbox      0.0082  Both steps
+    2  junk   junk  unsure     0.5000  Only weaker
+    3  junk   junk  unsure     0.5000  Only a tie
+
+    == Changed folders ==
+
+    #1 Both steps (junk): junk -> inbox
+      junk -> unsure   weaker clues are left out: free, offer
+      unsure -> inbox  equally strong clues lost the tie for a place: cash, prize
+      new clues        agenda 0.0833, lunch 0.0833
+
+    #2 Only weaker (junk): junk -> unsure
+      junk -> unsure  weaker clues are left out: free, offer
+      new clues       lunch 0.0833, cash 0.9167
+
+    #3 Only a tie (junk): junk -> unsure
+      junk -> unsure  equally strong clues lost the tie for a place: prize
+      new clues       lunch 0.0833, cash 0.9167
+
+                           inbox  unsure  junk
+    good mail, old filter      0       0     0
+    good mail, new filter      0       0     0
+    junk mail, old filter      0       0     3
+    junk mail, new filter      1       2     0
+
+    Changed folder: 3 of 3
+    Old verdict came from vanishing products: 0
+    Old verdict depended on word order: 0
+
+    """
+  mail = "=== junk: Both steps\ncash prize lunch agenda free offer\n"
+    + "=== junk: Only weaker\ncash lunch free offer\n"
+    + "=== junk: Only a tie\ncash prize lunch free offer\n"
+  with_tool(mail, () => {
+    write_file("training", training_file(5, 5, [
+      ("cash", 5, 0),
+      ("prize", 5, 0),
+      ("free", 2, 0),
+      ("offer", 2, 0),
+      ("lunch", 0, 5),
+      ("agenda", 0, 5),
     ]))
     expect run_command("--clues 2 training mail") == CommandResult { stdout: expected }
   })
