@@ -94,6 +94,12 @@ pub proof fn below_one_is_below_a_higher(
 
 pub spec fn Ratio.is_above(self, other: Ratio) -> Bool { @junk * other.good > other.junk * @good }
 
+// True if the chance is nearer to 0.5 than the other's, whichever side each is on.
+pub spec fn Ratio.is_weaker_than(self, other: Ratio) -> Bool {
+  (@junk - @good).abs() * (other.junk + other.good)
+    < (other.junk - other.good).abs() * (@junk + @good)
+}
+
 // True if going from these odds to the others moves a score up, or else down.
 pub spec fn Ratio.shifts_to(self, other: Ratio, is_upward: Bool) -> Bool {
   if is_upward { other.is_above(self) } else { @is_above(other) }

@@ -1,6 +1,8 @@
 // Runs one message through both filters, and finds out why they differ.
+import ./clue { tempered_ratio }
 import ./explain { Cause, Step, leads }
 import ./mail { Folder, Label, Message }
+import ./odds { Ratio }
 import ./old_filter { OldFilter, Verdict }
 import ./repairs { Scoring }
 import ./score { Score }
@@ -50,7 +52,12 @@ pub fn Review.new(training: Training, message: Message, settings: Settings) -> R
         and (step.from, step.to) == (result.verdict.folder, underflow.folder_without)
       :unknown_words => every word in step.words { not training.knows(word) }
       :repeats => every word in step.words { message.words.count_of(word) > 1 }
-      :weak_clues => every clue in result.score.clues { not step.words.has(clue.word) }
+      :weak_clues => every word in step.words {
+        every clue in result.score.clues {
+          clue.word != word
+            and new_ratio(training, word, settings).is_weaker_than(clue.odds.ratio())
+        }
+      }
       :tie => result.score.odds.ratio().excess_over(settings.junk_above) == 0
       :junk_threshold => settings.junk_above.ten_thousandths != 9000
       :inbox_threshold => settings.inbox_below.ten_thousandths != 2000
@@ -91,6 +98,10 @@ pub fn Review.new(training: Training, message: Message, settings: Settings) -> R
     verdict,
     score: scored,
   }
+}
+
+spec fn new_ratio(training: Training, word: Text, settings: Settings) -> Ratio {
+  tempered_ratio(training.counts_of(word), training.totals, settings.balance)
 }
 
 spec fn Review.scoring(self, training: Training, message: Message) -> Scoring {
