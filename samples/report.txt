@@ -18,7 +18,7 @@
 #5 Padded with stolen text (junk): junk -> unsure
   junk by luck     underflow: a product began to vanish at word 19 of 90, and in the end both did
   junk -> inbox    repeated words count once: claim, cash, click, prize, your and 5 more
-  inbox -> unsure  weaker clues are left out: kit, me, next, noon, plan and 5 more
+  inbox -> unsure  equally strong clues lost the tie for a place: kit, me, next, noon, plan and 5 more
   word order       the old filter says inbox with its words reversed
   new clues        click 0.9167, cash 0.9000, claim 0.9000, prize 0.8750, now 0.7857 and 10 more
 

@@ -108,19 +108,12 @@ pub spec fn Clue.is_tempered_from(self, counts: Counts, totals: Totals, balance:
 
 pub fn Clue.points_to_junk(self) -> Bool { @odds.junk.compare(@odds.good) > 0 }
 
-// The odds in favor of whichever side the clue points to, as (for, against).
-fn Clue.strength(self) -> (read big.Integer, read big.Integer) {
-  if @points_to_junk() { (@odds.junk, @odds.good) } else { (@odds.good, @odds.junk) }
-}
-
 // The stronger clue goes first. Of two that are equally strong, one that points to good mail goes
 // first, since a lost letter is worse than a stray advertisement.
 pub fn Clue.outranks(self, other: Clue) -> Bool {
   claim result == @ranks_before(other)
 
-  (ours_for, ours_against) = @strength()
-  (theirs_for, theirs_against) = other.strength()
-  order = ours_for.mul(theirs_against).compare(theirs_for.mul(ours_against))
+  order = @odds.compare_strength(other.odds)
   order > 0 or (order == 0 and other.points_to_junk() and not @points_to_junk())
 }
 
@@ -142,5 +135,11 @@ pub proof fn ranks_are_ordered() {
   claim every a: Clue, b: Clue, c: Clue {
     not (a.ranks_before(b) and b.ranks_before(a))
       and (not a.ranks_before(c) or a.ranks_before(b) or b.ranks_before(c))
+  }
+}
+
+pub proof fn stronger_clues_rank_first() {
+  claim every a: Clue, b: Clue {
+    if b.odds.ratio().is_weaker_than(a.odds.ratio()) { a.ranks_before(b) }
   }
 }

@@ -4,14 +4,17 @@ import ./clue { tempered_odds }
 import ./mail { Folder }
 import ./odds { Ratio }
 import ./old_filter { Verdict }
-import ./repairs { Scoring, clues_have_the_product, movers_are_blamed, tally_has_the_product }
+import ./repairs {
+  Scoring, clues_are_strong_enough, clues_have_the_product, movers_are_blamed,
+  tally_has_the_product,
+}
 import ./score { Score }
 import ./settings { defaults }
 import ./training { Training }
 import ./weighing { Term, movers, old_odds, old_ratio, old_rule, old_rule_folder, product_of }
 
-// The faults of the old filter, in the order that they're repaired. No message has both a tie and a
-// step for the junk threshold.
+// The faults of the old filter, in the order that they're repaired. A `tie` is a score on the junk
+// threshold, and no message has both that and a step for the threshold itself.
 pub type Cause =
   | underflow
   | rounding
@@ -19,6 +22,7 @@ pub type Cause =
   | repeats
   | rare_words
   | weak_clues
+  | tied_clues
   | tie
   | junk_threshold
   | inbox_threshold
@@ -104,6 +108,7 @@ pub fn explain(training: Training, words: [Text], verdict: Verdict, scored: Scor
     }
   }
 
+  proof clues_are_strong_enough(scoring)
   var trail = Trail { scoring: proof_only(scoring), start: verdict.folder, folder: verdict.folder }
   trail.move(:underflow, verdict.folder_without_underflow())
 
@@ -127,6 +132,10 @@ pub fn explain(training: Training, words: [Text], verdict: Verdict, scored: Scor
   proof tally_has_the_product(scoring, :tempered, tempered, words)
   trail.reweigh(:rare_words, once, tempered)
 
+  strong_enough = without_weaker(proof_only(scoring), tempered, scored)
+  proof tally_has_the_product(scoring, :strong_enough, strong_enough, words)
+  trail.reweigh(:weak_clues, tempered, strong_enough)
+
   strongest = scored.clues.map(clue => Term { word: clue.word, odds: clue.odds, times: 1 })
   prove strongest.all_distinct(term => term.word)
   prove every term in strongest {
@@ -135,7 +144,7 @@ pub fn explain(training: Training, words: [Text], verdict: Verdict, scored: Scor
 
   prove every term in strongest { term.odds.ratio() == scoring.odds_of(:strongest, term.word) }
   proof tally_has_the_product(scoring, :strongest, strongest, words)
-  trail.reweigh(:weak_clues, tempered, strongest)
+  trail.reweigh(:tied_clues, strong_enough, strongest)
 
   // The weights are now the new filter's, so all that's left is where junk begins, and then
   // where the inbox ends.
@@ -148,6 +157,27 @@ pub fn explain(training: Training, words: [Text], verdict: Verdict, scored: Scor
   proof inbox_step_follows_the_threshold(scored, with_old_inbox)
   trail.move(:inbox_threshold, scored.folder())
   trail.steps
+}
+
+// Keeps the clues that are used, and the words that tied with the weakest of them.
+fn without_weaker(scoring: ProofOnly<Scoring>, tempered: [Term], scored: Score) -> List<Term> {
+  proved require scored == scoring.score and scored.is_drawn_from(scoring.training, scoring.words)
+  proved require scoring.has_terms(:tempered, tempered)
+  claim scoring.has_terms(:strong_enough, result)
+
+  var kept = List<Term>()
+  for at, term in tempered {
+    invariant kept.all_distinct(other => other.word)
+    invariant every other in kept {
+      tempered[..at].has(other) and not scoring.is_outweighed(other.word)
+    }
+
+    invariant every done in tempered[..at] { scoring.is_outweighed(done.word) or kept.has(done) }
+
+    if not scored.outweighs(term.odds) { kept.push(term) }
+  }
+
+  kept
 }
 
 proof fn junk_step_follows_the_threshold(scored: Score, ratio: Ratio) {

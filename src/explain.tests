@@ -73,6 +73,14 @@ test "weak clues" {
     == [Step { cause: :weak_clues, from: :unsure, to: :junk, words: ["tea", "soon"] }]
 }
 
+test "tied clues may undo what leaving out the weaker ones did" {
+  rows: List<(Text, Int, Int)> = [("cash", 5, 0), ("win", 5, 0), ("lunch", 0, 5), ("tea", 4, 6)]
+  expect steps_for(rows, "cash win lunch tea", Settings { clues: 2 }).last_items(2) == [
+    Step { cause: :weak_clues, from: :unsure, to: :junk, words: ["tea"] },
+    Step { cause: :tied_clues, from: :junk, to: :unsure, words: ["win"] },
+  ]
+}
+
 test "a tie" {
   expect steps_for([("prize", 4, 0)], "prize") == [Step { cause: :tie, from: :junk, to: :unsure }]
 }
@@ -139,7 +147,8 @@ test "each step names what it blames" (entries: List<(Seen, Seen, Repeats)>, cho
       :unknown_words => step.words.all(word => not training.knows(word))
       :repeats => step.words.all(word => text.count("{word} ") > 1)
       :rare_words => step.words.all(word => training.knows(word))
-      :weak_clues => step.words.all(word => scored.clues.all(clue => clue.word != word))
+      :weak_clues | :tied_clues =>
+        step.words.all(word => scored.clues.all(clue => clue.word != word))
       :tie => on_threshold and step.from == :junk
       :junk_threshold => not on_threshold and settings.junk_above != defaults.junk_above
       :inbox_threshold =>

@@ -45,6 +45,20 @@ pub fn Odds.is_above(self, other: Odds) -> Bool {
 
 pub fn Odds.equals(self, other: Odds) -> Bool { not @is_above(other) and not other.is_above(self) }
 
+// The odds in favor of whichever side they point to, as (for, against).
+fn Odds.strength(self) -> (read big.Integer, read big.Integer) {
+  if @junk.compare(@good) > 0 { (@junk, @good) } else { (@good, @junk) }
+}
+
+// This is positive if these odds are farther from even than the others, and negative if nearer.
+pub fn Odds.compare_strength(self, other: Odds) -> Int {
+  claim (result < 0) == @ratio().is_weaker_than(other.ratio())
+
+  (ours_for, ours_against) = @strength()
+  (theirs_for, theirs_against) = other.strength()
+  ours_for.mul(theirs_against).compare(theirs_for.mul(ours_against))
+}
+
 pub fn Odds.folder(self, junk_above: JunkThreshold, inbox_below: InboxThreshold) -> Folder {
   require inbox_below.ten_thousandths <= junk_above.ten_thousandths
   spec total = @junk.value() + @good.value()
@@ -96,8 +110,16 @@ pub spec fn Ratio.is_above(self, other: Ratio) -> Bool { @junk * other.good > ot
 
 // True if the chance is nearer to 0.5 than the other's, whichever side each is on.
 pub spec fn Ratio.is_weaker_than(self, other: Ratio) -> Bool {
+  opaque
   (@junk - @good).abs() * (other.junk + other.good)
     < (other.junk - other.good).abs() * (@junk + @good)
+}
+
+// Nothing is weaker than itself, and strengths never go round in a circle.
+pub proof fn strengths_are_ordered(a: Ratio, b: Ratio, c: Ratio) {
+  require a.is_positive() and b.is_positive() and c.is_positive()
+  claim not a.is_weaker_than(a)
+  claim if a.is_weaker_than(c) { a.is_weaker_than(b) or b.is_weaker_than(c) }
 }
 
 // True if going from these odds to the others moves a score up, or else down.

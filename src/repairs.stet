@@ -5,7 +5,7 @@ part proofs/repairs
 import ./clue { Clue, tempered_ratio }
 import ./explain { Cause, Step }
 import ./mail { Folder }
-import ./odds { Ratio, no_evidence }
+import ./odds { Ratio, no_evidence, strengths_are_ordered }
 import ./old_filter { Verdict }
 import ./score { Score, good_product, junk_product }
 import ./settings { InboxThreshold, Settings }
@@ -16,14 +16,20 @@ import ./weighing { Term, are_shifted_words, old_ratio, old_rule, product_of }
 pub data Scoring { training: Training, words: List<Text>, verdict: Verdict, score: Score }
 
 // The old filter in exact arithmetic, and then after each repair to how it weighs words.
-pub spec type Stage = exact | known_only | once_each | tempered | strongest
+pub spec type Stage = exact | known_only | once_each | tempered | strong_enough | strongest
 
 pub spec fn Scoring.counts_word(self, stage: Stage, word: Text) -> Bool {
   match stage {
     :exact => true
     :known_only | :once_each | :tempered => @training.knows(word)
+    :strong_enough => @training.knows(word) and not @is_outweighed(word)
     :strongest => any clue in @score.clues { clue.word == word }
   }
+}
+
+// True if the word is weaker than every clue that's used.
+pub spec fn Scoring.is_outweighed(self, word: Text) -> Bool {
+  every clue in @score.clues { @odds_of(:tempered, word).is_weaker_than(clue.odds.ratio()) }
 }
 
 pub spec fn counts_repeats(stage: Stage) -> Bool { stage is :exact | :known_only }
@@ -32,7 +38,8 @@ pub spec fn Scoring.odds_of(self, stage: Stage, word: Text) -> Ratio {
   counts = @training.counts_of(word)
   match stage {
     :exact | :known_only | :once_each => old_ratio(counts, @training.totals)
-    :tempered | :strongest => tempered_ratio(counts, @training.totals, @score.settings.balance)
+    :tempered | :strong_enough | :strongest =>
+      tempered_ratio(counts, @training.totals, @score.settings.balance)
   }
 }
 
@@ -70,7 +77,8 @@ pub spec fn Scoring.folders_around(self, cause: Cause) -> (Folder, Folder) {
     :unknown_words => (@folder_at(:exact), @folder_at(:known_only))
     :repeats => (@folder_at(:known_only), @folder_at(:once_each))
     :rare_words => (@folder_at(:once_each), @folder_at(:tempered))
-    :weak_clues => (@folder_at(:tempered), @folder_at(:strongest))
+    :weak_clues => (@folder_at(:tempered), @folder_at(:strong_enough))
+    :tied_clues => (@folder_at(:strong_enough), @folder_at(:strongest))
     :tie => (@folder_at(:strongest), @folder_after_tie())
     :junk_threshold => (@folder_after_tie(), @folder_with_old_inbox())
     :inbox_threshold => (@folder_with_old_inbox(), @score.folder())
@@ -94,7 +102,9 @@ pub spec fn Scoring.blames(self, cause: Cause, word: Text, is_upward: Bool) -> B
     :repeats =>
       is_known and @words.count_of(word) > 1 and old_odds.shifts_to(no_evidence(), is_upward)
     :rare_words => is_known and old_odds.shifts_to(new_odds, is_upward)
-    :weak_clues => is_known
+    :weak_clues =>
+      is_known and @is_outweighed(word) and new_odds.shifts_to(no_evidence(), is_upward)
+    :tied_clues => @counts_word(:strong_enough, word)
       and not @counts_word(:strongest, word)
       and new_odds.shifts_to(no_evidence(), is_upward)
   }

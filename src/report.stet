@@ -79,6 +79,7 @@ fn reason(review: Review, step: Step) -> Text {
     :repeats => "repeated words count once: {words}"
     :rare_words => "rare words are tempered: {words}"
     :weak_clues => "weaker clues are left out: {words}"
+    :tied_clues => "equally strong clues lost the tie for a place: {words}"
     :tie => "a score exactly on the junk threshold is no longer junk"
     :junk_threshold => "the junk threshold is now {review.score.settings.junk_above}"
     :inbox_threshold => "the inbox threshold is now {review.score.settings.inbox_below}"

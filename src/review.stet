@@ -1,10 +1,11 @@
 // Runs one message through both filters, and finds out why they differ.
+part proofs/review
+
 import ./clue { tempered_ratio }
 import ./explain { Cause, Step, leads }
 import ./mail { Folder, Label, Message }
-import ./odds { Ratio }
 import ./old_filter { OldFilter, Verdict }
-import ./repairs { Scoring }
+import ./repairs { Scoring, clues_are_strong_enough }
 import ./score { Score }
 import ./settings { Settings }
 import ./training { Training }
@@ -52,12 +53,8 @@ pub fn Review.new(training: Training, message: Message, settings: Settings) -> R
         and (step.from, step.to) == (result.verdict.folder, underflow.folder_without)
       :unknown_words => every word in step.words { not training.knows(word) }
       :repeats => every word in step.words { message.words.count_of(word) > 1 }
-      :weak_clues => every word in step.words {
-        every clue in result.score.clues {
-          clue.word != word
-            and new_ratio(training, word, settings).is_weaker_than(clue.odds.ratio())
-        }
-      }
+      :weak_clues => every word in step.words { is_weaker_clue(training, word, result.score) }
+      :tied_clues => every word in step.words { is_tied_clue(training, word, result.score) }
       :tie => result.score.odds.ratio().excess_over(settings.junk_above) == 0
       :junk_threshold => settings.junk_above.ten_thousandths != 9000
       :inbox_threshold => settings.inbox_below.ten_thousandths != 2000
@@ -81,13 +78,8 @@ pub fn Review.new(training: Training, message: Message, settings: Settings) -> R
   verdict = OldFilter.score(counts, training.totals)
   scored = score.score(training, message.words, settings)
   steps = explain.explain(training, message.words, verdict, scored)
-  prove every step in steps {
-    if step.cause == :weak_clues {
-      every word in step.words {
-        every clue in scored.clues { clue.word != word }
-      }
-    }
-  }
+  spec scoring = Scoring { training, words: message.words, verdict, score: scored }
+  proof left_out_words_are_weaker_or_tied(scoring, steps)
 
   Review {
     label: message.label,
@@ -100,8 +92,22 @@ pub fn Review.new(training: Training, message: Message, settings: Settings) -> R
   }
 }
 
-spec fn new_ratio(training: Training, word: Text, settings: Settings) -> Ratio {
-  tempered_ratio(training.counts_of(word), training.totals, settings.balance)
+// True if the word isn't used, and is weaker than every clue that is.
+spec fn is_weaker_clue(training: Training, word: Text, scored: Score) -> Bool {
+  opaque
+  ratio = tempered_ratio(training.counts_of(word), training.totals, scored.settings.balance)
+  every clue in scored.clues {
+    clue.word != word and ratio.is_weaker_than(clue.odds.ratio())
+  }
+}
+
+// True if the word isn't used, though it's exactly as strong as the weakest clue that is.
+spec fn is_tied_clue(training: Training, word: Text, scored: Score) -> Bool {
+  opaque
+  ratio = tempered_ratio(training.counts_of(word), training.totals, scored.settings.balance)
+  (every clue in scored.clues {
+    clue.word != word and not clue.odds.ratio().is_weaker_than(ratio)
+  }) and any clue in scored.clues { not ratio.is_weaker_than(clue.odds.ratio()) }
 }
 
 spec fn Review.scoring(self, training: Training, message: Message) -> Scoring {

@@ -1,9 +1,9 @@
 // The new scorer, which multiplies the tempered odds of a message's strongest distinct words.
 part proofs/score
 
-import ./clue { Clue, ranks_are_ordered, tempered_odds }
+import ./clue { Clue, ranks_are_ordered, stronger_clues_rank_first, tempered_odds, tempered_ratio }
 import ./mail { Folder, Message }
-import ./odds { Odds, below_one_is_below_a_higher }
+import ./odds { Odds, below_one_is_below_a_higher, strengths_are_ordered }
 import ./settings { ClueLimit, Settings }
 import ./training { Training }
 
@@ -29,6 +29,24 @@ pub fn Score.odds_of_first(self, limit: ClueLimit) -> Odds {
   combined(@clues.first_items(limit))
 }
 
+// True if every clue that's used is stronger than a word with these odds.
+pub fn Score.outweighs(self, word_odds: Odds) -> Bool {
+  proved require is_ranked(@clues)
+  claim result == every clue in @clues { word_odds.ratio().is_weaker_than(clue.odds.ratio()) }
+
+  weakest = @clues.last() else return true
+  prove every clue in @clues {
+    if word_odds.ratio().is_weaker_than(weakest.odds.ratio()) {
+      word_odds.ratio().is_weaker_than(clue.odds.ratio())
+    }
+  } by {
+    stronger_clues_rank_first()
+    strengths_are_ordered(word_odds.ratio(), clue.odds.ratio(), weakest.odds.ratio())
+  }
+
+  word_odds.compare_strength(weakest.odds) < 0
+}
+
 // This is positive above the junk threshold, and 0 exactly on it.
 pub spec fn Score.excess(self) -> Int { @odds.ratio().excess_over(@settings.junk_above) }
 
@@ -52,6 +70,9 @@ pub fn score(training: Training, words: [Text], settings: Settings) -> Score {
   // **Distinct.** There are no more clues than were asked for, and no word is used twice.
   claim result.clues.size <= settings.clues and has_distinct_words(result.clues)
 
+  // **Ranked.** No clue comes after one that it outranks.
+  claim is_ranked(result.clues)
+
   // **Strongest.** A known word is only left out for that many that rank at least as high.
   claim every word in words {
     if training.knows(word) {
@@ -59,6 +80,11 @@ pub fn score(training: Training, words: [Text], settings: Settings) -> Score {
         is_kept_or_beaten(clue, result.clues, settings.clues)
       }
     }
+  }
+
+  // **Left out.** A known word that isn't used is never stronger than a clue that is.
+  claim every word in words {
+    if training.knows(word) { result.uses_or_matches(training, word) }
   }
 
   // **No junk without cause.** A junk message has a word that's commoner in junk than in good mail.
@@ -168,7 +194,15 @@ pub proof fn folders_rest_on_the_training_mail(
 pub spec fn Score.is_drawn_from(self, training: Training, words: [Text]) -> Bool {
   is_product(@odds, @clues)
     and has_distinct_words(@clues)
+    and is_ranked(@clues)
     and every clue in @clues { is_clue_from(training, words, clue, @settings.balance) }
+}
+
+// True if the word is a clue, or every clue is at least as strong as it.
+pub spec fn Score.uses_or_matches(self, training: Training, word: Text) -> Bool {
+  ratio = tempered_ratio(training.counts_of(word), training.totals, @settings.balance)
+  (any clue in @clues { clue.word == word })
+    or every clue in @clues { not clue.odds.ratio().is_weaker_than(ratio) }
 }
 
 spec fn is_commoner_in_junk(training: Training, word: Text) -> Bool {
@@ -223,6 +257,7 @@ fn score_distinct(training: Training, words: [Text], settings: Settings) -> Scor
   proved require words.strictly_sorted((a, b) => a < b)
   claim result.settings == settings and is_product(result.odds, result.clues)
   claim result.clues.size <= settings.clues and has_distinct_words(result.clues)
+  claim is_ranked(result.clues)
   claim every word in words {
     if training.knows(word) {
       if clue_for(training, word, settings.balance) returns clue {
@@ -232,11 +267,17 @@ fn score_distinct(training: Training, words: [Text], settings: Settings) -> Scor
   }
 
   claim every clue in result.clues { is_clue_from(training, words, clue, settings.balance) }
+  claim every word in words {
+    if training.knows(word) { result.uses_or_matches(training, word) }
+  }
+
   claim if result.folder() == :junk {
     any clue in result.clues { clue.points_to_junk() }
   }
 
-  clues = strongest(known_clues(training, words, settings.balance), settings.clues)
+  known = known_clues(training, words, settings.balance)
+  clues = strongest(known, settings.clues)
+  proof stronger_clues_rank_first()
   Score { settings, odds: combined(clues), clues }
 }
 
@@ -248,10 +289,22 @@ fn known_clues(training: Training, words: [Text], balance: Bool) -> List<Clue> {
     if training.knows(word) { result.has(clue_for(training, word, balance)) }
   }
 
+  claim every word in words {
+    if training.knows(word) {
+      any clue in result { clue.word == word }
+    }
+  }
+
   var clues = List<Clue>()
   for at, word in words {
     invariant every clue in clues { words[..at].has(clue.word) }
     invariant has_distinct_words(clues)
+    invariant every done in words[..at] {
+      if training.knows(done) {
+        any clue in clues { clue.word == done }
+      }
+    }
+
     invariant every done in words[..at] {
       if training.knows(done) { clues.has(clue_for(training, done, balance)) }
     }
@@ -270,7 +323,7 @@ fn clue_for(training: Training, word: Str, balance: Bool) -> Clue {
 fn strongest(clues: [Clue], limit: ClueLimit) -> List<Clue> {
   proved require has_distinct_words(clues)
   claim result == ranking(clues).first_items(limit)
-  claim result.size <= limit and has_distinct_words(result)
+  claim result.size <= limit and is_ranked(result) and has_distinct_words(result)
   claim every clue in result { clues.has(clue) }
   claim every clue in clues { is_kept_or_beaten(clue, result, limit) }
 

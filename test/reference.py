@@ -8,6 +8,7 @@ import struct
 import subprocess
 from collections import Counter, namedtuple
 from fractions import Fraction
+from functools import cache
 from itertools import zip_longest
 from math import frexp, prod
 
@@ -20,6 +21,7 @@ REPAIRS = [
     "repeated words count once",
     "rare words are tempered",
     "weaker clues are left out",
+    "equally strong clues lost the tie for a place",
 ]
 ROUNDING = "rounding: the floats landed on the wrong side of a threshold"
 TIE = "a score exactly on the junk threshold is no longer junk"
@@ -115,18 +117,25 @@ class Model:
     def rates(self, word):
         return [Fraction(self.seen[label, word], self.totals[label]) for label in ("junk", "good")]
 
+    @cache
     def chance(self, word):
         junk, good = self.rates(word)
         return junk / (junk + good) if self.sightings(word) else Fraction(2, 5)
 
+    @cache
     def old_chance(self, word):
         return min(max(self.chance(word), Fraction(1, 100)), Fraction(99, 100))
 
+    @cache
     def tempered(self, word):
         balanced = min(self.totals.values()) * sum(self.rates(word))
         n = balanced if self.settings.balance else self.sightings(word)
         return (HALF + n * self.chance(word)) / (1 + n)
 
+    def strength(self, word):
+        return abs(self.tempered(word) - HALF)
+
+    @cache
     def float_chance(self, word):
         if not self.sightings(word):
             return f32(0.4)
@@ -156,7 +165,7 @@ class Model:
 
     def clues(self, words):
         def rank(word):
-            return -abs(self.tempered(word) - HALF), self.tempered(word), word
+            return -self.strength(word), self.tempered(word), word
 
         return sorted(filter(self.sightings, set(words)), key=rank)[: self.settings.clues]
 
@@ -164,12 +173,15 @@ class Model:
         """Returns each word's share of the odds in exact arithmetic, and after each of REPAIRS."""
         exact = {word: odds(self.old_chance(word)) ** times for word, times in Counter(words).items()}
         known = list(filter(self.sightings, exact))
+        clues = self.clues(words)
+        weakest = min(map(self.strength, clues), default=0)
         return [
             exact,
             {word: exact[word] for word in known},
             {word: odds(self.old_chance(word)) for word in known},
             {word: odds(self.tempered(word)) for word in known},
-            {word: odds(self.tempered(word)) for word in self.clues(words)},
+            {word: odds(self.tempered(word)) for word in known if self.strength(word) >= weakest},
+            {word: odds(self.tempered(word)) for word in clues},
         ]
 
     def reorder(self, words, how):

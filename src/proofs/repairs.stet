@@ -73,6 +73,13 @@ pub proof fn clues_have_the_product(clues: [Clue], terms: [Term]) {
   }
 }
 
+pub proof fn clues_are_strong_enough(scoring: Scoring) {
+  require scoring.score.is_drawn_from(scoring.training, scoring.words)
+  claim every clue in scoring.score.clues { scoring.counts_word(:strong_enough, clue.word) } by {
+    strengths_are_ordered(clue.odds.ratio(), clue.odds.ratio(), clue.odds.ratio())
+  }
+}
+
 // True if the terms are the stage's, with none left over from an earlier one.
 pub spec fn Scoring.has_terms(self, stage: Stage, terms: [Term]) -> Bool {
   @tallies(stage, terms, @words) and every term in terms { term.times > 0 }
@@ -88,7 +95,8 @@ pub spec fn stages_around(cause: Cause) -> (Stage, Stage) {
     :unknown_words => (:exact, :known_only)
     :repeats => (:known_only, :once_each)
     :rare_words => (:once_each, :tempered)
-    else => (:tempered, :strongest)
+    :weak_clues => (:tempered, :strong_enough)
+    else => (:strong_enough, :strongest)
   }
 }
 
@@ -96,7 +104,7 @@ pub spec fn Scoring.reweighs(self, cause: Cause, before: [Term], after: [Term]) 
   is_reweighing(cause)
     and @has_terms(stages_around(cause).0, before)
     and @has_terms(stages_around(cause).1, after)
-    and every clue in @score.clues { @training.knows(clue.word) }
+    and every clue in @score.clues { @counts_word(:strong_enough, clue.word) }
 }
 
 proof fn shifted_terms_are_blamed(
@@ -117,7 +125,7 @@ proof fn shifted_terms_are_blamed(
 // A score can't move unless some word's weight does, in the same direction.
 proof fn a_shift_has_a_word(scoring: Scoring, cause: Cause, size: Int, is_upward: Bool) {
   require is_reweighing(cause) and 0 <= size <= scoring.words.size
-  require every clue in scoring.score.clues { scoring.training.knows(clue.word) }
+  require every clue in scoring.score.clues { scoring.counts_word(:strong_enough, clue.word) }
   require every word in scoring.words { not scoring.blames(cause, word, is_upward) }
 
   first = stages_around(cause).0
