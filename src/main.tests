@@ -582,6 +582,121 @@ test "weaker clues and tied clues each have a step, if they move the message" wi
   })
 }
 
+test "a common word that got stronger isn't called rare and tempered" with scenarios {
+  expected = """
+    #  label  old     new   new score  title
+    1  good   unsure  junk     0.9087  Question
+
+    == Changed folders ==
+
+    #1 Question (good): unsure -> junk
+      unsure -> junk  chances are no longer kept between 0.01 and 0.99: viagra
+      new clues       viagra 0.9995, meeting 0.0050
+
+                           inbox  unsure  junk
+    good mail, old filter      0       1     0
+    good mail, new filter      0       0     1
+    junk mail, old filter      0       0     0
+    junk mail, new filter      0       0     0
+
+    Changed folder: 1 of 1
+    Old verdict came from vanishing products: 0
+    Old verdict depended on word order: 0
+
+    """
+  with_tool("=== good: Question\nviagra meeting\n", () => {
+    write_file("training", training_file(1000, 100, [("viagra", 1000, 0), ("meeting", 0, 100)]))
+    expect run_command("training mail") == CommandResult { stdout: expected }
+  })
+}
+
+test "the limits are lifted after tempering, which leaves a chance that's on one alone"
+    with scenarios {
+  expected = """
+    #  label  old     new    new score  title
+    1  good   inbox   junk      0.9247  Both steps
+    2  junk   unsure  junk      0.9741  On the limit
+    3  good   unsure  inbox     0.1414  Toward the inbox
+
+    == Changed folders ==
+
+    #1 Both steps (good): inbox -> junk
+      inbox -> unsure  rare words are tempered: hose
+      unsure -> junk   chances are no longer kept between 0.01 and 0.99: casino, viagra
+      new clues        casino 0.9983, viagra 0.9983, lunch 0.0100, memo 0.0100, hose 0.2500
+
+    #2 On the limit (junk): unsure -> junk
+      unsure -> junk  chances are no longer kept between 0.01 and 0.99: casino, viagra, pills
+      new clues       casino 0.9983, viagra 0.9983, pills 0.9902, diary 0.0100, lunch 0.0100 and 3 more
+
+    #3 Toward the inbox (good): unsure -> inbox
+      unsure -> inbox  chances are no longer kept between 0.01 and 0.99: meeting
+      new clues        meeting 0.0017, cheap 0.9900
+
+                           inbox  unsure  junk
+    good mail, old filter      1       1     0
+    good mail, new filter      1       0     1
+    junk mail, old filter      0       1     0
+    junk mail, new filter      0       0     1
+
+    Changed folder: 3 of 3
+    Old verdict came from vanishing products: 0
+    Old verdict depended on word order: 0
+
+    """
+  mail = "=== good: Both steps\nviagra casino lunch memo hose\n"
+    + "=== junk: On the limit\nviagra casino pills cheap lunch memo notes diary\n"
+    + "=== good: Toward the inbox\nmeeting cheap\n"
+  var rows: List<(Text, Int, Int)> = [
+    ("viagra", 300, 0),
+    ("casino", 300, 0),
+    ("pills", 50, 0),
+    ("cheap", 49, 0),
+    ("meeting", 0, 300),
+    ("hose", 0, 1),
+  ]
+  for word in "lunch memo notes diary".words() { rows.push((word, 0, 49)) }
+
+  with_tool(mail, () => {
+    write_file("training", training_file(300, 300, rows))
+    expect run_command("training mail") == CommandResult { stdout: expected }
+  })
+}
+
+test "with balance, it's the balanced chance that may be beyond a limit" with scenarios {
+  expected = """
+    Settings: --balance --clues 15 --junk-above 0.9000
+
+    #  label  old     new   new score  title
+    1  junk   unsure  junk     0.9444  Balanced
+
+    == Changed folders ==
+
+    #1 Balanced (junk): unsure -> junk
+      unsure -> junk  chances are no longer kept between 0.01 and 0.99: bonus, casino, offer, viagra
+      new clues       bonus 0.9950, casino 0.9950, offer 0.9950, viagra 0.9950, agenda 0.0100 and 5 more
+
+                           inbox  unsure  junk
+    good mail, old filter      0       0     0
+    good mail, new filter      0       0     0
+    junk mail, old filter      0       1     0
+    junk mail, new filter      0       0     1
+
+    Changed folder: 1 of 1
+    Old verdict came from vanishing products: 0
+    Old verdict depended on word order: 0
+
+    """
+  var rows: List<(Text, Int, Int)> = [("pills", 147, 0)]
+  for word in "viagra casino bonus offer".words() { rows.push((word, 300, 0)) }
+  for word in "lunch memo notes diary agenda".words() { rows.push((word, 0, 49)) }
+
+  with_tool("=== junk: Balanced\n{rows.map(row => row.0).join(" ")}\n", () => {
+    write_file("training", training_file(300, 100, rows))
+    expect run_command("--balance training mail") == CommandResult { stdout: expected }
+  })
+}
+
 fn graded_lessons() -> Text {
   training_file(10, 10, [
     ("cash", 9, 0),
