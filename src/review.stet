@@ -9,6 +9,7 @@ import ./repairs { Scoring, clues_are_strong_enough }
 import ./score { Score }
 import ./settings { Settings }
 import ./training { Training }
+import ./weighing { old_ratio }
 import ./word_order { Order, Reordering, find_reordering, was_filed_in }
 
 pub type Review {
@@ -53,12 +54,13 @@ pub fn Review.new(training: Training, message: Message, settings: Settings) -> R
         and (step.from, step.to) == (result.verdict.folder, underflow.folder_without)
       :unknown_words => every word in step.words { not training.knows(word) }
       :repeats => every word in step.words { message.words.count_of(word) > 1 }
+      :rare_words => every word in step.words { moved_toward_even(training, word, result.score) }
       :weak_clues => every word in step.words { is_weaker_clue(training, word, result.score) }
       :tied_clues => every word in step.words { is_tied_clue(training, word, result.score) }
       :tie => result.score.odds.ratio().excess_over(settings.junk_above) == 0
       :junk_threshold => settings.junk_above.ten_thousandths != 9000
       :inbox_threshold => settings.inbox_below.ten_thousandths != 2000
-      :rounding | :rare_words => true
+      :rounding => true
     }
   }
 
@@ -90,6 +92,14 @@ pub fn Review.new(training: Training, message: Message, settings: Settings) -> R
     verdict,
     score: scored,
   }
+}
+
+// True if the word's new chance is nearer to 0.5 than its old one.
+spec fn moved_toward_even(training: Training, word: Text, scored: Score) -> Bool {
+  opaque
+  counts = training.counts_of(word)
+  tempered_ratio(counts, training.totals, scored.settings.balance)
+    .is_weaker_than(old_ratio(counts, training.totals))
 }
 
 // True if the word isn't used, and is weaker than every clue that is.
