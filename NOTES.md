@@ -28,7 +28,8 @@ threshold is the one that `--inbox-below` sets.
     the 24 that are tried costs less.
 13. The inbox threshold never changes a score, and never moves a message into junk or out of it.
 14. Raising the inbox threshold never takes a message out of the inbox.
-15. Each reason is true of every word that it lists. A weaker clue is weaker than every clue that's
+15. Each reason is true of every word that it lists. A tempered word moved toward 0.5, and a word
+    that's listed for the limits is now beyond one. A weaker clue is weaker than every clue that's
     used, and a tied one is exactly as strong as the weakest.
 
 ## Other rules

@@ -103,9 +103,13 @@ underflow and then rounding. Between them lies the folder that the old filter wo
 floats rounded just as they do, but could be as small as they like with no loss of precision. A
 message can have both steps, even where the second undoes the first.
 
-The words used take two repairs as well. The first leaves out the words that are weaker than every
-clue that's used. The second leaves out the rest, which are as strong as the weakest clue but lost
-the tie for a place.
+A known word's chance takes two repairs as well. The first gives each word its new chance, but still
+kept between 0.01 and 0.99, and reads "rare words are tempered". It moves rare words most, but may
+list a common one that it moved a little. The second lifts those limits.
+
+So do the words used. The first leaves out the words that are weaker than every clue that's used.
+The second leaves out the rest, which are as strong as the weakest clue but lost the tie for a
+place.
 
 The repairs up to the words used are judged by the old filter's thresholds, whatever X and Y are. The
 next step is for X, if that moves the message while the inbox still ends at 0.2. It blames a tie if
@@ -145,13 +149,12 @@ the C code's answers as given, since the C is only tested.
 - A message's steps lead from its old folder to its new one with no gap, so every change has one.
 - There's a step for each repair that moves the message, and for no other. After the steps for
   underflow and rounding, a step's two folders come from the exact scores before and after its repair.
-- A step for unknown, repeated, rare, weaker or tied words has at least one word. It has exactly the
-  words that the repair pushed the way that the message went, each once.
+- A step for unknown words, repeats, tempering, the limits, weaker clues or tied clues has at least
+  one word. It has exactly the words that the repair pushed the way that the message went, each once.
+- A word that's listed as tempered has a new chance nearer to 0.5 than its old one. One that's listed
+  for the limits has a new chance above 0.99 or below 0.01.
 - A word that's listed as a weaker clue is weaker than every clue that's used. One that's listed as
   losing a tie is exactly as strong as the weakest of them. Neither kind is used.
-- **A word that's listed under "rare words are tempered" may not be rare, or any weaker.** It's only
-  proved that its new chance pushed the message that way. The same repair drops the old limits of 0.01
-  and 0.99, so the step also lists common words that got stronger.
 - A tie with X is only blamed on a score of exactly X. Otherwise, an X below 0.9 is only blamed for
   taking a message from unsure to junk, one above 0.9 for the reverse, and 0.9 itself for nothing.
 - A Y above 0.2 is only blamed for taking a message from unsure to the inbox, one below 0.2 for the

@@ -11,7 +11,9 @@ import ./repairs {
 import ./score { Score }
 import ./settings { defaults }
 import ./training { Training }
-import ./weighing { Term, movers, old_odds, old_ratio, old_rule, old_rule_folder, product_of }
+import ./weighing {
+  Term, movers, old_odds, old_ratio, old_rule, old_rule_folder, product_of, within_old_limits,
+}
 
 // The faults of the old filter, in the order that they're repaired. A `tie` is a score on the junk
 // threshold, and no message has both that and a step for the threshold itself.
@@ -21,6 +23,7 @@ pub type Cause =
   | unknown_words
   | repeats
   | rare_words
+  | limits
   | weak_clues
   | tied_clues
   | tie
@@ -129,8 +132,13 @@ pub fn explain(training: Training, words: [Text], verdict: Verdict, scored: Scor
     Term { ..term, odds: tempered_odds(counts, training.totals, scored.settings.balance) }
   })
 
+  limited =
+    tempered.map(term => Term { ..term, odds: within_old_limits(term.odds.junk, term.odds.good) })
+  proof tally_has_the_product(scoring, :limited, limited, words)
+  trail.reweigh(:rare_words, once, limited)
+
   proof tally_has_the_product(scoring, :tempered, tempered, words)
-  trail.reweigh(:rare_words, once, tempered)
+  trail.reweigh(:limits, limited, tempered)
 
   strong_enough = without_weaker(proof_only(scoring), tempered, scored)
   proof tally_has_the_product(scoring, :strong_enough, strong_enough, words)

@@ -146,7 +146,7 @@ test "each step names what it blames" (entries: List<(Seen, Seen, Repeats)>, cho
       :underflow | :rounding => true
       :unknown_words => step.words.all(word => not training.knows(word))
       :repeats => step.words.all(word => text.count("{word} ") > 1)
-      :rare_words => step.words.all(word => training.knows(word))
+      :rare_words | :limits => step.words.all(word => training.knows(word))
       :weak_clues | :tied_clues =>
         step.words.all(word => scored.clues.all(clue => clue.word != word))
       :tie => on_threshold and step.from == :junk

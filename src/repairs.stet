@@ -10,18 +10,26 @@ import ./old_filter { Verdict }
 import ./score { Score, good_product, junk_product }
 import ./settings { InboxThreshold, Settings }
 import ./training { Training }
-import ./weighing { Term, are_shifted_words, old_ratio, old_rule, product_of }
+import ./weighing { Term, are_shifted_words, limited, old_ratio, old_rule, product_of }
 
 // A message's words, and what each filter made of them.
 pub data Scoring { training: Training, words: List<Text>, verdict: Verdict, score: Score }
 
-// The old filter in exact arithmetic, and then after each repair to how it weighs words.
-pub spec type Stage = exact | known_only | once_each | tempered | strong_enough | strongest
+// The old filter in exact arithmetic, and then after each repair to how it weighs words. At
+// `limited`, a word's chance is tempered but is still kept between 0.01 and 0.99.
+pub spec type Stage =
+  | exact
+  | known_only
+  | once_each
+  | limited
+  | tempered
+  | strong_enough
+  | strongest
 
 pub spec fn Scoring.counts_word(self, stage: Stage, word: Text) -> Bool {
   match stage {
     :exact => true
-    :known_only | :once_each | :tempered => @training.knows(word)
+    :known_only | :once_each | :limited | :tempered => @training.knows(word)
     :strong_enough => @training.knows(word) and not @is_outweighed(word)
     :strongest => any clue in @score.clues { clue.word == word }
   }
@@ -38,6 +46,7 @@ pub spec fn Scoring.odds_of(self, stage: Stage, word: Text) -> Ratio {
   counts = @training.counts_of(word)
   match stage {
     :exact | :known_only | :once_each => old_ratio(counts, @training.totals)
+    :limited => limited(tempered_ratio(counts, @training.totals, @score.settings.balance))
     :tempered | :strong_enough | :strongest =>
       tempered_ratio(counts, @training.totals, @score.settings.balance)
   }
@@ -76,7 +85,8 @@ pub spec fn Scoring.folders_around(self, cause: Cause) -> (Folder, Folder) {
     :rounding => (@verdict.folder_without_underflow(), @folder_at(:exact))
     :unknown_words => (@folder_at(:exact), @folder_at(:known_only))
     :repeats => (@folder_at(:known_only), @folder_at(:once_each))
-    :rare_words => (@folder_at(:once_each), @folder_at(:tempered))
+    :rare_words => (@folder_at(:once_each), @folder_at(:limited))
+    :limits => (@folder_at(:limited), @folder_at(:tempered))
     :weak_clues => (@folder_at(:tempered), @folder_at(:strong_enough))
     :tied_clues => (@folder_at(:strong_enough), @folder_at(:strongest))
     :tie => (@folder_at(:strongest), @folder_after_tie())
@@ -95,13 +105,15 @@ pub spec fn Scoring.is_moved_by(self, cause: Cause) -> Bool {
 pub spec fn Scoring.blames(self, cause: Cause, word: Text, is_upward: Bool) -> Bool {
   is_known = @training.knows(word)
   old_odds = @odds_of(:exact, word)
+  limited_odds = @odds_of(:limited, word)
   new_odds = @odds_of(:tempered, word)
   @words.has(word) and match cause {
     :underflow | :rounding | :tie | :junk_threshold | :inbox_threshold => false
     :unknown_words => not is_known and is_upward
     :repeats =>
       is_known and @words.count_of(word) > 1 and old_odds.shifts_to(no_evidence(), is_upward)
-    :rare_words => is_known and old_odds.shifts_to(new_odds, is_upward)
+    :rare_words => is_known and old_odds.shifts_to(limited_odds, is_upward)
+    :limits => is_known and limited_odds.shifts_to(new_odds, is_upward)
     :weak_clues =>
       is_known and @is_outweighed(word) and new_odds.shifts_to(no_evidence(), is_upward)
     :tied_clues => @counts_word(:strong_enough, word)

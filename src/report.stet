@@ -78,6 +78,7 @@ fn reason(review: Review, step: Step) -> Text {
     :unknown_words => "unknown words no longer count as good: {words}"
     :repeats => "repeated words count once: {words}"
     :rare_words => "rare words are tempered: {words}"
+    :limits => "chances are no longer kept between 0.01 and 0.99: {words}"
     :weak_clues => "weaker clues are left out: {words}"
     :tied_clues => "equally strong clues lost the tie for a place: {words}"
     :tie => "a score exactly on the junk threshold is no longer junk"

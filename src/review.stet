@@ -3,13 +3,14 @@ part proofs/review
 
 import ./clue { tempered_ratio }
 import ./explain { Cause, Step, leads }
-import ./mail { Folder, Label, Message }
+import ./mail { Counts, Folder, Label, Message, Totals }
+import ./odds { Ratio }
 import ./old_filter { OldFilter, Verdict }
 import ./repairs { Scoring, clues_are_strong_enough }
 import ./score { Score }
 import ./settings { Settings }
 import ./training { Training }
-import ./weighing { old_ratio }
+import ./weighing { limited, old_ratio }
 import ./word_order { Order, Reordering, find_reordering, was_filed_in }
 
 pub type Review {
@@ -55,6 +56,7 @@ pub fn Review.new(training: Training, message: Message, settings: Settings) -> R
       :unknown_words => every word in step.words { not training.knows(word) }
       :repeats => every word in step.words { message.words.count_of(word) > 1 }
       :rare_words => every word in step.words { moved_toward_even(training, word, result.score) }
+      :limits => every word in step.words { is_beyond_a_limit(training, word, result.score) }
       :weak_clues => every word in step.words { is_weaker_clue(training, word, result.score) }
       :tied_clues => every word in step.words { is_tied_clue(training, word, result.score) }
       :tie => result.score.odds.ratio().excess_over(settings.junk_above) == 0
@@ -81,6 +83,7 @@ pub fn Review.new(training: Training, message: Message, settings: Settings) -> R
   scored = score.score(training, message.words, settings)
   steps = explain.explain(training, message.words, verdict, scored)
   spec scoring = Scoring { training, words: message.words, verdict, score: scored }
+  proof reweighed_words_are_tempered_or_beyond_a_limit(scoring, steps)
   proof left_out_words_are_weaker_or_tied(scoring, steps)
 
   Review {
@@ -100,6 +103,13 @@ spec fn moved_toward_even(training: Training, word: Text, scored: Score) -> Bool
   counts = training.counts_of(word)
   tempered_ratio(counts, training.totals, scored.settings.balance)
     .is_weaker_than(old_ratio(counts, training.totals))
+}
+
+// True if the word's new chance is above 0.99 or below 0.01.
+spec fn is_beyond_a_limit(training: Training, word: Text, scored: Score) -> Bool {
+  opaque
+  ratio = tempered_ratio(training.counts_of(word), training.totals, scored.settings.balance)
+  ratio.junk > 99 * ratio.good or ratio.good > 99 * ratio.junk
 }
 
 // True if the word isn't used, and is weaker than every clue that is.

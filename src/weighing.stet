@@ -1,5 +1,6 @@
 // A message's evidence, weighed word by word in exact arithmetic. It can stand for the old filter,
 // the new one, or any filter in between.
+import big
 import ./clue { rates }
 import ./mail { Counts, Folder, Totals }
 import ./odds { Odds, Ratio, no_evidence }
@@ -14,6 +15,14 @@ pub fn old_odds(counts: Counts, totals: Totals) -> Odds {
   if not counts.is_known() { return Odds(2, 3) }
 
   (junk, good) = rates(counts, totals)
+  within_old_limits(junk, good)
+}
+
+// The odds of `junk` to `good`, with the chance kept between 0.01 and 0.99.
+pub fn within_old_limits(junk: big.Integer, good: big.Integer) -> Odds {
+  proved require junk.value() >= 0 and good.value() >= 0 and junk.value() + good.value() > 0
+  claim result.ratio() == limited(Ratio { junk: junk.value(), good: good.value() })
+
   if junk.compare(good.mul_int(99)) > 0 { return Odds(99, 1) }
   if good.compare(junk.mul_int(99)) > 0 { return Odds(1, 99) }
   Odds { junk, good }
@@ -23,12 +32,14 @@ pub fn old_odds(counts: Counts, totals: Totals) -> Odds {
 pub spec fn old_ratio(counts: Counts, totals: Totals) -> Ratio {
   claim result.is_positive()
 
-  junk = counts.junk * totals.good
-  good = counts.good * totals.junk
   if counts.junk + counts.good == 0 { return Ratio { junk: 2, good: 3 } }
-  if 100 * junk > 99 * (junk + good) { return Ratio { junk: 99, good: 1 } }
-  if 100 * junk < junk + good { return Ratio { junk: 1, good: 99 } }
-  Ratio { junk, good }
+  limited(Ratio { junk: counts.junk * totals.good, good: counts.good * totals.junk })
+}
+
+pub spec fn limited(ratio: Ratio) -> Ratio {
+  total = ratio.junk + ratio.good
+  if 100 * ratio.junk > 99 * total { return Ratio { junk: 99, good: 1 } }
+  if 100 * ratio.junk < total { Ratio { junk: 1, good: 99 } } else { ratio }
 }
 
 // By the old rule, junk takes a score of 0.9 or more, and the inbox takes one below 0.2.

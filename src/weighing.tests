@@ -13,6 +13,13 @@ test "the old odds come from a word's rates, up to 99 to 1" {
   expect old_odds(Counts { junk: 0, good: 0 }, totals).equals(Odds(4, 6))
 }
 
+test "the old limits leave a chance of exactly 0.01 or 0.99 as it is" {
+  (given, kept) =
+    each((Odds(198, 2), Odds(99, 1)), (Odds(199, 2), Odds(99, 1)), (Odds(197, 2), Odds(197, 2)))
+  expect within_old_limits(given.junk, given.good).equals(kept)
+  expect within_old_limits(given.good, given.junk).equals(Odds { junk: kept.good, good: kept.junk })
+}
+
 test "thousands of words cancel exactly, and a tie is junk by the old rule" {
   balanced = [term("a", 99, 1, 5000), term("b", 1, 9, 5000), term("c", 1, 11, 5000)]
   expect old_rule_folder(balanced) == :unsure

@@ -20,6 +20,7 @@ REPAIRS = [
     "unknown words no longer count as good",
     "repeated words count once",
     "rare words are tempered",
+    "chances are no longer kept between 0.01 and 0.99",
     "weaker clues are left out",
     "equally strong clues lost the tie for a place",
 ]
@@ -70,6 +71,10 @@ def unbounded_round(number):
 
 def odds(chance):
     return chance / (1 - chance)
+
+
+def limited(chance):
+    return min(max(chance, Fraction(1, 100)), Fraction(99, 100))
 
 
 def combine(weights):
@@ -124,7 +129,7 @@ class Model:
 
     @cache
     def old_chance(self, word):
-        return min(max(self.chance(word), Fraction(1, 100)), Fraction(99, 100))
+        return limited(self.chance(word))
 
     @cache
     def tempered(self, word):
@@ -179,6 +184,7 @@ class Model:
             exact,
             {word: exact[word] for word in known},
             {word: odds(self.old_chance(word)) for word in known},
+            {word: odds(limited(self.tempered(word))) for word in known},
             {word: odds(self.tempered(word)) for word in known},
             {word: odds(self.tempered(word)) for word in known if self.strength(word) >= weakest},
             {word: odds(self.tempered(word)) for word in clues},
@@ -299,11 +305,11 @@ def varied_mail(rng):
     return training, [rng.choices(vocabulary[: rng.randint(15, 60)], k=size) for size in sizes]
 
 
-def training_with(counts):
+def training_with(counts, totals=(10, 10)):
     return [
         (label, [word for word in counts if counts[word][side] > number])
         for side, label in enumerate(["junk", "good"])
-        for number in range(10)
+        for number in range(totals[side])
     ]
 
 
@@ -327,6 +333,17 @@ def threshold_mail(rng):
         total = Fraction(*map(prod, zip(*counts.values())))
     texts = [[*counts] + ["w0"] * rng.randint(115, 155) for _ in range(20)]
     return training_with({**counts, "w0": [5, 5]}), [rng.sample(text, len(text)) for text in texts]
+
+
+def well_tried_mail(rng):
+    """A word that's in 49 messages of one kind, and none of the other, has a new chance of exactly
+    0.01 or 0.99. These have counts on both sides of that, and the piles are often unequal."""
+    totals, counts = rng.choices([100, 300, 600], k=2), {}
+    for number in range(20):
+        side = number % 2
+        most, few = rng.choice([1, 3, 48, 49, 50, totals[side], totals[side]]), rng.choice([0, 0, 0, 1, 2])
+        counts[f"w{number}"] = [few, most] if side else [most, few]
+    return training_with(counts, totals), [rng.sample([*counts], rng.randint(2, 20)) for _ in range(40)]
 
 
 def random_settings(rng):
@@ -400,7 +417,7 @@ def check_suggestion(seed):
     return best
 
 
-makers = varied_mail, borderline_mail, threshold_mail
+makers = varied_mail, borderline_mail, threshold_mail, well_tried_mail
 reviews = [r for make in makers for seed in range(30) for r in check(make, seed)]
 
 # The comparison shows nothing about a case that the random mail never reaches.

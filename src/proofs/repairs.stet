@@ -94,7 +94,8 @@ pub spec fn stages_around(cause: Cause) -> (Stage, Stage) {
   match cause {
     :unknown_words => (:exact, :known_only)
     :repeats => (:known_only, :once_each)
-    :rare_words => (:once_each, :tempered)
+    :rare_words => (:once_each, :limited)
+    :limits => (:limited, :tempered)
     :weak_clues => (:tempered, :strong_enough)
     else => (:strong_enough, :strongest)
   }
