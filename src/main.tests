@@ -1089,3 +1089,66 @@ test "a suggestion can't be given a setting, even its default" with scenarios {
     }
   })
 }
+
+const own_mail = "=== junk: Offer\ncash prize\n=== junk: Again\ncash\n"
+  + "=== good: Friday\nlunch agenda\n=== good: Monday\nlunch\n"
+
+fn same_mail_refusal(training_name: Str, mail_name: Str) -> CommandResult {
+  CommandResult {
+    exit_code: 1,
+    stderr: "rescore: {training_name} and {mail_name} hold the same mail, "
+      + "so try settings on mail that wasn't used for training\n",
+  }
+}
+
+test "a suggestion isn't tried on the training file, or on a copy of it" with scenarios {
+  name = each("training", "mail")
+  with_tool(own_mail, () => {
+    write_file("training", own_mail)
+    expect run_command("--suggest training {name}") == same_mail_refusal("training", name)
+  })
+}
+
+test "a mistake in a file is refused before it's noticed that both are the same" with scenarios {
+  (mail, refusal) = each(
+    ("", "mail: there's no junk mail to learn from"),
+    ("=== junk\nwin\n", "mail: there's no good mail to learn from"),
+    ("win\n", "mail:1: this text comes before the first heading, such as `=== junk: TITLE`"),
+  )
+  with_tool(mail, () => {
+    expect run_command("--suggest mail mail")
+      == CommandResult { exit_code: 1, stderr: "rescore: {refusal}\n" }
+    expect run_command("--suggest mail gone")
+      == CommandResult { exit_code: 1, stderr: "rescore: {refusal}\n" }
+  })
+}
+
+test "the report accepts one file as both" with scenarios {
+  expected = """
+    #  label  old    new     new score  title
+    1  junk   junk   junk       0.9375  Offer
+    2  junk   junk   unsure     0.8333  Again
+    3  good   inbox  inbox      0.0625  Friday
+    4  good   inbox  inbox      0.1667  Monday
+
+    == Changed folders ==
+
+    #2 Again (junk): junk -> unsure
+      junk -> unsure  rare words are tempered: cash
+      new clues       cash 0.8333
+
+                           inbox  unsure  junk
+    good mail, old filter      2       0     0
+    good mail, new filter      2       0     0
+    junk mail, old filter      0       0     2
+    junk mail, new filter      0       1     1
+
+    Changed folder: 1 of 4
+    Old verdict came from vanishing products: 0
+    Old verdict depended on word order: 0
+
+    """
+  with_tool(own_mail, () => {
+    expect run_command("mail mail") == CommandResult { stdout: expected }
+  })
+}
