@@ -1109,6 +1109,33 @@ test "a suggestion isn't tried on the training file, or on a copy of it" with sc
   })
 }
 
+test "a suggestion is refused exactly when both files have the same bytes" (texts: List<(Bool, u8)>)
+    with scenarios {
+  drawn = texts
+    .map(((is_junk, word)) => "=== {if is_junk { "junk" } else { "good" }}\nw{word}\n")
+    .join("")
+  training = drawn + own_mail
+  mail = each(
+    training,
+    own_mail,
+    own_mail + drawn,
+    training + training,
+    training + "\n",
+    "\u{feff}" + training,
+    training.replace("\n", "\r\n"),
+    training.replace("Monday", "Sunday"),
+  )
+  with_tool(mail, () => {
+    write_file("training", training)
+    result = run_command("--suggest training mail")
+    if mail == training {
+      expect result == same_mail_refusal("training", "mail")
+    } else {
+      expect result.exit_code == 0 and result.stderr == "" and result.stdout.contains("Suggested: ")
+    }
+  })
+}
+
 test "a mistake in a file is refused before it's noticed that both are the same" with scenarios {
   (mail, refusal) = each(
     ("", "mail: there's no junk mail to learn from"),

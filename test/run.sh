@@ -29,6 +29,15 @@ expect_text err 'no good mail'
 expect_exit 2 "$PROGRAM" training missing
 expect_text err 'no such file or folder'
 
+# The training mail is noticed behind a link, or in a pipe that can only be read once.
+ln -s training link
+expect_exit 1 "$PROGRAM" --suggest training link
+expect_text err 'hold the same mail'
+expect_exit 1 sh -c 'cat training | "$PROGRAM" --suggest /dev/stdin training'
+expect_text err 'hold the same mail'
+expect_exit 1 sh -c 'cat training | "$PROGRAM" --suggest training /dev/stdin'
+expect_text err 'hold the same mail'
+
 # Not every system has a device that's always full.
 if [ -w /dev/full ]; then
   expect_exit 3 sh -c '"$PROGRAM" training mail > /dev/full'
