@@ -31,6 +31,7 @@ threshold is the one that `--inbox-below` sets.
 15. Each reason is true of every word that it lists. A tempered word moved toward 0.5, and a word
     that's listed for the limits is now beyond one. A weaker clue is weaker than every clue that's
     used, and a tied one is exactly as strong as the weakest.
+16. Settings are never suggested when the two files have exactly the same bytes.
 
 ## Other rules
 - A word is known if it's in at least one training message.
@@ -59,6 +60,8 @@ threshold is the one that `--inbox-below` sets.
 - A list of words or clues shows the five that matter most, and says how many more there are.
 - A setting that's given its default value gets no Settings line, but is still refused with `--suggest`.
 - The Settings line only gives `--inbox-below` if it isn't 0.2, and then gives it last.
+- Two files with the same bytes are only refused for that if nothing else is wrong with them or the
+  options.
 - If an option is given twice, both values are checked, and the last is used. Options may also come
   after the files, and N may have a `+` or zeros before it.
 - Every Y that's given has to be at most the junk threshold that's used, wherever that's given.

@@ -74,7 +74,10 @@ takes about 3 seconds for 5,000 messages of 600 words.
 
 **A suggestion only fits the mail that it was tried on, and that shouldn't be the training mail.**
 The filter has already seen every word of that, so it does far better there than it will on new
-mail. Keep some of your mail out of training, and try the settings on that.
+mail. Keep some of your mail out of training, and try the settings on that. If the two files have
+exactly the same bytes, under any names, `--suggest` refuses them and exits with 1. **Any other overlap
+goes unnoticed,** even if every message is the same and only their order or line ends differ. The
+ordinary report accepts one file as both.
 
 ## The two filters
 Both use the old word splitter. It joins emoji and wide spaces (U+3000) to words, and only lowers A
@@ -176,7 +179,8 @@ the C code's answers as given, since the C is only tested.
   settings, on the same training and mail. The suggestion is one of the six rows.
 - None of the 24 settings costs less than the suggestion, and none that's tried before it costs the
   same. In the same way, each row has the first of its four values of X that costs least.
-- Mail that could be read is only refused if it lacks junk or good messages.
+- Mail that could be read, and isn't the same bytes as the training mail, is only refused if it lacks
+  junk or good messages.
 
 ## What's only tested
 - All of the C, which runs in a sandbox: the splitter, the float scorer, its folder without
@@ -185,6 +189,7 @@ the C code's answers as given, since the C is only tested.
 - Two rankings that use floats: which words are junkiest, for the two sorted orders, and which of a
   step's words matter most, and so which five are shown.
 - Reading the files, with the refusal of hidden headings and what happens when files are joined.
+- Refusing a suggestion when both files have the same bytes.
 - Reading the options, the exit codes, and printing the comparison and the report, with its sections,
   totals and rounded scores.
 

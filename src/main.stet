@@ -70,34 +70,50 @@ fn read_options() -> Options {
 
 data Failure { exit_code: u8, message: Text }
 
-fn read_mail(file: cli.File) -> List<Message> {
-  bytes = io.reader(file.path()).read_all() catch e {
+fn read_file(file: cli.File) -> List<u8> {
+  io.reader(file.path()).read_all() catch e {
     fail Failure { exit_code: 2, message: "{e.unquoted()}" }
   }
+}
 
+fn parse_mail(file: cli.File, bytes: [u8]) -> List<Message> {
   mail_file.parse(bytes) catch e {
     fail Failure { exit_code: 1, message: "{file}:{e.number}: {e.problem.message}" }
   }
 }
 
-fn train(file: cli.File) -> Training {
-  messages = read_mail(file)
+fn train(file: cli.File, bytes: [u8]) -> Training {
+  messages = parse_mail(file, bytes)
   Training(messages) catch e {
     fail Failure { exit_code: 1, message: "{file}: there's no {e.label.name} mail to learn from" }
   }
 }
 
-fn rescore(training: Training, file: cli.File, settings: Settings) -> Text {
-  reviews = read_mail(file).map(message => Review(training, message, settings))
-  report.report(reviews, settings)
+fn rescore(options: Options) -> Text {
+  settings = options.choices.settings()
+  training = train(options.training, read_file(options.training))
+  messages = parse_mail(options.mail, read_file(options.mail))
+  report.report(messages.map(message => Review(training, message, settings)), settings)
 }
 
-fn compare_settings(training: Training, file: cli.File) -> Text {
-  messages = read_mail(file)
+fn compare_settings(options: Options) -> Text {
+  // Either file may be a pipe, so each is read just once.
+  training_bytes = read_file(options.training)
+  training = train(options.training, training_bytes)
+  mail_bytes = read_file(options.mail)
+  if mail_bytes == training_bytes {
+    fail Failure {
+      exit_code: 1,
+      message: "{options.training} and {options.mail} hold the same mail, "
+        + "so try settings on mail that wasn't used for training",
+    }
+  }
+
+  messages = parse_mail(options.mail, mail_bytes)
   comparison = suggest.compare(training, messages) catch e {
     fail Failure {
       exit_code: 1,
-      message: "{file}: there's no {e.label.name} mail to try settings on",
+      message: "{options.mail}: there's no {e.label.name} mail to try settings on",
     }
   }
 
@@ -105,13 +121,7 @@ fn compare_settings(training: Training, file: cli.File) -> Text {
 }
 
 fn run(options: Options) {
-  training = train(options.training)
-  output = if options.choices.suggest {
-    compare_settings(training, options.mail)
-  } else {
-    rescore(training, options.mail, options.choices.settings())
-  }
-
+  output = if options.choices.suggest { compare_settings(options) } else { rescore(options) }
   io.with_stdout(add => add(output)) catch e {
     fail Failure { exit_code: 3, message: "the output is incomplete: {e}" }
   }
