@@ -1,6 +1,7 @@
 #!/bin/sh
 # Rescores a message of a million words, a file of 20,000 messages, and long lines of equals signs.
-# Then it suggests settings for 3,000 messages of 300 words.
+# Next come 20,000 clues that are tied and beyond the old limits. Then it suggests settings for 3,000
+# messages of 300 words.
 set -eu
 
 printf '=== junk\nwin the\n=== junk\nwin\n=== junk\nwin\n=== junk\nwin the\n=== junk\nwin\n' > training
@@ -27,6 +28,17 @@ awk 'BEGIN {
 }' > mail
 "$PROGRAM" training mail > out
 grep -q '^1  good .* Rules$' out
+
+# Each of 10,000 junk words is in all 60 junk messages, and each good word in all 60 good ones.
+awk 'BEGIN {
+  for (i = 0; i < 120; i++) {
+    print (i % 2 ? "=== junk" : "=== good")
+    for (j = 0; j < 10000; j++) print (i % 2 ? "j" : "g") j
+  }
+}' > training
+(echo '=== junk: Tied'; grep -v = training | sort -u) > mail
+"$PROGRAM" --clues 200 training mail > out
+grep -q 'unsure -> inbox  *equally strong clues lost the tie .*: j0, .* and 9995 more$' out
 
 # Each kind has 1,000 words of its own, and 3,000 that it shares with the other.
 labeled_mail() {

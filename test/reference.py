@@ -436,6 +436,12 @@ reached = {fault for r in reviews if r.old != r.new for fault in r.faults}
 last_steps = {"tie", "threshold to junk", "threshold to unsure"}
 assert reached == {*ACCIDENTS, *REPAIRS, *last_steps}, f"other settings only reached {reached}"
 
+changed = [r for r in reviews if r.old != r.new]
+for balance in False, True:
+    for pair in REPAIRS[2:4], REPAIRS[4:6]:
+        has_both = any(r.settings.balance == balance and {*pair} <= r.faults for r in changed)
+        assert has_both, f"with balance {balance}, no message had both of {pair}"
+
 runs = [(varied_mail, seed) for seed in range(16)] + [(make, seed) for make in makers[1:] for seed in range(3)]
 reviews = [r for make, seed in runs for r in check(make, seed, with_random_inbox(rng, random_settings(rng)))]
 inbox_cases = {
