@@ -1,10 +1,7 @@
 # Notes
 
 ## Open questions about the spec
-- Should `--inbox-below` above 0.5 send a message with no known words to the inbox? Its score is 0.5,
-  and the ticket for that setting sends every score below Y there. But SPEC.md says that such a
-  message is always unsure, and the ticket doesn't mention that rule, so it stays unsure (rule 2).
-  A message whose known words come to 0.5 does go to the inbox.
+None.
 
 ## Rules that must always hold
 They hold under every setting. The junk threshold is the one that `--junk-above` sets, and the inbox

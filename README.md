@@ -61,6 +61,11 @@ whatever Y is, though its score of 0.5 may be below Y.
 junk and 500 good, many harmless words turn up only in junk, just because there's more of it. They
 look well tried, and send good mail to junk. With equal piles, `--balance` changes no score.
 
+**Without it, training on a mistake can make that mistake worse.** Say that you have 2,000 junk and
+100 good, with "invoice" in one good message. A junk message that only says "invoice" is unsure
+(0.2500). Add it twice to the training mail as junk, and it goes to the inbox (0.1931), since the word
+is still commoner in good mail and now looks better tried. With `--balance` it rises, to 0.2857.
+
 To find out what to try, use `--suggest`, with none of the four, and mail that has both labels:
 
     tmp/main --suggest training.txt other-mail.txt
@@ -81,7 +86,9 @@ ordinary report accepts one file as both.
 
 ## The two filters
 Both use the old word splitter. It joins emoji and wide spaces (U+3000) to words, and only lowers A
-to Z, so "cash💰" isn't "cash", and "É" isn't "é".
+to Z, so "cash💰" isn't "cash", and "É" isn't "é". Invisible characters can hide a word from both
+filters, since a soft hyphen (U+00AD) or a zero-width space (U+200B) splits it in two. With one inside
+each word, "cash prize claim" looks the same but has no known word.
 
 A word's chance p is j / (j + g), where j is the share of the junk training messages that have it,
 and g is the share of the good ones. A score is J / (J + G), where J is the product of the chances,

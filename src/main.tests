@@ -1179,3 +1179,25 @@ test "the report accepts one file as both" with scenarios {
     expect run_command("mail mail") == CommandResult { stdout: expected }
   })
 }
+
+test "README.md's mistake gets worse with training, but not with balance" with scenarios {
+  (options, added, row) = each(
+    ("", 0, "unsure     0.2500"),
+    ("", 2, "inbox     0.1931"),
+    ("--balance ", 0, "unsure     0.2500"),
+    ("--balance ", 2, "unsure     0.2857"),
+  )
+  with_tool("=== junk: Bill\ninvoice\n", () => {
+    write_file("training", training_file(2000 + added, 100, [("invoice", added, 1)]))
+    expect run_command("{options}training mail").stdout.contains("  {row}  Bill\n")
+  })
+}
+
+test "an invisible character hides a word, as README.md warns" with scenarios {
+  hidden = each("\u{ad}", "\u{200b}")
+  with_tool("=== junk: Hidden\nca{hidden}sh pri{hidden}ze cla{hidden}im\n", () => {
+    write_file("training", "=== junk\ncash prize claim\n=== good\nlunch\n")
+    output = run_command("training mail").stdout
+    expect output.contains("unsure     0.5000  Hidden\n") and output.contains("  none\n")
+  })
+}
