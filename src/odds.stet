@@ -115,10 +115,9 @@ pub spec fn Ratio.is_weaker_than(self, other: Ratio) -> Bool {
     < (other.junk - other.good).abs() * (@junk + @good)
 }
 
-// Nothing is weaker than itself, and strengths never go round in a circle.
+// Strengths never go round in a circle.
 pub proof fn strengths_are_ordered(a: Ratio, b: Ratio, c: Ratio) {
   require a.is_positive() and b.is_positive() and c.is_positive()
-  claim not a.is_weaker_than(a)
   claim if a.is_weaker_than(c) { a.is_weaker_than(b) or b.is_weaker_than(c) }
 }
 

@@ -5,7 +5,7 @@ part proofs/repairs
 import ./clue { Clue, tempered_ratio }
 import ./explain { Cause, Step }
 import ./mail { Folder }
-import ./odds { Ratio, no_evidence, strengths_are_ordered }
+import ./odds { Ratio, no_evidence }
 import ./old_filter { Verdict }
 import ./score { Score, good_product, junk_product }
 import ./settings { InboxThreshold, Settings }

@@ -300,12 +300,6 @@ fn known_clues(training: Training, words: [Text], balance: Bool) -> List<Clue> {
     invariant every clue in clues { words[..at].has(clue.word) }
     invariant has_distinct_words(clues)
     invariant every done in words[..at] {
-      if training.knows(done) {
-        any clue in clues { clue.word == done }
-      }
-    }
-
-    invariant every done in words[..at] {
       if training.knows(done) { clues.has(clue_for(training, done, balance)) }
     }
 

@@ -75,9 +75,7 @@ pub proof fn clues_have_the_product(clues: [Clue], terms: [Term]) {
 
 pub proof fn clues_are_strong_enough(scoring: Scoring) {
   require scoring.score.is_drawn_from(scoring.training, scoring.words)
-  claim every clue in scoring.score.clues { scoring.counts_word(:strong_enough, clue.word) } by {
-    strengths_are_ordered(clue.odds.ratio(), clue.odds.ratio(), clue.odds.ratio())
-  }
+  claim every clue in scoring.score.clues { scoring.counts_word(:strong_enough, clue.word) }
 }
 
 // True if the terms are the stage's, with none left over from an earlier one.
