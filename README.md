@@ -61,10 +61,11 @@ whatever Y is, though its score of 0.5 may be below Y.
 junk and 500 good, many harmless words turn up only in junk, just because there's more of it. They
 look well tried, and send good mail to junk. With equal piles, `--balance` changes no score.
 
-**Without it, training on a mistake can make that mistake worse.** Say that you have 2,000 junk and
+**With unequal piles, training on a mistake can make it worse.** Say that you have 2,000 junk and
 100 good, with "invoice" in one good message. A junk message that only says "invoice" is unsure
-(0.2500). Add it twice to the training mail as junk, and it goes to the inbox (0.1931), since the word
-is still commoner in good mail and now looks better tried. With `--balance` it rises, to 0.2857.
+(0.2500). Add it twice to the training mail as junk, and it goes to the inbox (0.1931), since the
+word is still commoner in good mail and now looks better tried. With `--balance` it rises, to
+0.2857.
 
 To find out what to try, use `--suggest`, with none of the four, and mail that has both labels:
 
@@ -114,12 +115,13 @@ floats rounded just as they do, but could be as small as they like with no loss 
 message can have both steps, even where the second undoes the first.
 
 A known word's chance takes two repairs as well. The first gives each word its new chance, but still
-kept between 0.01 and 0.99, and reads "rare words are tempered". It moves rare words most, but may
-list a common one that it moved a little. The second lifts those limits.
+kept between 0.01 and 0.99, and reads "rare words are tempered". Each word that it lists moved
+toward 0.5, but a common word may have done so too. The second lifts those limits, which doesn't
+change a chance that's exactly on one.
 
-So do the words used. The first leaves out the words that are weaker than every clue that's used.
-The second leaves out the rest, which are as strong as the weakest clue but lost the tie for a
-place.
+Choosing the words used also takes two repairs. The first leaves out the words that are weaker than
+every clue that's used. The second leaves out the rest, which are as strong as the weakest clue but
+lost the tie for a place.
 
 The repairs up to the words used are judged by the old filter's thresholds, whatever X and Y are. The
 next step is for X, if that moves the message while the inbox still ends at 0.2. It blames a tie if

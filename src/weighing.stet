@@ -36,6 +36,7 @@ pub spec fn old_ratio(counts: Counts, totals: Totals) -> Ratio {
   limited(Ratio { junk: counts.junk * totals.good, good: counts.good * totals.junk })
 }
 
+// A chance that's above 0.99 or below 0.01 is brought back to that limit.
 pub spec fn limited(ratio: Ratio) -> Ratio {
   total = ratio.junk + ratio.good
   if 100 * ratio.junk > 99 * total { return Ratio { junk: 99, good: 1 } }
