@@ -5,7 +5,7 @@ import ./mail { Folder }
 import ./odds { Ratio }
 import ./old_filter { Verdict }
 import ./repairs {
-  Scoring, clues_are_strong_enough, clues_have_the_product, movers_are_blamed,
+  Scoring, clues_are_strong_enough, clues_have_the_product, movers_are_blamed, place_of,
   tally_has_the_product,
 }
 import ./score { Score }
@@ -15,22 +15,20 @@ import ./weighing {
   Term, movers, old_odds, old_ratio, old_rule, old_rule_folder, product_of, within_old_limits,
 }
 
-// The faults of the old filter, in the order that they're repaired. A `tie` is a score on the junk
-// threshold, and no message has both that and a step for the threshold itself.
+// The faults of the old filter, in the order that they're repaired.
 pub type Cause =
   | underflow
   | rounding
-  | unknown_words
-  | repeats
-  | rare_words
-  | limits
-  | weak_clues
-  | tied_clues
-  | tie
-  | junk_threshold
+  | weights(Reweighing)
+  | score_on_threshold  // The score is exactly the junk threshold, which the old filter junks.
+  | junk_threshold      // Junk begins somewhere else, and the score isn't exactly there.
   | inbox_threshold
 
-// `words` are those that moved the message, most influential first. Arithmetic faults have none.
+// The faults in how the old filter weighs words, in the order that they're repaired.
+pub type Reweighing = unknown_words | repeats | rare_words | limits | weak_clues | tied_clues
+
+// `words` are those that moved the message, most influential first. Only a step for `weights` has
+// any.
 pub data Step { cause: Cause, from: Folder, to: Folder, words: List<Text> = [] }
 
 // True if the steps go from `start` to `end` with no gap, and each one changes the folder.
@@ -47,10 +45,10 @@ type Trail { scoring: ProofOnly<Scoring>, start: Folder, folder: Folder, steps: 
   claim leads(@steps, @start, @folder)
 
 fn Trail.move(edit self, cause: Cause, to: Folder, take words: List<Text> = []) {
-  proved require @scoring.is_explained_by(@steps, Int(cause))
+  proved require @scoring.is_explained_up_to(@steps, place_of(cause))
   proved require @scoring.is_moved_by(cause) == (to != @folder)
   proved require if to != @folder { @scoring.bears_out(Step { cause, from: @folder, to, words }) }
-  claim @scoring.is_explained_by(@steps, Int(cause) + 1)
+  claim @scoring.is_explained_up_to(@steps, place_of(cause) + 1)
   claim @folder == to and @start == old @start and identical(@scoring, old @scoring)
 
   if to == @folder { return }
@@ -59,11 +57,11 @@ fn Trail.move(edit self, cause: Cause, to: Folder, take words: List<Text> = []) 
 }
 
 // Records a repair that changes how words are weighed.
-fn Trail.reweigh(edit self, cause: Cause, before: [Term], after: [Term]) {
-  proved require @scoring.reweighs(cause, before, after)
-  proved require @scoring.is_explained_by(@steps, Int(cause))
-  proved require (@folder, old_rule(product_of(after))) == @scoring.folders_around(cause)
-  claim @scoring.is_explained_by(@steps, Int(cause) + 1)
+fn Trail.reweigh(edit self, repair: Reweighing, before: [Term], after: [Term]) {
+  proved require @scoring.reweighs(repair, before, after)
+  proved require @scoring.is_explained_up_to(@steps, place_of(:weights(repair)))
+  proved require (@folder, old_rule(product_of(after))) == @scoring.folders_around(:weights(repair))
+  claim @scoring.is_explained_up_to(@steps, place_of(:weights(repair)) + 1)
   claim @folder == old_rule(product_of(after))
   claim @start == old @start and identical(@scoring, old @scoring)
 
@@ -71,8 +69,8 @@ fn Trail.reweigh(edit self, cause: Cause, before: [Term], after: [Term]) {
   if to != @folder {
     is_upward = Int(to) > Int(@folder)
     words = movers(before, after, is_upward)
-    proof movers_are_blamed(@scoring, cause, before, after, words, is_upward)
-    @move(cause, to, words)
+    proof movers_are_blamed(@scoring, repair, before, after, words, is_upward)
+    @move(:weights(repair), to, words)
   }
 }
 
@@ -82,11 +80,11 @@ pub fn explain(training: Training, words: [Text], verdict: Verdict, scored: Scor
   claim leads(result, verdict.folder, scored.folder())
 
   // **True causes.** There's a step for each repair that moves the message, and for no other.
-  claim scoring.is_explained_by(result, Cause.all.size)
+  claim scoring.is_explained_by(result)
 
   // **Ties.** A tie is only blamed on a score exactly on the threshold, which it takes out of junk.
   claim every step in result {
-    if step.cause == :tie {
+    if step.cause == :score_on_threshold {
       scored.excess() == 0 and step.from == :junk and step.to == :unsure
     }
   }
@@ -160,7 +158,7 @@ pub fn explain(training: Training, words: [Text], verdict: Verdict, scored: Scor
   proof junk_step_follows_the_threshold(scored, product_of(strongest))
   junk_above = scored.settings.junk_above
   with_old_inbox = scored.odds.folder(junk_above, defaults.inbox_below)
-  if scored.odds.equals(odds.on(junk_above)) { trail.move(:tie, with_old_inbox) }
+  if scored.odds.equals(odds.on(junk_above)) { trail.move(:score_on_threshold, with_old_inbox) }
   trail.move(:junk_threshold, with_old_inbox)
   proof inbox_step_follows_the_threshold(scored, with_old_inbox)
   trail.move(:inbox_threshold, scored.folder())

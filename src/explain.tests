@@ -51,17 +51,17 @@ test "words of even odds never change what rounding is blamed for" {
 
 test "unknown words" {
   expect steps_for([], "a b c c")
-    == [Step { cause: :unknown_words, from: :inbox, to: :unsure, words: ["c", "a", "b"] }]
+    == [Step { cause: :weights(:unknown_words), from: :inbox, to: :unsure, words: ["c", "a", "b"] }]
 }
 
 test "repeats, without the repeated words that pulled the other way" {
   expect steps_for([("free", 8, 2), ("tea", 4, 5)], "free tea free tea free")
-    == [Step { cause: :repeats, from: :junk, to: :unsure, words: ["free"] }]
+    == [Step { cause: :weights(:repeats), from: :junk, to: :unsure, words: ["free"] }]
 }
 
 test "rare words" {
   expect steps_for([("zurich", 1, 0), ("the", 9, 9)], "the zurich")
-    == [Step { cause: :rare_words, from: :junk, to: :unsure, words: ["zurich"] }]
+    == [Step { cause: :weights(:rare_words), from: :junk, to: :unsure, words: ["zurich"] }]
 }
 
 test "weak clues" {
@@ -70,25 +70,26 @@ test "weak clues" {
   for number in 0..7 { rows += [("ad{number}", 10, 0), ("note{number}", 0, 10)] }
 
   expect steps_for(rows, rows.map(row => row.0).join(" "))
-    == [Step { cause: :weak_clues, from: :unsure, to: :junk, words: ["tea", "soon"] }]
+    == [Step { cause: :weights(:weak_clues), from: :unsure, to: :junk, words: ["tea", "soon"] }]
 }
 
 test "tied clues may undo what leaving out the weaker ones did" {
   rows: List<(Text, Int, Int)> = [("cash", 5, 0), ("win", 5, 0), ("lunch", 0, 5), ("tea", 4, 6)]
   expect steps_for(rows, "cash win lunch tea", Settings { clues: 2 }).last_items(2) == [
-    Step { cause: :weak_clues, from: :unsure, to: :junk, words: ["tea"] },
-    Step { cause: :tied_clues, from: :junk, to: :unsure, words: ["win"] },
+    Step { cause: :weights(:weak_clues), from: :unsure, to: :junk, words: ["tea"] },
+    Step { cause: :weights(:tied_clues), from: :junk, to: :unsure, words: ["win"] },
   ]
 }
 
-test "a tie" {
-  expect steps_for([("prize", 4, 0)], "prize") == [Step { cause: :tie, from: :junk, to: :unsure }]
+test "a score on the junk threshold" {
+  expect steps_for([("prize", 4, 0)], "prize")
+    == [Step { cause: :score_on_threshold, from: :junk, to: :unsure }]
 }
 
-test "a tie is a score on the chosen threshold, and only a step if the old one junked it" {
+test "a score on the chosen threshold is only a step if the old one junked it" {
   higher = Settings { junk_above: threshold(9500) }
   expect steps_for([("cash", 9, 0)], "cash", higher)
-    == [Step { cause: :tie, from: :junk, to: :unsure }]
+    == [Step { cause: :score_on_threshold, from: :junk, to: :unsure }]
   expect steps_for([("free", 3, 1)], "free", Settings { junk_above: threshold(7000) }).is_empty()
 }
 
@@ -96,7 +97,7 @@ test "another junk threshold follows the other steps, which are judged by 0.9" {
   expect steps_for([("prize", 4, 0)], "prize", Settings { junk_above: threshold(9500) })
     == [Step { cause: :junk_threshold, from: :junk, to: :unsure }]
   expect steps_for([("zurich", 1, 0)], "zurich", Settings { junk_above: threshold(7000) }) == [
-    Step { cause: :rare_words, from: :junk, to: :unsure, words: ["zurich"] },
+    Step { cause: :weights(:rare_words), from: :junk, to: :unsure, words: ["zurich"] },
     Step { cause: :junk_threshold, from: :unsure, to: :junk },
   ]
 }
@@ -105,7 +106,7 @@ test "the inbox threshold is the last step, and earlier ones are judged by 0.2" 
   expect steps_for([("lunch", 0, 4)], "lunch", Settings { inbox_below: inbox_threshold(500) })
     == [Step { cause: :inbox_threshold, from: :inbox, to: :unsure }]
   expect steps_for([("shed", 0, 1)], "shed", Settings { inbox_below: inbox_threshold(7000) }) == [
-    Step { cause: :rare_words, from: :inbox, to: :unsure, words: ["shed"] },
+    Step { cause: :weights(:rare_words), from: :inbox, to: :unsure, words: ["shed"] },
     Step { cause: :inbox_threshold, from: :unsure, to: :inbox },
   ]
 }
@@ -140,16 +141,15 @@ test "each step names what it blames" (entries: List<(Seen, Seen, Repeats)>, cho
   scored = score.score(training, words_of(text), settings)
   on_threshold = scored.odds.equals(odds.on(settings.junk_above))
   for step in steps_for(rows, text, settings) {
-    expect step.words.is_empty()
-      == (step.cause is :underflow | :rounding | :tie | :junk_threshold | :inbox_threshold)
+    expect step.words.is_empty() == (step.cause is not :weights(_))
     expect match step.cause {
       :underflow | :rounding => true
-      :unknown_words => step.words.all(word => not training.knows(word))
-      :repeats => step.words.all(word => text.count("{word} ") > 1)
-      :rare_words | :limits => step.words.all(word => training.knows(word))
-      :weak_clues | :tied_clues =>
+      :weights(:unknown_words) => step.words.all(word => not training.knows(word))
+      :weights(:repeats) => step.words.all(word => text.count("{word} ") > 1)
+      :weights(:rare_words | :limits) => step.words.all(word => training.knows(word))
+      :weights(:weak_clues | :tied_clues) =>
         step.words.all(word => scored.clues.all(clue => clue.word != word))
-      :tie => on_threshold and step.from == :junk
+      :score_on_threshold => on_threshold and step.from == :junk
       :junk_threshold => not on_threshold and settings.junk_above != defaults.junk_above
       :inbox_threshold =>
         settings.inbox_below != defaults.inbox_below and step.from != :junk and step.to != :junk

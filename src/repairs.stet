@@ -3,7 +3,7 @@
 part proofs/repairs
 
 import ./clue { Clue, tempered_ratio }
-import ./explain { Cause, Step }
+import ./explain { Cause, Reweighing, Step }
 import ./mail { Folder }
 import ./odds { Ratio, no_evidence }
 import ./old_filter { Verdict }
@@ -67,8 +67,20 @@ pub spec fn Scoring.product(self, stage: Stage, words: [Text]) -> Ratio {
 
 pub spec fn Scoring.folder_at(self, stage: Stage) -> Folder { old_rule(@product(stage, @words)) }
 
-// Only a score that's exactly on the new threshold is a tie, and any other stays where it was.
-pub spec fn Scoring.folder_after_tie(self) -> Folder {
+// The stages just before a repair to how words are weighed, and just after.
+pub spec fn stages_around(repair: Reweighing) -> (Stage, Stage) {
+  match repair {
+    :unknown_words => (:exact, :known_only)
+    :repeats => (:known_only, :once_each)
+    :rare_words => (:once_each, :limited)
+    :limits => (:limited, :tempered)
+    :weak_clues => (:tempered, :strong_enough)
+    :tied_clues => (:strong_enough, :strongest)
+  }
+}
+
+// A score that's exactly on the new junk threshold is unsure, and any other stays where it was.
+pub spec fn Scoring.folder_if_on_threshold(self) -> Folder {
   if @score.excess() == 0 { :unsure } else { @folder_at(:strongest) }
 }
 
@@ -83,14 +95,9 @@ pub spec fn Scoring.folders_around(self, cause: Cause) -> (Folder, Folder) {
   match cause {
     :underflow => (@verdict.folder, @verdict.folder_without_underflow())
     :rounding => (@verdict.folder_without_underflow(), @folder_at(:exact))
-    :unknown_words => (@folder_at(:exact), @folder_at(:known_only))
-    :repeats => (@folder_at(:known_only), @folder_at(:once_each))
-    :rare_words => (@folder_at(:once_each), @folder_at(:limited))
-    :limits => (@folder_at(:limited), @folder_at(:tempered))
-    :weak_clues => (@folder_at(:tempered), @folder_at(:strong_enough))
-    :tied_clues => (@folder_at(:strong_enough), @folder_at(:strongest))
-    :tie => (@folder_at(:strongest), @folder_after_tie())
-    :junk_threshold => (@folder_after_tie(), @folder_with_old_inbox())
+    :weights(repair) => (@folder_at(stages_around(repair).0), @folder_at(stages_around(repair).1))
+    :score_on_threshold => (@folder_at(:strongest), @folder_if_on_threshold())
+    :junk_threshold => (@folder_if_on_threshold(), @folder_with_old_inbox())
     :inbox_threshold => (@folder_with_old_inbox(), @score.folder())
   }
 }
@@ -102,13 +109,12 @@ pub spec fn Scoring.is_moved_by(self, cause: Cause) -> Bool {
 }
 
 // True if the repair changes the weight of this word of the message, in that direction.
-pub spec fn Scoring.blames(self, cause: Cause, word: Text, is_upward: Bool) -> Bool {
+pub spec fn Scoring.blames(self, repair: Reweighing, word: Text, is_upward: Bool) -> Bool {
   is_known = @training.knows(word)
   old_odds = @odds_of(:exact, word)
   limited_odds = @odds_of(:limited, word)
   new_odds = @odds_of(:tempered, word)
-  @words.has(word) and match cause {
-    :underflow | :rounding | :tie | :junk_threshold | :inbox_threshold => false
+  @words.has(word) and match repair {
     :unknown_words => not is_known and is_upward
     :repeats =>
       is_known and @words.count_of(word) > 1 and old_odds.shifts_to(no_evidence(), is_upward)
@@ -123,32 +129,52 @@ pub spec fn Scoring.blames(self, cause: Cause, word: Text, is_upward: Bool) -> B
 }
 
 // True if `named` has each word that the repair pushes in that direction once, and no others.
-pub spec fn Scoring.blames_just(self, cause: Cause, named: [Text], is_upward: Bool) -> Bool {
+pub spec fn Scoring.blames_just(self, repair: Reweighing, named: [Text], is_upward: Bool) -> Bool {
   named.all_distinct(word => word)
-    and (every word in named { @blames(cause, word, is_upward) })
+    and (every word in named { @blames(repair, word, is_upward) })
     and every word in @words {
-      if @blames(cause, word, is_upward) { named.has(word) }
+      if @blames(repair, word, is_upward) { named.has(word) }
     }
 }
 
 pub spec fn Scoring.bears_out(self, step: Step) -> Bool {
   @is_moved_by(step.cause)
     and (step.from, step.to) == @folders_around(step.cause)
-    and @blames_just(step.cause, step.words, Int(step.to) > Int(step.from))
-    and (step.words.size == 0)
-      == (step.cause is :underflow | :rounding | :tie | :junk_threshold | :inbox_threshold)
+    and if step.cause is :weights(repair) {
+      step.words.size > 0 and @blames_just(repair, step.words, Int(step.to) > Int(step.from))
+    } else {
+      step.words.size == 0
+    }
+}
+
+// How many faults are repaired before this one.
+pub spec fn place_of(cause: Cause) -> Int {
+  after_weights = 2 + Reweighing.all.size
+  match cause {
+    :underflow => 0
+    :rounding => 1
+    :weights(repair) => 2 + Int(repair)
+    :score_on_threshold => after_weights
+    :junk_threshold => after_weights + 1
+    :inbox_threshold => after_weights + 2
+  }
 }
 
 // True if there's a true step for each of the first `repaired` faults that moves the message, in
 // order, and no other step.
-pub spec fn Scoring.is_explained_by(self, steps: [Step], repaired: Int) -> Bool {
-  (every step in steps { Int(step.cause) < repaired and @bears_out(step) })
-    and (every at in 1..steps.size { Int(steps[at - 1].cause) < Int(steps[at].cause) })
+pub spec fn Scoring.is_explained_up_to(self, steps: [Step], repaired: Int) -> Bool {
+  (every step in steps { place_of(step.cause) < repaired and @bears_out(step) })
+    and (every at in 1..steps.size { place_of(steps[at - 1].cause) < place_of(steps[at].cause) })
     and every cause: Cause {
-      if Int(cause) < repaired and @is_moved_by(cause) {
+      if place_of(cause) < repaired and @is_moved_by(cause) {
         any step in steps { step.cause == cause }
       }
     }
+}
+
+// The same, for all the faults.
+pub spec fn Scoring.is_explained_by(self, steps: [Step]) -> Bool {
+  @is_explained_up_to(steps, place_of(:inbox_threshold) + 1)
 }
 
 // **Settings.** No new score, whatever its settings, changes what the floats are blamed for.

@@ -75,13 +75,13 @@ fn reason(review: Review, step: Step) -> Text {
   match step.cause {
     :underflow => underflow_reason(review)
     :rounding => "rounding: the floats landed on the wrong side of a threshold"
-    :unknown_words => "unknown words no longer count as good: {words}"
-    :repeats => "repeated words count once: {words}"
-    :rare_words => "rare words are tempered: {words}"
-    :limits => "chances are no longer kept between 0.01 and 0.99: {words}"
-    :weak_clues => "weaker clues are left out: {words}"
-    :tied_clues => "equally strong clues lost the tie for a place: {words}"
-    :tie => "a score exactly on the junk threshold is no longer junk"
+    :weights(:unknown_words) => "unknown words no longer count as good: {words}"
+    :weights(:repeats) => "repeated words count once: {words}"
+    :weights(:rare_words) => "rare words are tempered: {words}"
+    :weights(:limits) => "chances are no longer kept between 0.01 and 0.99: {words}"
+    :weights(:weak_clues) => "weaker clues are left out: {words}"
+    :weights(:tied_clues) => "equally strong clues lost the tie for a place: {words}"
+    :score_on_threshold => "a score exactly on the junk threshold is no longer junk"
     :junk_threshold => "the junk threshold is now {review.score.settings.junk_above}"
     :inbox_threshold => "the inbox threshold is now {review.score.settings.inbox_below}"
   }

@@ -46,20 +46,24 @@ pub fn Review.new(training: Training, message: Message, settings: Settings) -> R
   }
 
   // **True causes.** The steps are those that this message bears out.
-  claim result.scoring(training, message).is_explained_by(result.steps, Cause.all.size)
+  claim result.scoring(training, message).is_explained_by(result.steps)
 
   // **No false blame.** A reader who checks a step against the message never finds it untrue.
   claim every step in result.steps {
     (every word in step.words { message.words.has(word) }) and match step.cause {
       :underflow => result.verdict.underflow is some(underflow)
         and (step.from, step.to) == (result.verdict.folder, underflow.folder_without)
-      :unknown_words => every word in step.words { not training.knows(word) }
-      :repeats => every word in step.words { message.words.count_of(word) > 1 }
-      :rare_words => every word in step.words { moved_toward_even(training, word, result.score) }
-      :limits => every word in step.words { is_beyond_a_limit(training, word, result.score) }
-      :weak_clues => every word in step.words { is_weaker_clue(training, word, result.score) }
-      :tied_clues => every word in step.words { is_tied_clue(training, word, result.score) }
-      :tie => result.score.odds.ratio().excess_over(settings.junk_above) == 0
+      :weights(repair) => every word in step.words {
+        match repair {
+          :unknown_words => not training.knows(word)
+          :repeats => message.words.count_of(word) > 1
+          :rare_words => moved_toward_even(training, word, result.score)
+          :limits => is_beyond_a_limit(training, word, result.score)
+          :weak_clues => is_weaker_clue(training, word, result.score)
+          :tied_clues => is_tied_clue(training, word, result.score)
+        }
+      }
+      :score_on_threshold => result.score.odds.ratio().excess_over(settings.junk_above) == 0
       :junk_threshold => settings.junk_above.ten_thousandths != 9000
       :inbox_threshold => settings.inbox_below.ten_thousandths != 2000
       :rounding => true

@@ -35,7 +35,7 @@ test "one vanished product is blamed if it gave the wrong folder, even one that 
   review = review_of("the ".repeat(144) + "soon ".repeat(4))
   expect review.verdict.underflow
     == Underflow { position: 126, both_vanished: false, folder_without: :inbox }
-  expect causes(review) == [:underflow, :repeats] and review.reordering is none
+  expect causes(review) == [:underflow, :weights(:repeats)] and review.reordering is none
   expect not review.is_changed() and review.came_from_underflow() and review.was_accident()
 }
 
@@ -47,7 +47,7 @@ test "two vanished products are blamed even if they gave the right folder" {
 
 test "rounding is an accident, but isn't underflow" {
   review = review_of("cash now")
-  expect causes(review) == [:rounding, :rare_words] and review.reordering is none
+  expect causes(review) == [:rounding, :weights(:rare_words)] and review.reordering is none
   expect review.was_accident() and not review.came_from_underflow()
 }
 

@@ -83,58 +83,41 @@ pub spec fn Scoring.has_terms(self, stage: Stage, terms: [Term]) -> Bool {
   @tallies(stage, terms, @words) and every term in terms { term.times > 0 }
 }
 
-pub spec fn is_reweighing(cause: Cause) -> Bool {
-  cause is not :underflow | :rounding | :tie | :junk_threshold | :inbox_threshold
-}
-
-// The stages on either side of a repair to how words are weighed.
-pub spec fn stages_around(cause: Cause) -> (Stage, Stage) {
-  match cause {
-    :unknown_words => (:exact, :known_only)
-    :repeats => (:known_only, :once_each)
-    :rare_words => (:once_each, :limited)
-    :limits => (:limited, :tempered)
-    :weak_clues => (:tempered, :strong_enough)
-    else => (:strong_enough, :strongest)
-  }
-}
-
-pub spec fn Scoring.reweighs(self, cause: Cause, before: [Term], after: [Term]) -> Bool {
-  is_reweighing(cause)
-    and @has_terms(stages_around(cause).0, before)
-    and @has_terms(stages_around(cause).1, after)
+pub spec fn Scoring.reweighs(self, repair: Reweighing, before: [Term], after: [Term]) -> Bool {
+  @has_terms(stages_around(repair).0, before)
+    and @has_terms(stages_around(repair).1, after)
     and every clue in @score.clues { @counts_word(:strong_enough, clue.word) }
 }
 
 proof fn shifted_terms_are_blamed(
   scoring: Scoring,
-  cause: Cause,
+  repair: Reweighing,
   before: [Term],
   after: [Term],
   is_upward: Bool,
 ) {
-  require scoring.reweighs(cause, before, after)
+  require scoring.reweighs(repair, before, after)
   claim every term in before {
-    term.is_shifted_in(after, is_upward) == scoring.blames(cause, term.word, is_upward)
+    term.is_shifted_in(after, is_upward) == scoring.blames(repair, term.word, is_upward)
   } by {
-    cases cause
+    cases repair
   }
 }
 
 // A score can't move unless some word's weight does, in the same direction.
-proof fn a_shift_has_a_word(scoring: Scoring, cause: Cause, size: Int, is_upward: Bool) {
-  require is_reweighing(cause) and 0 <= size <= scoring.words.size
+proof fn a_shift_has_a_word(scoring: Scoring, repair: Reweighing, size: Int, is_upward: Bool) {
+  require 0 <= size <= scoring.words.size
   require every clue in scoring.score.clues { scoring.counts_word(:strong_enough, clue.word) }
-  require every word in scoring.words { not scoring.blames(cause, word, is_upward) }
+  require every word in scoring.words { not scoring.blames(repair, word, is_upward) }
 
-  first = stages_around(cause).0
-  second = stages_around(cause).1
+  first = stages_around(repair).0
+  second = stages_around(repair).1
   before = scoring.product(first, scoring.words[..size])
   after = scoring.product(second, scoring.words[..size])
   claim before.is_positive() and after.is_positive() and not before.shifts_to(after, is_upward)
 
   if size == 0 { return }
-  a_shift_has_a_word(scoring, cause, size - 1, is_upward)
+  a_shift_has_a_word(scoring, repair, size - 1, is_upward)
   word = scoring.words[size - 1]
   earlier = scoring.words[..size - 1]
   prove if earlier.has(word) { scoring.words.count_of(word) > 1 }
@@ -157,25 +140,25 @@ proof fn factors_keep_their_order(a: Ratio, b: Ratio, c: Ratio, d: Ratio, is_upw
 // What `movers` returns for a changed folder is the blamed words, and there's at least one.
 pub proof fn movers_are_blamed(
   scoring: Scoring,
-  cause: Cause,
+  repair: Reweighing,
   before: [Term],
   after: [Term],
   named: [Text],
   is_upward: Bool,
 ) {
-  require scoring.reweighs(cause, before, after)
+  require scoring.reweighs(repair, before, after)
 
-  first = stages_around(cause).0
-  second = stages_around(cause).1
+  first = stages_around(repair).0
+  second = stages_around(repair).1
 
   require scoring.folder_at(first) != scoring.folder_at(second)
   require is_upward == (Int(scoring.folder_at(second)) > Int(scoring.folder_at(first)))
   require are_shifted_words(named, before, after, is_upward)
 
-  claim scoring.blames_just(cause, named, is_upward) and named.size > 0
+  claim scoring.blames_just(repair, named, is_upward) and named.size > 0
 
-  shifted_terms_are_blamed(scoring, cause, before, after, is_upward)
+  shifted_terms_are_blamed(scoring, repair, before, after, is_upward)
   if named.size == 0 {
-    a_shift_has_a_word(scoring, cause, scoring.words.size, is_upward)
+    a_shift_has_a_word(scoring, repair, scoring.words.size, is_upward)
   }
 }

@@ -6,13 +6,17 @@ proof fn reweighed_words_are_tempered_or_beyond_a_limit(scoring: Scoring, steps:
 
   claim every step in steps {
     every word in step.words {
-      if step.cause == :rare_words { moved_toward_even(scoring.training, word, scoring.score) }
+      if step.cause == :weights(:rare_words) {
+        moved_toward_even(scoring.training, word, scoring.score)
+      }
     }
   }
 
   claim every step in steps {
     every word in step.words {
-      if step.cause == :limits { is_beyond_a_limit(scoring.training, word, scoring.score) }
+      if step.cause == :weights(:limits) {
+        is_beyond_a_limit(scoring.training, word, scoring.score)
+      }
     }
   }
 
@@ -70,13 +74,15 @@ proof fn left_out_words_are_weaker_or_tied(scoring: Scoring, steps: [Step]) {
 
   claim every step in steps {
     every word in step.words {
-      if step.cause == :weak_clues { is_weaker_clue(scoring.training, word, scoring.score) }
+      if step.cause == :weights(:weak_clues) {
+        is_weaker_clue(scoring.training, word, scoring.score)
+      }
     }
   }
 
   claim every step in steps {
     every word in step.words {
-      if step.cause == :tied_clues { is_tied_clue(scoring.training, word, scoring.score) }
+      if step.cause == :weights(:tied_clues) { is_tied_clue(scoring.training, word, scoring.score) }
     }
   }
 
