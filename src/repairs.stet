@@ -1,5 +1,5 @@
 // What it means for a cause to be true of a message. Only claims use this module. It multiplies the
-// words in one at a time, as README.md describes, and shares no arithmetic with explain.stet.
+// words in one at a time, as README.md describes, and shares no arithmetic with stages.stet.
 part proofs/repairs
 
 import ./clue { Clue, tempered_ratio }
@@ -16,20 +16,20 @@ import ./weighing { Term, are_shifted_words, limited, old_ratio, old_rule, produ
 pub data Scoring { training: Training, words: List<Text>, verdict: Verdict, score: Score }
 
 // The old filter in exact arithmetic, and then after each repair to how it weighs words. At
-// `limited`, a word's chance is tempered but is still kept between 0.01 and 0.99.
+// `tempered`, a word has its new chance, but that's still kept between 0.01 and 0.99.
 pub spec type Stage =
   | exact
   | known_only
   | once_each
-  | limited
   | tempered
+  | unlimited
   | strong_enough
   | strongest
 
 pub spec fn Scoring.counts_word(self, stage: Stage, word: Text) -> Bool {
   match stage {
     :exact => true
-    :known_only | :once_each | :limited | :tempered => @training.knows(word)
+    :known_only | :once_each | :tempered | :unlimited => @training.knows(word)
     :strong_enough => @training.knows(word) and not @is_outweighed(word)
     :strongest => any clue in @score.clues { clue.word == word }
   }
@@ -37,7 +37,7 @@ pub spec fn Scoring.counts_word(self, stage: Stage, word: Text) -> Bool {
 
 // True if the word is weaker than every clue that's used.
 pub spec fn Scoring.is_outweighed(self, word: Text) -> Bool {
-  every clue in @score.clues { @odds_of(:tempered, word).is_weaker_than(clue.odds.ratio()) }
+  every clue in @score.clues { @odds_of(:unlimited, word).is_weaker_than(clue.odds.ratio()) }
 }
 
 pub spec fn counts_repeats(stage: Stage) -> Bool { stage is :exact | :known_only }
@@ -46,8 +46,8 @@ pub spec fn Scoring.odds_of(self, stage: Stage, word: Text) -> Ratio {
   counts = @training.counts_of(word)
   match stage {
     :exact | :known_only | :once_each => old_ratio(counts, @training.totals)
-    :limited => limited(tempered_ratio(counts, @training.totals, @score.settings.balance))
-    :tempered | :strong_enough | :strongest =>
+    :tempered => limited(tempered_ratio(counts, @training.totals, @score.settings.balance))
+    :unlimited | :strong_enough | :strongest =>
       tempered_ratio(counts, @training.totals, @score.settings.balance)
   }
 }
@@ -72,9 +72,9 @@ pub spec fn stages_around(repair: Reweighing) -> (Stage, Stage) {
   match repair {
     :unknown_words => (:exact, :known_only)
     :repeats => (:known_only, :once_each)
-    :rare_words => (:once_each, :limited)
-    :limits => (:limited, :tempered)
-    :weak_clues => (:tempered, :strong_enough)
+    :rare_words => (:once_each, :tempered)
+    :limits => (:tempered, :unlimited)
+    :weak_clues => (:unlimited, :strong_enough)
     :tied_clues => (:strong_enough, :strongest)
   }
 }
@@ -112,8 +112,8 @@ pub spec fn Scoring.is_moved_by(self, cause: Cause) -> Bool {
 pub spec fn Scoring.blames(self, repair: Reweighing, word: Text, is_upward: Bool) -> Bool {
   is_known = @training.knows(word)
   old_odds = @odds_of(:exact, word)
-  limited_odds = @odds_of(:limited, word)
-  new_odds = @odds_of(:tempered, word)
+  limited_odds = @odds_of(:tempered, word)
+  new_odds = @odds_of(:unlimited, word)
   @words.has(word) and match repair {
     :unknown_words => not is_known and is_upward
     :repeats =>

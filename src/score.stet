@@ -31,12 +31,13 @@ pub fn Score.odds_of_first(self, limit: ClueLimit) -> Odds {
 
 // True if every clue that's used is stronger than a word with these odds.
 pub fn Score.outweighs(self, word_odds: Odds) -> Bool {
-  proved require is_ranked(@clues)
-  claim result == every clue in @clues { word_odds.ratio().is_weaker_than(clue.odds.ratio()) }
+  claim if is_ranked(@clues) {
+    result == every clue in @clues { word_odds.ratio().is_weaker_than(clue.odds.ratio()) }
+  }
 
   weakest = @clues.last() else return true
   prove every clue in @clues {
-    if word_odds.ratio().is_weaker_than(weakest.odds.ratio()) {
+    if is_ranked(@clues) and word_odds.ratio().is_weaker_than(weakest.odds.ratio()) {
       word_odds.ratio().is_weaker_than(clue.odds.ratio())
     }
   } by {

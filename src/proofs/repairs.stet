@@ -1,4 +1,4 @@
-// Ties the lists of terms that explain.stet multiplies to the stages that they stand for.
+// Ties the lists of terms in stages.stet to the stages that they stand for.
 part of repairs
 
 pub spec fn Scoring.times_counted(self, stage: Stage, words: [Text], word: Text) -> Int {
@@ -63,7 +63,16 @@ proof fn one_more_time(terms: [Term], fewer: [Term], at: Int) {
   }
 }
 
-pub proof fn clues_have_the_product(clues: [Clue], terms: [Term]) {
+pub proof fn last_stage_is_the_new_score(scoring: Scoring) {
+  require scoring.score.is_drawn_from(scoring.training, scoring.words)
+  claim scoring.product(:strongest, scoring.words) == scoring.score.odds.ratio()
+
+  terms = scoring.score.clues.map(clue => Term { word: clue.word, odds: clue.odds, times: 1 })
+  tally_has_the_product(scoring, :strongest, terms, scoring.words)
+  clues_have_the_product(scoring.score.clues, terms)
+}
+
+proof fn clues_have_the_product(clues: [Clue], terms: [Term]) {
   require terms.size == clues.size
   require every at, term in terms { term.odds == clues[at].odds and term.times == 1 }
   claim product_of(terms) == Ratio { junk: junk_product(clues), good: good_product(clues) }
@@ -81,6 +90,13 @@ pub proof fn clues_are_strong_enough(scoring: Scoring) {
 // True if the terms are the stage's, with none left over from an earlier one.
 pub spec fn Scoring.has_terms(self, stage: Stage, terms: [Term]) -> Bool {
   @tallies(stage, terms, @words) and every term in terms { term.times > 0 }
+}
+
+// True if the training and the score that the code has are this scoring's, and belong together.
+pub spec fn Scoring.is_of(self, training: Training, scored: Score) -> Bool {
+  identical(@training, training)
+    and identical(@score, scored)
+    and scored.is_drawn_from(training, @words)
 }
 
 pub spec fn Scoring.reweighs(self, repair: Reweighing, before: [Term], after: [Term]) -> Bool {
