@@ -15,26 +15,32 @@ pub fn message(label: Label, text: Str) -> Message {
   Message { label, title: "", words: words_of(text) }
 }
 
-// Makes that many messages of each kind, in which each `(word, junk, good)` has those counts.
-fn messages_with(junk: Int, good: Int, rows: [(Text, Int, Int)]) -> List<Message> {
+// How many training messages of each kind have a word.
+pub data Seen { word: Text, junk: Int, good: Int }
+
+pub fn seen(word: Str, junk: Int = 0, good: Int = 0) -> Seen { Seen { word, junk, good } }
+
+// Makes that many messages of each kind, in which each of the words is seen as often as it says.
+fn messages_with(junk: Int, good: Int, words: [Seen]) -> List<Message> {
   var messages = List<Message>()
   for number in 0..junk {
-    words = rows.filter(row => row.1 > number).map(row => row.0)
-    messages.push(Message { label: :junk, title: "", words })
+    included = words.filter(row => row.junk > number).map(row => row.word)
+    messages.push(Message { label: :junk, title: "", words: included })
   }
 
   for number in 0..good {
-    words = rows.filter(row => row.2 > number).map(row => row.0)
-    messages.push(Message { label: :good, title: "", words })
+    included = words.filter(row => row.good > number).map(row => row.word)
+    messages.push(Message { label: :good, title: "", words: included })
   }
 
   messages
 }
 
-pub fn training_with(junk: Int, good: Int, rows: [(Text, Int, Int)]) -> Training {
-  Training(messages_with(junk, good, rows))
+pub fn training_with(junk: Int, good: Int, words: [Seen]) -> Training {
+  Training(messages_with(junk, good, words))
 }
 
-pub fn training_file(junk: Int, good: Int, rows: [(Text, Int, Int)]) -> Text {
-  messages_with(junk, good, rows).map(mail => "=== {mail.label}\n{mail.words.join(" ")}\n").join("")
+pub fn training_file(junk: Int, good: Int, words: [Seen]) -> Text {
+  messages = messages_with(junk, good, words)
+  messages.map(mail => "=== {mail.label}\n{mail.words.join(" ")}\n").join("")
 }

@@ -1,11 +1,16 @@
 // These tests run the real main, with the real C code, on a simulated machine.
 import server/scenarios { CommandResult, run_command, start_command, write_file }
-import ./fixtures { training_file }
+import ./fixtures { Seen, seen, training_file }
 
-const lessons = "=== junk\nwin cash\n=== junk\nwin\n=== good\nlunch\n=== good\nlunch soon\n"
+const small_training = "=== junk\nwin cash\n=== junk\nwin\n=== good\nlunch\n=== good\nlunch soon\n"
 
 fn with_tool(mail: Str, scene: fn()) {
-  scenarios.run(main, autostart: false, files: [("training", lessons), ("mail", mail)], scene)
+  scenarios.run(
+    main,
+    autostart: false,
+    files: [("training", small_training), ("mail", mail)],
+    scene,
+  )
 }
 
 test "each message is listed, changes are explained, and the folders are counted" with scenarios {
@@ -72,7 +77,10 @@ test "a wrong folder from one vanished product is counted, and only one is blame
       new clues        tea 0.2273, the 0.5000
     """
   with_tool("=== good: Long\n" + "the ".repeat(148) + "tea", () => {
-    write_file("training", training_file(10, 10, [("the", 9, 9), ("tea", 2, 8)]))
+    write_file("training", training_file(junk: 10, good: 10, words: [
+      seen("the", junk: 9, good: 9),
+      seen("tea", junk: 2, good: 8),
+    ]))
     output = run_command("training mail").stdout
     expect output.contains(expected) and output.contains("vanishing products: 1\n")
   })
@@ -89,15 +97,23 @@ test "a verdict from rounding is reported as that, even if the folder stays" wit
       new clues       cash 0.8125, now 0.5938
     """
   with_tool("=== junk: Close\ncash now", () => {
-    write_file("training", training_file(10, 10, [("cash", 6, 1), ("now", 9, 6)]))
+    write_file("training", training_file(junk: 10, good: 10, words: [
+      seen("cash", junk: 6, good: 1),
+      seen("now", junk: 9, good: 6),
+    ]))
     output = run_command("training mail").stdout
     expect output.contains(expected) and output.contains("vanishing products: 0\n")
   })
 }
 
 // The old formula gives "bee cat ant" exactly 1 to 4, but the floats come out just below that.
-fn borderline_lessons() -> Text {
-  training_file(10, 10, [("the", 10, 10), ("ant", 1, 2), ("bee", 1, 8), ("cat", 4, 1)])
+fn borderline_training() -> Text {
+  training_file(junk: 10, good: 10, words: [
+    seen("the", junk: 10, good: 10),
+    seen("ant", junk: 1, good: 2),
+    seen("bee", junk: 1, good: 8),
+    seen("cat", junk: 4, good: 1),
+  ])
 }
 
 fn padded(title: Str, padding: Int) -> Text {
@@ -140,7 +156,7 @@ test "underflow isn't blamed for what rounding did, however long the message" wi
 
     """
   with_tool(padded("Short", 0) + padded("Long", 121) + padded("Longer", 150), () => {
-    write_file("training", borderline_lessons())
+    write_file("training", borderline_training())
     expect run_command("training mail") == CommandResult { stdout: expected }
   })
 }
@@ -170,7 +186,7 @@ test "underflow and rounding are both reported when one undoes the other" with s
 
     """
   with_tool(padded("Two wrongs", 122), () => {
-    write_file("training", borderline_lessons())
+    write_file("training", borderline_training())
     expect run_command("training mail") == CommandResult { stdout: expected }
   })
 }
@@ -200,10 +216,10 @@ test "underflow and rounding each get their own part of a move" with scenarios {
 
     """
   with_tool("=== junk: Both faults\ncash prize" + " the".repeat(160), () => {
-    write_file("training", training_file(10, 10, [
-      ("the", 10, 10),
-      ("cash", 6, 1),
-      ("prize", 9, 6),
+    write_file("training", training_file(junk: 10, good: 10, words: [
+      seen("the", junk: 10, good: 10),
+      seen("cash", junk: 6, good: 1),
+      seen("prize", junk: 9, good: 6),
     ]))
     expect run_command("training mail") == CommandResult { stdout: expected }
   })
@@ -354,22 +370,26 @@ test "a higher threshold has its own ties, steps and marks" with scenarios {
   mail = "=== junk: On it\ncash\n=== junk: On the old one\nprize\n=== junk: Between\nfree win\n"
     + "=== junk: Just above\nant bee cat dog\n"
   with_tool(mail, () => {
-    write_file("training", training_file(10, 10, [
-      ("cash", 9, 0),
-      ("prize", 4, 0),
-      ("free", 2, 0),
-      ("win", 1, 0),
-      ("ant", 4, 1),
-      ("bee", 4, 6),
-      ("cat", 8, 1),
-      ("dog", 10, 6),
+    write_file("training", training_file(junk: 10, good: 10, words: [
+      seen("cash", junk: 9),
+      seen("prize", junk: 4),
+      seen("free", junk: 2),
+      seen("win", junk: 1),
+      seen("ant", junk: 4, good: 1),
+      seen("bee", junk: 4, good: 6),
+      seen("cat", junk: 8, good: 1),
+      seen("dog", junk: 10, good: 6),
     ]))
     expect run_command("--junk-above 0.95 training mail") == CommandResult { stdout: expected }
   })
 }
 
-fn leaning_lessons() -> Text {
-  training_file(10, 10, [("free", 3, 1), ("the", 10, 10), ("prize", 4, 0)])
+fn leaning_training() -> Text {
+  training_file(junk: 10, good: 10, words: [
+    seen("free", junk: 3, good: 1),
+    seen("the", junk: 10, good: 10),
+    seen("prize", junk: 4),
+  ])
 }
 
 test "the lowest threshold junks what leans that way, but not what's even or unknown"
@@ -403,7 +423,7 @@ test "the lowest threshold junks what leans that way, but not what's even or unk
   mail = "=== junk: Leaning\nfree\n=== good: Even\nthe\n=== good: Strange\nzebra\n"
     + "=== junk: Point nine\nprize\n"
   with_tool(mail, () => {
-    write_file("training", leaning_lessons())
+    write_file("training", leaning_training())
     expect run_command("--junk-above 0.5 training mail") == CommandResult { stdout: expected }
   })
 }
@@ -446,13 +466,13 @@ test "balance tempers the words of the larger pile" with scenarios {
   mail = "=== good: Garden\nthe garden\n=== good: Hose\ngarden hose\n=== junk: Prize\ncash prize\n"
     + "=== good: Lunch\nlunch\n"
   with_tool(mail, () => {
-    write_file("training", training_file(8, 2, [
-      ("cash", 8, 0),
-      ("prize", 6, 0),
-      ("garden", 2, 0),
-      ("hose", 3, 0),
-      ("lunch", 1, 2),
-      ("the", 8, 2),
+    write_file("training", training_file(junk: 8, good: 2, words: [
+      seen("cash", junk: 8),
+      seen("prize", junk: 6),
+      seen("garden", junk: 2),
+      seen("hose", junk: 3),
+      seen("lunch", junk: 1, good: 2),
+      seen("the", junk: 8, good: 2),
     ]))
     expect run_command("--balance training mail") == CommandResult { stdout: expected }
   })
@@ -484,16 +504,16 @@ test "fewer clues leave out the weaker words, and good mail wins a tie" with sce
 
     """
   with_tool("=== junk: Tie for second\ncash prize lunch win\n=== junk: Short\ncash prize\n", () => {
-    write_file("training", training_file(10, 10, [
-      ("cash", 9, 0),
-      ("prize", 4, 0),
-      ("win", 3, 0),
-      ("free", 2, 0),
-      ("offer", 10, 1),
-      ("the", 10, 10),
-      ("ant", 7, 2),
-      ("bee", 9, 5),
-      ("lunch", 0, 4),
+    write_file("training", training_file(junk: 10, good: 10, words: [
+      seen("cash", junk: 9),
+      seen("prize", junk: 4),
+      seen("win", junk: 3),
+      seen("free", junk: 2),
+      seen("offer", junk: 10, good: 1),
+      seen("the", junk: 10, good: 10),
+      seen("ant", junk: 7, good: 2),
+      seen("bee", junk: 9, good: 5),
+      seen("lunch", good: 4),
     ]))
     expect run_command("--clues 2 training mail") == CommandResult { stdout: expected }
   })
@@ -523,10 +543,9 @@ test "clues that only lost a tie aren't called weaker" with scenarios {
     """
   junk_words = List.filled_by(20, at => "j{at}")
   good_words = List.filled_by(15, at => "g{at}")
-  rows: List<(Text, Int, Int)> =
-    junk_words.map(word => (word, 5, 0)) + good_words.map(word => (word, 0, 5))
+  rows = junk_words.map(word => seen(word, junk: 5)) + good_words.map(word => seen(word, good: 5))
   with_tool("=== junk: Offer\n{(junk_words + good_words).join(" ")}\n", () => {
-    write_file("training", training_file(5, 5, rows))
+    write_file("training", training_file(junk: 5, good: 5, words: rows))
     expect run_command("training mail") == CommandResult { stdout: expected }
   })
 }
@@ -570,13 +589,13 @@ test "weaker clues and tied clues each have a step, if they move the message" wi
     + "=== junk: Only weaker\ncash lunch free offer\n"
     + "=== junk: Only a tie\ncash prize lunch free offer\n"
   with_tool(mail, () => {
-    write_file("training", training_file(5, 5, [
-      ("cash", 5, 0),
-      ("prize", 5, 0),
-      ("free", 2, 0),
-      ("offer", 2, 0),
-      ("lunch", 0, 5),
-      ("agenda", 0, 5),
+    write_file("training", training_file(junk: 5, good: 5, words: [
+      seen("cash", junk: 5),
+      seen("prize", junk: 5),
+      seen("free", junk: 2),
+      seen("offer", junk: 2),
+      seen("lunch", good: 5),
+      seen("agenda", good: 5),
     ]))
     expect run_command("--clues 2 training mail") == CommandResult { stdout: expected }
   })
@@ -605,7 +624,10 @@ test "a common word that got stronger isn't called rare and tempered" with scena
 
     """
   with_tool("=== good: Question\nviagra meeting\n", () => {
-    write_file("training", training_file(1000, 100, [("viagra", 1000, 0), ("meeting", 0, 100)]))
+    write_file("training", training_file(junk: 1000, good: 100, words: [
+      seen("viagra", junk: 1000),
+      seen("meeting", good: 100),
+    ]))
     expect run_command("training mail") == CommandResult { stdout: expected }
   })
 }
@@ -647,18 +669,18 @@ test "the limits are lifted after tempering, which leaves a chance that's on one
   mail = "=== good: Both steps\nviagra casino lunch memo hose\n"
     + "=== junk: On the limit\nviagra casino pills cheap lunch memo notes diary\n"
     + "=== good: Toward the inbox\nmeeting cheap\n"
-  var rows: List<(Text, Int, Int)> = [
-    ("viagra", 300, 0),
-    ("casino", 300, 0),
-    ("pills", 50, 0),
-    ("cheap", 49, 0),
-    ("meeting", 0, 300),
-    ("hose", 0, 1),
+  var rows: List<Seen> = [
+    seen("viagra", junk: 300),
+    seen("casino", junk: 300),
+    seen("pills", junk: 50),
+    seen("cheap", junk: 49),
+    seen("meeting", good: 300),
+    seen("hose", good: 1),
   ]
-  for word in "lunch memo notes diary".words() { rows.push((word, 0, 49)) }
+  for word in "lunch memo notes diary".words() { rows.push(seen(word, good: 49)) }
 
   with_tool(mail, () => {
-    write_file("training", training_file(300, 300, rows))
+    write_file("training", training_file(junk: 300, good: 300, words: rows))
     expect run_command("training mail") == CommandResult { stdout: expected }
   })
 }
@@ -687,29 +709,29 @@ test "with balance, it's the balanced chance that may be beyond a limit" with sc
     Old verdict depended on word order: 0
 
     """
-  var rows: List<(Text, Int, Int)> = [("pills", 147, 0)]
-  for word in "viagra casino bonus offer".words() { rows.push((word, 300, 0)) }
-  for word in "lunch memo notes diary agenda".words() { rows.push((word, 0, 49)) }
+  var rows: List<Seen> = [seen("pills", junk: 147)]
+  for word in "viagra casino bonus offer".words() { rows.push(seen(word, junk: 300)) }
+  for word in "lunch memo notes diary agenda".words() { rows.push(seen(word, good: 49)) }
 
-  with_tool("=== junk: Balanced\n{rows.map(row => row.0).join(" ")}\n", () => {
-    write_file("training", training_file(300, 100, rows))
+  with_tool("=== junk: Balanced\n{rows.map(row => row.word).join(" ")}\n", () => {
+    write_file("training", training_file(junk: 300, good: 100, words: rows))
     expect run_command("--balance training mail") == CommandResult { stdout: expected }
   })
 }
 
-fn graded_lessons() -> Text {
-  training_file(10, 10, [
-    ("cash", 9, 0),
-    ("prize", 5, 0),
-    ("win", 4, 0),
-    ("free", 3, 1),
-    ("offer", 3, 2),
-    ("the", 10, 10),
-    ("garden", 0, 1),
-    ("hose", 0, 2),
-    ("lunch", 0, 4),
-    ("mum", 0, 9),
-    ("dad", 0, 10),
+fn graded_training() -> Text {
+  training_file(junk: 10, good: 10, words: [
+    seen("cash", junk: 9),
+    seen("prize", junk: 5),
+    seen("win", junk: 4),
+    seen("free", junk: 3, good: 1),
+    seen("offer", junk: 3, good: 2),
+    seen("the", junk: 10, good: 10),
+    seen("garden", good: 1),
+    seen("hose", good: 2),
+    seen("lunch", good: 4),
+    seen("mum", good: 9),
+    seen("dad", good: 10),
   ])
 }
 
@@ -749,7 +771,7 @@ test "a higher inbox threshold takes what's below it, and not what's on it" with
     + "=== good: There and back\ngarden\n=== good: Even\nwin lunch\n"
     + "=== junk: Still junk\ncash\n"
   with_tool(mail, () => {
-    write_file("training", graded_lessons())
+    write_file("training", graded_training())
     expect run_command("--inbox-below 0.7 training mail") == CommandResult { stdout: expected }
   })
 }
@@ -786,7 +808,7 @@ test "a lower inbox threshold leaves more mail unsure" with scenarios {
     """
   mail = "=== good: Above it\nlunch\n=== good: On it\nmum\n=== good: Below it\ndad\n"
   with_tool(mail, () => {
-    write_file("training", graded_lessons())
+    write_file("training", graded_training())
     expect run_command("--inbox-below 0.05 training mail") == CommandResult { stdout: expected }
   })
 }
@@ -826,7 +848,7 @@ test "each threshold has its step, and scores and clues are marked near the inbo
   mail = "=== junk: Both thresholds\nprize\n=== junk: Between\ncash\n"
     + "=== junk: Above both\ncash prize\n"
   with_tool(mail, () => {
-    write_file("training", graded_lessons())
+    write_file("training", graded_training())
     expect run_command("--inbox-below 0.9167 --junk-above 0.99 training mail")
       == CommandResult { stdout: expected }
   })
@@ -866,11 +888,11 @@ test "the inbox may end where junk begins" with scenarios {
   mail =
     "=== junk: On both\nwin\n=== junk: Below both\nfree\n" + "=== junk: Above both\nwin cash free\n"
   with_tool(mail, () => {
-    write_file("training", training_file(8, 4, [
-      ("win", 8, 0),
-      ("cash", 8, 0),
-      ("free", 4, 0),
-      ("lunch", 0, 4),
+    write_file("training", training_file(junk: 8, good: 4, words: [
+      seen("win", junk: 8),
+      seen("cash", junk: 8),
+      seen("free", junk: 4),
+      seen("lunch", good: 4),
     ]))
     expect run_command("--balance --clues 2 --inbox-below 0.9 training mail")
       == CommandResult { stdout: expected }
@@ -904,7 +926,7 @@ test "an inbox threshold of 0.2 isn't among the settings that are shown" with sc
     """
   mail = "=== good: Garden\ngarden\n=== good: Hose\nhose\n"
   with_tool(mail, () => {
-    write_file("training", graded_lessons())
+    write_file("training", graded_training())
     expect run_command("--inbox-below 0.20 --clues 3 training mail")
       == CommandResult { stdout: expected }
   })
@@ -980,7 +1002,7 @@ test "the inbox can't end above the junk threshold, whichever is given first" wi
     "--junk-above 0.7 --inbox-below 0.7001",
     "--junk-above 0.99 --inbox-below 0.95 --junk-above 0.9",
   )
-  with_tool(lessons, () => {
+  with_tool(small_training, () => {
     expect run_command("{options} training mail") == CommandResult {
       exit_code: 2,
       stderr: "rescore: --inbox-below can't be above the junk threshold (see --help)\n",
@@ -992,20 +1014,20 @@ test "the inbox can't end above the junk threshold, whichever is given first" wi
 fn with_lopsided_mail(scene: fn()) {
   junk_words = List.filled_by(25, at => "j{10 + at}")
   good_words = List.filled_by(15, at => "g{10 + at}")
-  var rows: List<(Text, Int, Int)> = [
-    ("cash", 20, 0),
-    ("prize", 15, 0),
-    ("click", 10, 0),
-    ("lunch", 0, 4),
+  var rows: List<Seen> = [
+    seen("cash", junk: 20),
+    seen("prize", junk: 15),
+    seen("click", junk: 10),
+    seen("lunch", good: 4),
   ]
-  for word in "offer garden hose shed rake seeds".words() { rows.push((word, 2, 0)) }
-  rows += junk_words.map(word => (word, 4, 0)) + good_words.map(word => (word, 0, 1))
+  for word in "offer garden hose shed rake seeds".words() { rows.push(seen(word, junk: 2)) }
+  rows += junk_words.map(word => seen(word, junk: 4)) + good_words.map(word => seen(word, good: 1))
 
   mail = "=== good: Garden\ngarden hose shed rake seeds\n=== good: Lunch\nlunch\n"
     + "=== junk: Click\ncash prize click\n=== junk: Offer\ncash prize offer\n=== junk: Cash\ncash\n"
     + "=== junk: Padded\n{(good_words + junk_words).join(" ")}\n"
   with_tool(mail, () => {
-    write_file("training", training_file(20, 4, rows))
+    write_file("training", training_file(junk: 20, good: 4, words: rows))
     scene()
   })
 }
@@ -1072,7 +1094,7 @@ test "a suggestion needs mail of both kinds" with scenarios {
   (mail, missing) =
     each(("=== good: Only good\nthe\n", "junk"), ("=== junk\n", "good"), ("", "junk"))
   with_tool(mail, () => {
-    write_file("training", leaning_lessons())
+    write_file("training", leaning_training())
     expect run_command("--suggest training mail") == CommandResult {
       exit_code: 1,
       stderr: "rescore: mail: there's no {missing} mail to try settings on\n",
@@ -1082,7 +1104,7 @@ test "a suggestion needs mail of both kinds" with scenarios {
 
 test "a suggestion can't be given a setting, even its default" with scenarios {
   setting = each("--balance", "--clues 15", "--junk-above 0.9", "--inbox-below 0.2")
-  with_tool(lessons, () => {
+  with_tool(small_training, () => {
     for options in ["--suggest {setting}", "{setting} --suggest"] {
       result = run_command("{options} training mail")
       expect result.exit_code == 2 and result.stdout == "" and result.stderr.contains("--suggest")
@@ -1188,7 +1210,9 @@ test "README.md's mistake gets worse with training, but not with balance" with s
     ("--balance ", 2, "unsure     0.2857"),
   )
   with_tool("=== junk: Bill\ninvoice\n", () => {
-    write_file("training", training_file(2000 + added, 100, [("invoice", added, 1)]))
+    write_file("training", training_file(junk: 2000 + added, good: 100, words: [
+      seen("invoice", junk: added, good: 1),
+    ]))
     expect run_command("{options}training mail").stdout.contains("  {row}  Bill\n")
   })
 }

@@ -1,18 +1,18 @@
 import ./explain { Cause }
-import ./fixtures { message, training_with }
+import ./fixtures { message, seen, training_with }
 import ./old_filter { Underflow }
 import ./settings { defaults }
 
 fn review_of(text: Str, settings: Settings = defaults) -> Review {
-  rows: List<(Text, Int, Int)> = [
-    ("the", 9, 9),
-    ("win", 10, 0),
-    ("cash", 6, 1),
-    ("now", 9, 6),
-    ("soon", 4, 6),
-    ("tea", 2, 8),
+  rows = [
+    seen("the", junk: 9, good: 9),
+    seen("win", junk: 10),
+    seen("cash", junk: 6, good: 1),
+    seen("now", junk: 9, good: 6),
+    seen("soon", junk: 4, good: 6),
+    seen("tea", junk: 2, good: 8),
   ]
-  Review(training_with(10, 10, rows), message(:good, text), settings)
+  Review(training_with(junk: 10, good: 10, words: rows), message(:good, text), settings)
 }
 
 fn causes(review: Review) -> List<Cause> { review.steps.map(step => step.cause) }

@@ -168,24 +168,24 @@ pub proof fn inbox_threshold_only_moves_the_inbox(
 
 // **From the training mail.** These leave out the counts, so a slip in counting can't satisfy them.
 pub proof fn folders_rest_on_the_training_mail(
-  lessons: [Message],
+  training_mail: [Message],
   words: [Text],
   settings: Settings,
 ) {
   // A message that shares no word with the training mail is unsure.
-  claim if Training(lessons) returns training {
-    if every lesson in lessons {
-      every word in words { not lesson.words.has(word) }
+  claim if Training(training_mail) returns training {
+    if every message in training_mail {
+      every word in words { not message.words.has(word) }
     } {
       score(training, words, settings).folder() == :unsure
     }
   }
 
   // A message is never junk unless it shares a word with a junk message.
-  claim if Training(lessons) returns training {
+  claim if Training(training_mail) returns training {
     if score(training, words, settings).folder() == :junk {
       any word in words {
-        any lesson in lessons { lesson.label == :junk and lesson.words.has(word) }
+        any message in training_mail { message.label == :junk and message.words.has(word) }
       }
     }
   }

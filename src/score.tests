@@ -1,14 +1,14 @@
 import random
-import ./fixtures { inbox_threshold, training_with, words_of }
+import ./fixtures { Seen, inbox_threshold, seen, training_with, words_of }
 import ./settings { defaults }
 
 fn small_training() -> Training {
-  training_with(10, 10, [
-    ("win", 10, 0),
-    ("prize", 4, 0),
-    ("cash", 1, 0),
-    ("lunch", 0, 10),
-    ("the", 9, 9),
+  training_with(junk: 10, good: 10, words: [
+    seen("win", junk: 10),
+    seen("prize", junk: 4),
+    seen("cash", junk: 1),
+    seen("lunch", good: 10),
+    seen("the", junk: 9, good: 9),
   ])
 }
 
@@ -47,18 +47,20 @@ test "a long message doesn't vanish" {
 }
 
 test "when clues tie for the last place, good mail keeps it" {
-  var rows = List<(Text, Int, Int)>()
-  for number in 0..10 { rows += [("ad{number}", 1, 0), ("note{number}", 0, 1)] }
+  var rows = List<Seen>()
+  for number in 0..10 {
+    rows += [seen("ad{number}", junk: 1), seen("note{number}", good: 1)]
+  }
 
-  scored = score(training_with(1, 1, rows), rows.map(row => row.0), defaults)
+  scored = score(training_with(junk: 1, good: 1, words: rows), rows.map(row => row.word), defaults)
   expect scored.clues.count(clue => clue.points_to_junk()) == 5
   expect scored.odds.equals(Odds(1, 243))
 }
 
 test "one clue is the strongest word, and 200 can be far beyond a float" {
-  rows = List.filled_by(250, at => ("w{at.zero_pad(3)}", 100, 0)) + [("x", 0, 100)]
-  training = training_with(100, 100, rows)
-  words = rows.map(row => row.0)
+  rows = List.filled_by(250, at => seen("w{at.zero_pad(3)}", junk: 100)) + [seen("x", good: 100)]
+  training = training_with(junk: 100, good: 100, words: rows)
+  words = rows.map(row => row.word)
   expect score(training, words, Settings { clues: 1 }).clues.map(clue => clue.word) == ["x"]
 
   most = score(training, words, Settings { clues: 200 })
@@ -78,13 +80,13 @@ fn model_log_odds(
     if junk + good == 0 { continue }
     junk_rate = F64(junk) / F64(junk_total)
     both_rates = junk_rate + F64(good) / F64(good_total)
-    seen = if settings.balance {
+    tried = if settings.balance {
       F64(min(junk_total, good_total)) * both_rates
     } else {
       F64(junk + good)
     }
 
-    chances.push((0.5 + seen * junk_rate / both_rates) / (1.0 + seen))
+    chances.push((0.5 + tried * junk_rate / both_rates) / (1.0 + tried))
   }
 
   chances.sort_by(chance => (-((chance - 0.5).abs() * 1e9).round(), chance))
@@ -104,7 +106,7 @@ test "it matches a plain model, whatever the order and repeats" (seed: u64, chos
   training = training_with(
     junk_total,
     good_total,
-    List.filled_by(counts.size, at => (words[at], counts[at].0, counts[at].1)),
+    List.filled_by(counts.size, at => seen(words[at], junk: counts[at].0, good: counts[at].1)),
   )
 
   scored = score(training, words, settings)

@@ -1,9 +1,9 @@
 import random
-import ./fixtures { message, threshold, training_with }
+import ./fixtures { message, seen, threshold, training_with }
 import ./settings { defaults }
 
 test "when every setting costs the same, the first is suggested" {
-  training = training_with(1, 1, [])
+  training = training_with(junk: 1, good: 1, words: [])
   comparison = compare(training, [message(:good, "hi"), message(:junk, "")])
   expect comparison.suggested == Trial { settings: defaults, good_junked: 0, junk_missed: 1 }
   expect comparison.rows.all(row => row.settings.junk_above == threshold(9000))
@@ -12,12 +12,12 @@ test "when every setting costs the same, the first is suggested" {
 test "a good message in junk costs as much as ten that are missed" {
   (junk, expected) = each((9, 9900), (10, 9000), (11, 9000))
   mail = [message(:good, "win")] + List.filled(junk, message(:junk, "win"))
-  comparison = compare(training_with(10, 10, [("win", 10, 0)]), mail)
+  comparison = compare(training_with(junk: 10, good: 10, words: [seen("win", junk: 10)]), mail)
   expect comparison.suggested.settings == Settings { junk_above: threshold(expected) }
 }
 
 test "the mail needs both labels" {
-  training = training_with(1, 1, [])
+  training = training_with(junk: 1, good: 1, words: [])
   expect compare(training, [message(:good, "")]) fails NothingToTry { label: :junk }
   expect compare(training, [message(:junk, "")]) fails NothingToTry { label: :good }
   expect compare(training, []) fails NothingToTry { .. }
@@ -44,9 +44,10 @@ fn plain_trials(training: Training, mail: [Message]) -> List<Trial> {
 test "it matches trying each setting by itself, on messages with many tied clues" {
   var rng = random.new(each(0..20))
   (junk, good) = (1 + rng.below(8), 1 + rng.below(8))
-  rows = List.filled_by(220, at => ("w{at}", rng.below(junk + 1), rng.below(good + 1)))
+  rows =
+    List.filled_by(220, at => seen("w{at}", junk: rng.below(junk + 1), good: rng.below(good + 1)))
   mail = List.filled_by(8, at => {
-    words = List.filled_by(rng.below(600), _ => rows[rng.below(rows.size)].0)
+    words = List.filled_by(rng.below(600), _ => rows[rng.below(rows.size)].word)
     Message { label: Label.all[at % 2], title: "", words }
   })
 
