@@ -13,6 +13,39 @@ fn with_tool(mail: Str, scene: fn()) {
   )
 }
 
+// Ends a report with the totals that go with it. They're counted from the lines that the test
+// expects, so they're checked as exactly as if it had written them out.
+fn with_totals(report: Str) -> Text {
+  lines = report.lines()
+  messages = lines.filter_map(listed_message)
+  var totals = "                       inbox  unsure  junk\n"
+  for label in ["good", "junk"] {
+    labeled = messages.filter(message => message.label == label)
+    totals.add("{label} mail, old filter{tally(labeled.map(message => message.old_folder))}\n")
+    totals.add("{label} mail, new filter{tally(labeled.map(message => message.new_folder))}\n")
+  }
+
+  changed = messages.count(message => message.old_folder != message.new_folder)
+  vanished = lines.count(line => line.contains("  underflow: "))
+  reordered = lines.count(line => line.starts_with("  word order  "))
+  "{report}\n\n{totals}\nChanged folder: {changed} of {messages.size}\n"
+    + "Old verdict came from vanishing products: {vanished}\n"
+    + "Old verdict depended on word order: {reordered}\n"
+}
+
+data ListedMessage { label: Text, old_folder: Text, new_folder: Text }
+
+// Reads a row of the report's first table.
+fn listed_message(line: Str) -> ListedMessage? {
+  [number, label, old_folder, new_folder, ..] = line.words().list() else return none
+  if number.to_int() is none { none } else { ListedMessage { label, old_folder, new_folder } }
+}
+
+fn tally(folders: [Text]) -> Text {
+  columns = ["inbox", "unsure", "junk"]
+  columns.map(name => "{folders.count(folder => folder == name)}".pad_start(2 + name.size)).join("")
+}
+
 test "each message is listed, changes are explained, and the folders are counted" with scenarios {
   mail = "=== junk: Prize\nWin cash!\n=== good: Plans\nLunch soon?\n=== good: Hi\nsay hi to Ann\n"
   expected = """
@@ -143,21 +176,10 @@ test "underflow isn't blamed for what rounding did, however long the message" wi
       inbox by luck    underflow: a product began to vanish at word 124 of 153, and in the end both did
       inbox -> unsure  rounding: the floats landed on the wrong side of a threshold
       new clues        bee 0.1500, cat 0.7500, ant 0.3750, the 0.5000
-
-                           inbox  unsure  junk
-    good mail, old filter      3       0     0
-    good mail, new filter      0       3     0
-    junk mail, old filter      0       0     0
-    junk mail, new filter      0       0     0
-
-    Changed folder: 3 of 3
-    Old verdict came from vanishing products: 1
-    Old verdict depended on word order: 2
-
     """
   with_tool(padded("Short", 0) + padded("Long", 121) + padded("Longer", 150), () => {
     write_file("training", borderline_training())
-    expect run_command("training mail") == CommandResult { stdout: expected }
+    expect run_command("training mail") == CommandResult { stdout: with_totals(expected) }
   })
 }
 
@@ -173,21 +195,10 @@ test "underflow and rounding are both reported when one undoes the other" with s
       inbox -> unsure  rounding: the floats landed on the wrong side of a threshold
       word order       the old filter says inbox with its words reversed
       new clues        bee 0.1500, cat 0.7500, ant 0.3750, the 0.5000
-
-                           inbox  unsure  junk
-    good mail, old filter      0       1     0
-    good mail, new filter      0       1     0
-    junk mail, old filter      0       0     0
-    junk mail, new filter      0       0     0
-
-    Changed folder: 0 of 1
-    Old verdict came from vanishing products: 1
-    Old verdict depended on word order: 1
-
     """
   with_tool(padded("Two wrongs", 122), () => {
     write_file("training", borderline_training())
-    expect run_command("training mail") == CommandResult { stdout: expected }
+    expect run_command("training mail") == CommandResult { stdout: with_totals(expected) }
   })
 }
 
@@ -203,17 +214,6 @@ test "underflow and rounding each get their own part of a move" with scenarios {
       unsure -> junk   rounding: the floats landed on the wrong side of a threshold
       junk -> unsure   rare words are tempered: cash, prize
       new clues        cash 0.8125, prize 0.5938, the 0.5000
-
-                           inbox  unsure  junk
-    good mail, old filter      0       0     0
-    good mail, new filter      0       0     0
-    junk mail, old filter      1       0     0
-    junk mail, new filter      0       1     0
-
-    Changed folder: 1 of 1
-    Old verdict came from vanishing products: 1
-    Old verdict depended on word order: 0
-
     """
   with_tool("=== junk: Both faults\ncash prize" + " the".repeat(160), () => {
     write_file("training", training_file(junk: 10, good: 10, words: [
@@ -221,7 +221,7 @@ test "underflow and rounding each get their own part of a move" with scenarios {
       seen("cash", junk: 6, good: 1),
       seen("prize", junk: 9, good: 6),
     ]))
-    expect run_command("training mail") == CommandResult { stdout: expected }
+    expect run_command("training mail") == CommandResult { stdout: with_totals(expected) }
   })
 }
 
@@ -355,17 +355,6 @@ test "a higher threshold has its own ties, steps and marks" with scenarios {
     #3 Between (junk): junk -> unsure
       junk -> unsure  the junk threshold is now 0.9500
       new clues       free 0.8333, win 0.7500
-
-                           inbox  unsure  junk
-    good mail, old filter      0       0     0
-    good mail, new filter      0       0     0
-    junk mail, old filter      0       0     4
-    junk mail, new filter      0       3     1
-
-    Changed folder: 3 of 4
-    Old verdict came from vanishing products: 0
-    Old verdict depended on word order: 0
-
     """
   mail = "=== junk: On it\ncash\n=== junk: On the old one\nprize\n=== junk: Between\nfree win\n"
     + "=== junk: Just above\nant bee cat dog\n"
@@ -380,7 +369,8 @@ test "a higher threshold has its own ties, steps and marks" with scenarios {
       seen("cat", junk: 8, good: 1),
       seen("dog", junk: 10, good: 6),
     ]))
-    expect run_command("--junk-above 0.95 training mail") == CommandResult { stdout: expected }
+    expect run_command("--junk-above 0.95 training mail")
+      == CommandResult { stdout: with_totals(expected) }
   })
 }
 
@@ -408,23 +398,13 @@ test "the lowest threshold junks what leans that way, but not what's even or unk
     #1 Leaning (junk): unsure -> junk
       unsure -> junk  the junk threshold is now 0.5000
       new clues       free 0.7000
-
-                           inbox  unsure  junk
-    good mail, old filter      0       2     0
-    good mail, new filter      0       2     0
-    junk mail, old filter      0       1     1
-    junk mail, new filter      0       0     2
-
-    Changed folder: 1 of 4
-    Old verdict came from vanishing products: 0
-    Old verdict depended on word order: 0
-
     """
   mail = "=== junk: Leaning\nfree\n=== good: Even\nthe\n=== good: Strange\nzebra\n"
     + "=== junk: Point nine\nprize\n"
   with_tool(mail, () => {
     write_file("training", leaning_training())
-    expect run_command("--junk-above 0.5 training mail") == CommandResult { stdout: expected }
+    expect run_command("--junk-above 0.5 training mail")
+      == CommandResult { stdout: with_totals(expected) }
   })
 }
 
@@ -451,17 +431,6 @@ test "balance tempers the words of the larger pile" with scenarios {
     #4 Lunch (good): inbox -> unsure
       inbox -> unsure  rare words are tempered: lunch
       new clues        lunch 0.2308
-
-                           inbox  unsure  junk
-    good mail, old filter      1       0     2
-    good mail, new filter      0       3     0
-    junk mail, old filter      0       0     1
-    junk mail, new filter      0       0     1
-
-    Changed folder: 3 of 4
-    Old verdict came from vanishing products: 0
-    Old verdict depended on word order: 0
-
     """
   mail = "=== good: Garden\nthe garden\n=== good: Hose\ngarden hose\n=== junk: Prize\ncash prize\n"
     + "=== good: Lunch\nlunch\n"
@@ -474,7 +443,7 @@ test "balance tempers the words of the larger pile" with scenarios {
       seen("lunch", junk: 1, good: 2),
       seen("the", junk: 8, good: 2),
     ]))
-    expect run_command("--balance training mail") == CommandResult { stdout: expected }
+    expect run_command("--balance training mail") == CommandResult { stdout: with_totals(expected) }
   })
 }
 
@@ -491,17 +460,6 @@ test "fewer clues leave out the weaker words, and good mail wins a tie" with sce
     #1 Tie for second (junk): junk -> unsure
       junk -> unsure  equally strong clues lost the tie for a place: prize
       new clues       cash 0.9500, lunch 0.1000
-
-                           inbox  unsure  junk
-    good mail, old filter      0       0     0
-    good mail, new filter      0       0     0
-    junk mail, old filter      0       0     2
-    junk mail, new filter      0       1     1
-
-    Changed folder: 1 of 2
-    Old verdict came from vanishing products: 0
-    Old verdict depended on word order: 0
-
     """
   with_tool("=== junk: Tie for second\ncash prize lunch win\n=== junk: Short\ncash prize\n", () => {
     write_file("training", training_file(junk: 10, good: 10, words: [
@@ -515,7 +473,7 @@ test "fewer clues leave out the weaker words, and good mail wins a tie" with sce
       seen("bee", junk: 9, good: 5),
       seen("lunch", good: 4),
     ]))
-    expect run_command("--clues 2 training mail") == CommandResult { stdout: expected }
+    expect run_command("--clues 2 training mail") == CommandResult { stdout: with_totals(expected) }
   })
 }
 
@@ -529,24 +487,13 @@ test "clues that only lost a tie aren't called weaker" with scenarios {
     #1 Offer (junk): junk -> inbox
       junk -> inbox  equally strong clues lost the tie for a place: j0, j1, j10, j11, j12 and 15 more
       new clues      g0 0.0833, g1 0.0833, g10 0.0833, g11 0.0833, g12 0.0833 and 10 more
-
-                           inbox  unsure  junk
-    good mail, old filter      0       0     0
-    good mail, new filter      0       0     0
-    junk mail, old filter      0       0     1
-    junk mail, new filter      1       0     0
-
-    Changed folder: 1 of 1
-    Old verdict came from vanishing products: 0
-    Old verdict depended on word order: 0
-
     """
   junk_words = List.filled_by(20, at => "j{at}")
   good_words = List.filled_by(15, at => "g{at}")
   rows = junk_words.map(word => seen(word, junk: 5)) + good_words.map(word => seen(word, good: 5))
   with_tool("=== junk: Offer\n{(junk_words + good_words).join(" ")}\n", () => {
     write_file("training", training_file(junk: 5, good: 5, words: rows))
-    expect run_command("training mail") == CommandResult { stdout: expected }
+    expect run_command("training mail") == CommandResult { stdout: with_totals(expected) }
   })
 }
 
@@ -573,17 +520,6 @@ test "weaker clues and tied clues each have a step, if they move the message" wi
     #3 Only a tie (junk): junk -> unsure
       junk -> unsure  equally strong clues lost the tie for a place: prize
       new clues       lunch 0.0833, cash 0.9167
-
-                           inbox  unsure  junk
-    good mail, old filter      0       0     0
-    good mail, new filter      0       0     0
-    junk mail, old filter      0       0     3
-    junk mail, new filter      1       2     0
-
-    Changed folder: 3 of 3
-    Old verdict came from vanishing products: 0
-    Old verdict depended on word order: 0
-
     """
   mail = "=== junk: Both steps\ncash prize lunch agenda free offer\n"
     + "=== junk: Only weaker\ncash lunch free offer\n"
@@ -597,7 +533,7 @@ test "weaker clues and tied clues each have a step, if they move the message" wi
       seen("lunch", good: 5),
       seen("agenda", good: 5),
     ]))
-    expect run_command("--clues 2 training mail") == CommandResult { stdout: expected }
+    expect run_command("--clues 2 training mail") == CommandResult { stdout: with_totals(expected) }
   })
 }
 
@@ -611,24 +547,13 @@ test "a common word that got stronger isn't called rare and tempered" with scena
     #1 Question (good): unsure -> junk
       unsure -> junk  chances are no longer kept between 0.01 and 0.99: viagra
       new clues       viagra 0.9995, meeting 0.0050
-
-                           inbox  unsure  junk
-    good mail, old filter      0       1     0
-    good mail, new filter      0       0     1
-    junk mail, old filter      0       0     0
-    junk mail, new filter      0       0     0
-
-    Changed folder: 1 of 1
-    Old verdict came from vanishing products: 0
-    Old verdict depended on word order: 0
-
     """
   with_tool("=== good: Question\nviagra meeting\n", () => {
     write_file("training", training_file(junk: 1000, good: 100, words: [
       seen("viagra", junk: 1000),
       seen("meeting", good: 100),
     ]))
-    expect run_command("training mail") == CommandResult { stdout: expected }
+    expect run_command("training mail") == CommandResult { stdout: with_totals(expected) }
   })
 }
 
@@ -654,17 +579,6 @@ test "the limits are lifted after tempering, which leaves a chance that's on one
     #3 Toward the inbox (good): unsure -> inbox
       unsure -> inbox  chances are no longer kept between 0.01 and 0.99: meeting
       new clues        meeting 0.0017, cheap 0.9900
-
-                           inbox  unsure  junk
-    good mail, old filter      1       1     0
-    good mail, new filter      1       0     1
-    junk mail, old filter      0       1     0
-    junk mail, new filter      0       0     1
-
-    Changed folder: 3 of 3
-    Old verdict came from vanishing products: 0
-    Old verdict depended on word order: 0
-
     """
   mail = "=== good: Both steps\nviagra casino lunch memo hose\n"
     + "=== junk: On the limit\nviagra casino pills cheap lunch memo notes diary\n"
@@ -681,7 +595,7 @@ test "the limits are lifted after tempering, which leaves a chance that's on one
 
   with_tool(mail, () => {
     write_file("training", training_file(junk: 300, good: 300, words: rows))
-    expect run_command("training mail") == CommandResult { stdout: expected }
+    expect run_command("training mail") == CommandResult { stdout: with_totals(expected) }
   })
 }
 
@@ -697,17 +611,6 @@ test "with balance, it's the balanced chance that may be beyond a limit" with sc
     #1 Balanced (junk): unsure -> junk
       unsure -> junk  chances are no longer kept between 0.01 and 0.99: bonus, casino, offer, viagra
       new clues       bonus 0.9950, casino 0.9950, offer 0.9950, viagra 0.9950, agenda 0.0100 and 5 more
-
-                           inbox  unsure  junk
-    good mail, old filter      0       0     0
-    good mail, new filter      0       0     0
-    junk mail, old filter      0       1     0
-    junk mail, new filter      0       0     1
-
-    Changed folder: 1 of 1
-    Old verdict came from vanishing products: 0
-    Old verdict depended on word order: 0
-
     """
   var rows: List<Seen> = [seen("pills", junk: 147)]
   for word in "viagra casino bonus offer".words() { rows.push(seen(word, junk: 300)) }
@@ -715,7 +618,7 @@ test "with balance, it's the balanced chance that may be beyond a limit" with sc
 
   with_tool("=== junk: Balanced\n{rows.map(row => row.word).join(" ")}\n", () => {
     write_file("training", training_file(junk: 300, good: 100, words: rows))
-    expect run_command("--balance training mail") == CommandResult { stdout: expected }
+    expect run_command("--balance training mail") == CommandResult { stdout: with_totals(expected) }
   })
 }
 
@@ -755,24 +658,14 @@ test "a higher inbox threshold takes what's below it, and not what's on it" with
     #4 Even (good): unsure -> inbox
       unsure -> inbox  the inbox threshold is now 0.7000
       new clues        lunch 0.1000, win 0.9000
-
-                           inbox  unsure  junk
-    good mail, old filter      1       3     0
-    good mail, new filter      3       1     0
-    junk mail, old filter      0       0     1
-    junk mail, new filter      0       0     1
-
-    Changed folder: 2 of 5
-    Old verdict came from vanishing products: 0
-    Old verdict depended on word order: 0
-
     """
   mail = "=== good: Below it\nthe offer\n=== good: On it\nfree\n"
     + "=== good: There and back\ngarden\n=== good: Even\nwin lunch\n"
     + "=== junk: Still junk\ncash\n"
   with_tool(mail, () => {
     write_file("training", graded_training())
-    expect run_command("--inbox-below 0.7 training mail") == CommandResult { stdout: expected }
+    expect run_command("--inbox-below 0.7 training mail")
+      == CommandResult { stdout: with_totals(expected) }
   })
 }
 
@@ -794,22 +687,12 @@ test "a lower inbox threshold leaves more mail unsure" with scenarios {
     #2 On it (good): inbox -> unsure
       inbox -> unsure  the inbox threshold is now 0.0500
       new clues        mum 0.0500
-
-                           inbox  unsure  junk
-    good mail, old filter      3       0     0
-    good mail, new filter      1       2     0
-    junk mail, old filter      0       0     0
-    junk mail, new filter      0       0     0
-
-    Changed folder: 2 of 3
-    Old verdict came from vanishing products: 0
-    Old verdict depended on word order: 0
-
     """
   mail = "=== good: Above it\nlunch\n=== good: On it\nmum\n=== good: Below it\ndad\n"
   with_tool(mail, () => {
     write_file("training", graded_training())
-    expect run_command("--inbox-below 0.05 training mail") == CommandResult { stdout: expected }
+    expect run_command("--inbox-below 0.05 training mail")
+      == CommandResult { stdout: with_totals(expected) }
   })
 }
 
@@ -833,24 +716,13 @@ test "each threshold has its step, and scores and clues are marked near the inbo
     #2 Between (junk): junk -> unsure
       junk -> unsure  the junk threshold is now 0.9900
       new clues       cash 0.9500
-
-                           inbox  unsure  junk
-    good mail, old filter      0       0     0
-    good mail, new filter      0       0     0
-    junk mail, old filter      0       0     3
-    junk mail, new filter      1       1     1
-
-    Changed folder: 2 of 3
-    Old verdict came from vanishing products: 0
-    Old verdict depended on word order: 0
-
     """
   mail = "=== junk: Both thresholds\nprize\n=== junk: Between\ncash\n"
     + "=== junk: Above both\ncash prize\n"
   with_tool(mail, () => {
     write_file("training", graded_training())
     expect run_command("--inbox-below 0.9167 --junk-above 0.99 training mail")
-      == CommandResult { stdout: expected }
+      == CommandResult { stdout: with_totals(expected) }
   })
 }
 
@@ -873,17 +745,6 @@ test "the inbox may end where junk begins" with scenarios {
       junk -> unsure   rare words are tempered: free
       unsure -> inbox  the inbox threshold is now 0.9000
       new clues        free 0.8333
-
-                           inbox  unsure  junk
-    good mail, old filter      0       0     0
-    good mail, new filter      0       0     0
-    junk mail, old filter      0       0     3
-    junk mail, new filter      1       1     1
-
-    Changed folder: 2 of 3
-    Old verdict came from vanishing products: 0
-    Old verdict depended on word order: 0
-
     """
   mail =
     "=== junk: On both\nwin\n=== junk: Below both\nfree\n" + "=== junk: Above both\nwin cash free\n"
@@ -895,7 +756,7 @@ test "the inbox may end where junk begins" with scenarios {
       seen("lunch", good: 4),
     ]))
     expect run_command("--balance --clues 2 --inbox-below 0.9 training mail")
-      == CommandResult { stdout: expected }
+      == CommandResult { stdout: with_totals(expected) }
   })
 }
 
@@ -912,23 +773,12 @@ test "an inbox threshold of 0.2 isn't among the settings that are shown" with sc
     #1 Garden (good): inbox -> unsure
       inbox -> unsure  rare words are tempered: garden
       new clues        garden 0.2500
-
-                           inbox  unsure  junk
-    good mail, old filter      2       0     0
-    good mail, new filter      1       1     0
-    junk mail, old filter      0       0     0
-    junk mail, new filter      0       0     0
-
-    Changed folder: 1 of 2
-    Old verdict came from vanishing products: 0
-    Old verdict depended on word order: 0
-
     """
   mail = "=== good: Garden\ngarden\n=== good: Hose\nhose\n"
   with_tool(mail, () => {
     write_file("training", graded_training())
     expect run_command("--inbox-below 0.20 --clues 3 training mail")
-      == CommandResult { stdout: expected }
+      == CommandResult { stdout: with_totals(expected) }
   })
 }
 
@@ -1072,21 +922,10 @@ test "the suggested settings give the counts in their row" with scenarios {
     #5 Cash (junk): junk -> unsure
       junk -> unsure  the junk threshold is now 0.9900
       new clues       cash 0.9000
-
-                           inbox  unsure  junk
-    good mail, old filter      1       0     1
-    good mail, new filter      1       1     0
-    junk mail, old filter      0       0     4
-    junk mail, new filter      0       1     3
-
-    Changed folder: 2 of 6
-    Old verdict came from vanishing products: 0
-    Old verdict depended on word order: 0
-
     """
   with_lopsided_mail(() => {
     expect run_command("--balance --clues 50 --junk-above 0.9900 training mail")
-      == CommandResult { stdout: expected }
+      == CommandResult { stdout: with_totals(expected) }
   })
 }
 
@@ -1185,20 +1024,9 @@ test "the report accepts one file as both" with scenarios {
     #2 Again (junk): junk -> unsure
       junk -> unsure  rare words are tempered: cash
       new clues       cash 0.8333
-
-                           inbox  unsure  junk
-    good mail, old filter      2       0     0
-    good mail, new filter      2       0     0
-    junk mail, old filter      0       0     2
-    junk mail, new filter      0       1     1
-
-    Changed folder: 1 of 4
-    Old verdict came from vanishing products: 0
-    Old verdict depended on word order: 0
-
     """
   with_tool(own_mail, () => {
-    expect run_command("mail mail") == CommandResult { stdout: expected }
+    expect run_command("mail mail") == CommandResult { stdout: with_totals(expected) }
   })
 }
 
