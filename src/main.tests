@@ -4,13 +4,9 @@ import ./fixtures { Seen, seen, training_file }
 
 const small_training = "=== junk\nwin cash\n=== junk\nwin\n=== good\nlunch\n=== good\nlunch soon\n"
 
-fn with_tool(mail: Str, scene: fn()) {
-  scenarios.run(
-    main,
-    autostart: false,
-    files: [("training", small_training), ("mail", mail)],
-    scene,
-  )
+// Runs the scene on a machine that has these two files, named "training" and "mail".
+fn with_files(training: [u8], mail: [u8], scene: fn()) {
+  scenarios.run(main, autostart: false, files: [("training", training), ("mail", mail)], scene)
 }
 
 // Ends a report with the totals that go with it. They're counted from the lines that the test
@@ -71,12 +67,13 @@ test "each message is listed, changes are explained, and the folders are counted
     Old verdict depended on word order: 0
 
     """
-  with_tool(mail, () => {
+  with_files(small_training, mail, () => {
     expect run_command("training mail") == CommandResult { stdout: expected }
   })
 }
 
 test "a verdict from vanishing products is reported even if the folder stays" with scenarios {
+  mail = "=== good: Long\n" + "blah ".repeat(300) + "lunch"
   expected = """
     == Same folder, but the old verdict was an accident ==
 
@@ -84,42 +81,50 @@ test "a verdict from vanishing products is reported even if the folder stays" wi
       inbox by luck  underflow: a product began to vanish at word 96 of 301, and in the end both did
       new clues      lunch 0.1667
     """
-  with_tool("=== good: Long\n" + "blah ".repeat(300) + "lunch", () => {
+  with_files(small_training, mail, () => {
     output = run_command("training mail").stdout
     expect output.contains(expected) and output.contains("vanishing products: 1\n")
   })
 }
 
 test "a verdict from word order is reported even if the folder stays" with scenarios {
+  training = "=== junk\nwin cash big prize\n=== good\nsoon\n"
+  mail = "=== junk: Long\n" + "soon ".repeat(22) + "win cash big prize ".repeat(200)
   expected = """
     #1 Long (junk): junk -> junk
       junk by luck  underflow: a product began to vanish at word 19 of 822, and in the end both did
       word order    the old filter says inbox with its words reversed
     """
-  with_tool("=== junk: Long\n" + "soon ".repeat(22) + "win cash big prize ".repeat(200), () => {
-    write_file("training", "=== junk\nwin cash big prize\n=== good\nsoon\n")
+  with_files(training, mail, () => {
     output = run_command("training mail").stdout
     expect output.contains(expected) and output.contains("word order: 1\n")
   })
 }
 
 test "a wrong folder from one vanished product is counted, and only one is blamed" with scenarios {
+  training = training_file(junk: 10, good: 10, words: [
+    seen("the", junk: 9, good: 9),
+    seen("tea", junk: 2, good: 8),
+  ])
+  mail = "=== good: Long\n" + "the ".repeat(148) + "tea"
   expected = """
     #1 Long (good): inbox -> unsure
       inbox -> unsure  underflow: a product began to vanish at word 127 of 149
       new clues        tea 0.2273, the 0.5000
     """
-  with_tool("=== good: Long\n" + "the ".repeat(148) + "tea", () => {
-    write_file("training", training_file(junk: 10, good: 10, words: [
-      seen("the", junk: 9, good: 9),
-      seen("tea", junk: 2, good: 8),
-    ]))
+  with_files(training, mail, () => {
     output = run_command("training mail").stdout
     expect output.contains(expected) and output.contains("vanishing products: 1\n")
   })
 }
 
 test "a verdict from rounding is reported as that, even if the folder stays" with scenarios {
+  training = training_file(junk: 10, good: 10, words: [
+    seen("cash", junk: 6, good: 1),
+    seen("now", junk: 9, good: 6),
+  ])
+  mail = "=== junk: Close\ncash now"
+
   // The old formula gives exactly 9 to 1, but the floats come out just below that.
   expected = """
     == Same folder, but the old verdict was an accident ==
@@ -129,11 +134,7 @@ test "a verdict from rounding is reported as that, even if the folder stays" wit
       junk -> unsure  rare words are tempered: cash, now
       new clues       cash 0.8125, now 0.5938
     """
-  with_tool("=== junk: Close\ncash now", () => {
-    write_file("training", training_file(junk: 10, good: 10, words: [
-      seen("cash", junk: 6, good: 1),
-      seen("now", junk: 9, good: 6),
-    ]))
+  with_files(training, mail, () => {
     output = run_command("training mail").stdout
     expect output.contains(expected) and output.contains("vanishing products: 0\n")
   })
@@ -154,6 +155,7 @@ fn padded(title: Str, padding: Int) -> Text {
 }
 
 test "underflow isn't blamed for what rounding did, however long the message" with scenarios {
+  mail = padded("Short", 0) + padded("Long", 121) + padded("Longer", 150)
   expected = """
     #  label  old    new     new score  title
     1  good   inbox  unsure     0.2411  Short
@@ -177,13 +179,13 @@ test "underflow isn't blamed for what rounding did, however long the message" wi
       inbox -> unsure  rounding: the floats landed on the wrong side of a threshold
       new clues        bee 0.1500, cat 0.7500, ant 0.3750, the 0.5000
     """
-  with_tool(padded("Short", 0) + padded("Long", 121) + padded("Longer", 150), () => {
-    write_file("training", borderline_training())
+  with_files(borderline_training(), mail, () => {
     expect run_command("training mail") == CommandResult { stdout: with_totals(expected) }
   })
 }
 
 test "underflow and rounding are both reported when one undoes the other" with scenarios {
+  mail = padded("Two wrongs", 122)
   expected = """
     #  label  old     new     new score  title
     1  good   unsure  unsure     0.2411  Two wrongs
@@ -196,13 +198,18 @@ test "underflow and rounding are both reported when one undoes the other" with s
       word order       the old filter says inbox with its words reversed
       new clues        bee 0.1500, cat 0.7500, ant 0.3750, the 0.5000
     """
-  with_tool(padded("Two wrongs", 122), () => {
-    write_file("training", borderline_training())
+  with_files(borderline_training(), mail, () => {
     expect run_command("training mail") == CommandResult { stdout: with_totals(expected) }
   })
 }
 
 test "underflow and rounding each get their own part of a move" with scenarios {
+  training = training_file(junk: 10, good: 10, words: [
+    seen("the", junk: 10, good: 10),
+    seen("cash", junk: 6, good: 1),
+    seen("prize", junk: 9, good: 6),
+  ])
+  mail = "=== junk: Both faults\ncash prize" + " the".repeat(160)
   expected = """
     #  label  old    new     new score  title
     1  junk   inbox  unsure     0.8636  Both faults
@@ -215,20 +222,16 @@ test "underflow and rounding each get their own part of a move" with scenarios {
       junk -> unsure   rare words are tempered: cash, prize
       new clues        cash 0.8125, prize 0.5938, the 0.5000
     """
-  with_tool("=== junk: Both faults\ncash prize" + " the".repeat(160), () => {
-    write_file("training", training_file(junk: 10, good: 10, words: [
-      seen("the", junk: 10, good: 10),
-      seen("cash", junk: 6, good: 1),
-      seen("prize", junk: 9, good: 6),
-    ]))
+  with_files(training, mail, () => {
     expect run_command("training mail") == CommandResult { stdout: with_totals(expected) }
   })
 }
 
 test "moving a word to a line of its own doesn't change the score" with scenarios {
   // The splitter takes U+3000, the wide space of Japanese mail, for a word.
-  with_tool("=== junk: A\nwin \u{3000}\nnow\n=== junk: B\nwin now\n\u{3000}\n", () => {
-    write_file("training", "=== junk\nwin \u{3000}\n=== junk\nwin \u{3000}\n=== good\nlunch\n")
+  training = "=== junk\nwin \u{3000}\n=== junk\nwin \u{3000}\n=== good\nlunch\n"
+  mail = "=== junk: A\nwin \u{3000}\nnow\n=== junk: B\nwin now\n\u{3000}\n"
+  with_files(training, mail, () => {
     output = run_command("training mail").stdout
     expect output.contains("junk     0.9615  A\n") and output.contains("junk     0.9615  B\n")
   })
@@ -239,22 +242,20 @@ const sample_mail: [u8] = embed "../samples/mail.txt"
 const sample_report: [u8] = embed "../samples/report.txt"
 
 test "the sample mail gives the sample report" with scenarios {
-  with_tool("", () => {
-    write_file("training", sample_training)
-    write_file("mail", sample_mail)
+  with_files(sample_training, sample_mail, () => {
     expect run_command("training mail") == CommandResult { stdout: sample_report.utf8_lossy() }
   })
 }
 
 test "there may be no mail to rescore" with scenarios {
-  with_tool("", () => {
+  with_files(small_training, "", () => {
     result = run_command("training mail")
     expect result.exit_code == 0 and result.stdout.contains("Changed folder: 0 of 0\n")
   })
 }
 
 test "bad input is refused, with nothing printed" with scenarios {
-  with_tool("=== junk\nwin\n", () => {
+  with_files(small_training, "=== junk\nwin\n", () => {
     expect run_command("mail mail") == CommandResult {
       exit_code: 1,
       stderr: "rescore: mail: there's no good mail to learn from\n",
@@ -282,10 +283,9 @@ test "a hidden heading in the training mail is refused" with scenarios {
     ("=== junk: A\nwin cash=== good: B\n", "training:2"),
     ("=== junk: A\nwin cash\n== good: B\n", "training:3"),
   )
-  with_tool("=== good: Q\nlunch friday noon\n", () => {
-    write_file("training", "{start}lunch friday noon\n=== good: C\nhello\n")
-    expect_hidden_heading(place)
-  })
+  training = "{start}lunch friday noon\n=== good: C\nhello\n"
+  mail = "=== good: Q\nlunch friday noon\n"
+  with_files(training, mail, () => expect_hidden_heading(place))
 }
 
 test "a hidden heading in the mail to rescore is refused, even in a title" with scenarios {
@@ -293,10 +293,11 @@ test "a hidden heading in the mail to rescore is refused, even in a title" with 
     ("=== good: Q\r\nlunch\r\n\r\n====JUNK \r\nwin\r\n", "mail:4"),
     ("=== good: Q=== junk: R\nwin\n", "mail:1"),
   )
-  with_tool(mail, () => expect_hidden_heading(place))
+  with_files(small_training, mail, () => expect_hidden_heading(place))
 }
 
 test "other lines with equals signs, and indented ones, are text" with scenarios {
+  training = "=== junk: A\nwin cash\n=== good: B\nlunch friday noon\n"
   mail = "=== good: Notes\n== Agenda ==\n==== good news ====\nstatus = good\n======\n"
     + " if mood == good:\n\t==== junk: quoted\nlunch\n"
   expected = """
@@ -310,22 +311,22 @@ test "other lines with equals signs, and indented ones, are text" with scenarios
       new clues        lunch 0.2500
 
     """
-  with_tool(mail, () => {
-    write_file("training", "=== junk: A\nwin cash\n=== good: B\nlunch friday noon\n")
+  with_files(training, mail, () => {
     result = run_command("training mail")
     expect result.exit_code == 0 and result.stdout.starts_with(expected)
   })
 }
 
 test "a title can't send commands to the terminal" with scenarios {
-  with_tool("=== good: a\x1b[2Jb\nsay hi to Ann\n", () => {
+  mail = "=== good: a\x1b[2Jb\nsay hi to Ann\n"
+  with_files(small_training, mail, () => {
     output = run_command("training mail").stdout
     expect output.contains("a\u{fffd}[2Jb") and not output.has(0x1b)
   })
 }
 
 test "a reader that goes away ends the tool with 141" with scenarios {
-  with_tool("", () => {
+  with_files(small_training, "", () => {
     process = start_command("training mail")
     process.close_output()
     expect process.wait_for_exit(1m) == 141
@@ -333,6 +334,18 @@ test "a reader that goes away ends the tool with 141" with scenarios {
 }
 
 test "a higher threshold has its own ties, steps and marks" with scenarios {
+  training = training_file(junk: 10, good: 10, words: [
+    seen("cash", junk: 9),
+    seen("prize", junk: 4),
+    seen("free", junk: 2),
+    seen("win", junk: 1),
+    seen("ant", junk: 4, good: 1),
+    seen("bee", junk: 4, good: 6),
+    seen("cat", junk: 8, good: 1),
+    seen("dog", junk: 10, good: 6),
+  ])
+  mail = "=== junk: On it\ncash\n=== junk: On the old one\nprize\n=== junk: Between\nfree win\n"
+    + "=== junk: Just above\nant bee cat dog\n"
   expected = """
     Settings: --clues 15 --junk-above 0.9500
 
@@ -356,19 +369,7 @@ test "a higher threshold has its own ties, steps and marks" with scenarios {
       junk -> unsure  the junk threshold is now 0.9500
       new clues       free 0.8333, win 0.7500
     """
-  mail = "=== junk: On it\ncash\n=== junk: On the old one\nprize\n=== junk: Between\nfree win\n"
-    + "=== junk: Just above\nant bee cat dog\n"
-  with_tool(mail, () => {
-    write_file("training", training_file(junk: 10, good: 10, words: [
-      seen("cash", junk: 9),
-      seen("prize", junk: 4),
-      seen("free", junk: 2),
-      seen("win", junk: 1),
-      seen("ant", junk: 4, good: 1),
-      seen("bee", junk: 4, good: 6),
-      seen("cat", junk: 8, good: 1),
-      seen("dog", junk: 10, good: 6),
-    ]))
+  with_files(training, mail, () => {
     expect run_command("--junk-above 0.95 training mail")
       == CommandResult { stdout: with_totals(expected) }
   })
@@ -384,6 +385,8 @@ fn leaning_training() -> Text {
 
 test "the lowest threshold junks what leans that way, but not what's even or unknown"
     with scenarios {
+  mail = "=== junk: Leaning\nfree\n=== good: Even\nthe\n=== good: Strange\nzebra\n"
+    + "=== junk: Point nine\nprize\n"
   expected = """
     Settings: --clues 15 --junk-above 0.5000
 
@@ -399,16 +402,23 @@ test "the lowest threshold junks what leans that way, but not what's even or unk
       unsure -> junk  the junk threshold is now 0.5000
       new clues       free 0.7000
     """
-  mail = "=== junk: Leaning\nfree\n=== good: Even\nthe\n=== good: Strange\nzebra\n"
-    + "=== junk: Point nine\nprize\n"
-  with_tool(mail, () => {
-    write_file("training", leaning_training())
+  with_files(leaning_training(), mail, () => {
     expect run_command("--junk-above 0.5 training mail")
       == CommandResult { stdout: with_totals(expected) }
   })
 }
 
 test "balance tempers the words of the larger pile" with scenarios {
+  training = training_file(junk: 8, good: 2, words: [
+    seen("cash", junk: 8),
+    seen("prize", junk: 6),
+    seen("garden", junk: 2),
+    seen("hose", junk: 3),
+    seen("lunch", junk: 1, good: 2),
+    seen("the", junk: 8, good: 2),
+  ])
+  mail = "=== good: Garden\nthe garden\n=== good: Hose\ngarden hose\n=== junk: Prize\ncash prize\n"
+    + "=== good: Lunch\nlunch\n"
   expected = """
     Settings: --balance --clues 15 --junk-above 0.9000
 
@@ -432,22 +442,24 @@ test "balance tempers the words of the larger pile" with scenarios {
       inbox -> unsure  rare words are tempered: lunch
       new clues        lunch 0.2308
     """
-  mail = "=== good: Garden\nthe garden\n=== good: Hose\ngarden hose\n=== junk: Prize\ncash prize\n"
-    + "=== good: Lunch\nlunch\n"
-  with_tool(mail, () => {
-    write_file("training", training_file(junk: 8, good: 2, words: [
-      seen("cash", junk: 8),
-      seen("prize", junk: 6),
-      seen("garden", junk: 2),
-      seen("hose", junk: 3),
-      seen("lunch", junk: 1, good: 2),
-      seen("the", junk: 8, good: 2),
-    ]))
+  with_files(training, mail, () => {
     expect run_command("--balance training mail") == CommandResult { stdout: with_totals(expected) }
   })
 }
 
 test "fewer clues leave out the weaker words, and good mail wins a tie" with scenarios {
+  training = training_file(junk: 10, good: 10, words: [
+    seen("cash", junk: 9),
+    seen("prize", junk: 4),
+    seen("win", junk: 3),
+    seen("free", junk: 2),
+    seen("offer", junk: 10, good: 1),
+    seen("the", junk: 10, good: 10),
+    seen("ant", junk: 7, good: 2),
+    seen("bee", junk: 9, good: 5),
+    seen("lunch", good: 4),
+  ])
+  mail = "=== junk: Tie for second\ncash prize lunch win\n=== junk: Short\ncash prize\n"
   expected = """
     Settings: --clues 2 --junk-above 0.9000
 
@@ -461,23 +473,17 @@ test "fewer clues leave out the weaker words, and good mail wins a tie" with sce
       junk -> unsure  equally strong clues lost the tie for a place: prize
       new clues       cash 0.9500, lunch 0.1000
     """
-  with_tool("=== junk: Tie for second\ncash prize lunch win\n=== junk: Short\ncash prize\n", () => {
-    write_file("training", training_file(junk: 10, good: 10, words: [
-      seen("cash", junk: 9),
-      seen("prize", junk: 4),
-      seen("win", junk: 3),
-      seen("free", junk: 2),
-      seen("offer", junk: 10, good: 1),
-      seen("the", junk: 10, good: 10),
-      seen("ant", junk: 7, good: 2),
-      seen("bee", junk: 9, good: 5),
-      seen("lunch", good: 4),
-    ]))
+  with_files(training, mail, () => {
     expect run_command("--clues 2 training mail") == CommandResult { stdout: with_totals(expected) }
   })
 }
 
 test "clues that only lost a tie aren't called weaker" with scenarios {
+  junk_words = List.filled_by(20, at => "j{at}")
+  good_words = List.filled_by(15, at => "g{at}")
+  rows = junk_words.map(word => seen(word, junk: 5)) + good_words.map(word => seen(word, good: 5))
+  training = training_file(junk: 5, good: 5, words: rows)
+  mail = "=== junk: Offer\n{(junk_words + good_words).join(" ")}\n"
   expected = """
     #  label  old   new    new score  title
     1  junk   junk  inbox    <0.0001  Offer
@@ -488,16 +494,23 @@ test "clues that only lost a tie aren't called weaker" with scenarios {
       junk -> inbox  equally strong clues lost the tie for a place: j0, j1, j10, j11, j12 and 15 more
       new clues      g0 0.0833, g1 0.0833, g10 0.0833, g11 0.0833, g12 0.0833 and 10 more
     """
-  junk_words = List.filled_by(20, at => "j{at}")
-  good_words = List.filled_by(15, at => "g{at}")
-  rows = junk_words.map(word => seen(word, junk: 5)) + good_words.map(word => seen(word, good: 5))
-  with_tool("=== junk: Offer\n{(junk_words + good_words).join(" ")}\n", () => {
-    write_file("training", training_file(junk: 5, good: 5, words: rows))
+  with_files(training, mail, () => {
     expect run_command("training mail") == CommandResult { stdout: with_totals(expected) }
   })
 }
 
 test "weaker clues and tied clues each have a step, if they move the message" with scenarios {
+  training = training_file(junk: 5, good: 5, words: [
+    seen("cash", junk: 5),
+    seen("prize", junk: 5),
+    seen("free", junk: 2),
+    seen("offer", junk: 2),
+    seen("lunch", good: 5),
+    seen("agenda", good: 5),
+  ])
+  mail = "=== junk: Both steps\ncash prize lunch agenda free offer\n"
+    + "=== junk: Only weaker\ncash lunch free offer\n"
+    + "=== junk: Only a tie\ncash prize lunch free offer\n"
   expected = """
     Settings: --clues 2 --junk-above 0.9000
 
@@ -521,23 +534,17 @@ test "weaker clues and tied clues each have a step, if they move the message" wi
       junk -> unsure  equally strong clues lost the tie for a place: prize
       new clues       lunch 0.0833, cash 0.9167
     """
-  mail = "=== junk: Both steps\ncash prize lunch agenda free offer\n"
-    + "=== junk: Only weaker\ncash lunch free offer\n"
-    + "=== junk: Only a tie\ncash prize lunch free offer\n"
-  with_tool(mail, () => {
-    write_file("training", training_file(junk: 5, good: 5, words: [
-      seen("cash", junk: 5),
-      seen("prize", junk: 5),
-      seen("free", junk: 2),
-      seen("offer", junk: 2),
-      seen("lunch", good: 5),
-      seen("agenda", good: 5),
-    ]))
+  with_files(training, mail, () => {
     expect run_command("--clues 2 training mail") == CommandResult { stdout: with_totals(expected) }
   })
 }
 
 test "a common word that got stronger isn't called rare and tempered" with scenarios {
+  training = training_file(junk: 1000, good: 100, words: [
+    seen("viagra", junk: 1000),
+    seen("meeting", good: 100),
+  ])
+  mail = "=== good: Question\nviagra meeting\n"
   expected = """
     #  label  old     new   new score  title
     1  good   unsure  junk     0.9087  Question
@@ -548,17 +555,27 @@ test "a common word that got stronger isn't called rare and tempered" with scena
       unsure -> junk  chances are no longer kept between 0.01 and 0.99: viagra
       new clues       viagra 0.9995, meeting 0.0050
     """
-  with_tool("=== good: Question\nviagra meeting\n", () => {
-    write_file("training", training_file(junk: 1000, good: 100, words: [
-      seen("viagra", junk: 1000),
-      seen("meeting", good: 100),
-    ]))
+  with_files(training, mail, () => {
     expect run_command("training mail") == CommandResult { stdout: with_totals(expected) }
   })
 }
 
 test "the limits are lifted after tempering, which leaves a chance that's on one alone"
     with scenarios {
+  mail = "=== good: Both steps\nviagra casino lunch memo hose\n"
+    + "=== junk: On the limit\nviagra casino pills cheap lunch memo notes diary\n"
+    + "=== good: Toward the inbox\nmeeting cheap\n"
+  var rows: List<Seen> = [
+    seen("viagra", junk: 300),
+    seen("casino", junk: 300),
+    seen("pills", junk: 50),
+    seen("cheap", junk: 49),
+    seen("meeting", good: 300),
+    seen("hose", good: 1),
+  ]
+  for word in "lunch memo notes diary".words() { rows.push(seen(word, good: 49)) }
+
+  training = training_file(junk: 300, good: 300, words: rows)
   expected = """
     #  label  old     new    new score  title
     1  good   inbox   junk      0.9247  Both steps
@@ -580,26 +597,18 @@ test "the limits are lifted after tempering, which leaves a chance that's on one
       unsure -> inbox  chances are no longer kept between 0.01 and 0.99: meeting
       new clues        meeting 0.0017, cheap 0.9900
     """
-  mail = "=== good: Both steps\nviagra casino lunch memo hose\n"
-    + "=== junk: On the limit\nviagra casino pills cheap lunch memo notes diary\n"
-    + "=== good: Toward the inbox\nmeeting cheap\n"
-  var rows: List<Seen> = [
-    seen("viagra", junk: 300),
-    seen("casino", junk: 300),
-    seen("pills", junk: 50),
-    seen("cheap", junk: 49),
-    seen("meeting", good: 300),
-    seen("hose", good: 1),
-  ]
-  for word in "lunch memo notes diary".words() { rows.push(seen(word, good: 49)) }
-
-  with_tool(mail, () => {
-    write_file("training", training_file(junk: 300, good: 300, words: rows))
+  with_files(training, mail, () => {
     expect run_command("training mail") == CommandResult { stdout: with_totals(expected) }
   })
 }
 
 test "with balance, it's the balanced chance that may be beyond a limit" with scenarios {
+  var rows: List<Seen> = [seen("pills", junk: 147)]
+  for word in "viagra casino bonus offer".words() { rows.push(seen(word, junk: 300)) }
+  for word in "lunch memo notes diary agenda".words() { rows.push(seen(word, good: 49)) }
+
+  training = training_file(junk: 300, good: 100, words: rows)
+  mail = "=== junk: Balanced\n{rows.map(row => row.word).join(" ")}\n"
   expected = """
     Settings: --balance --clues 15 --junk-above 0.9000
 
@@ -612,12 +621,7 @@ test "with balance, it's the balanced chance that may be beyond a limit" with sc
       unsure -> junk  chances are no longer kept between 0.01 and 0.99: bonus, casino, offer, viagra
       new clues       bonus 0.9950, casino 0.9950, offer 0.9950, viagra 0.9950, agenda 0.0100 and 5 more
     """
-  var rows: List<Seen> = [seen("pills", junk: 147)]
-  for word in "viagra casino bonus offer".words() { rows.push(seen(word, junk: 300)) }
-  for word in "lunch memo notes diary agenda".words() { rows.push(seen(word, good: 49)) }
-
-  with_tool("=== junk: Balanced\n{rows.map(row => row.word).join(" ")}\n", () => {
-    write_file("training", training_file(junk: 300, good: 100, words: rows))
+  with_files(training, mail, () => {
     expect run_command("--balance training mail") == CommandResult { stdout: with_totals(expected) }
   })
 }
@@ -639,6 +643,9 @@ fn graded_training() -> Text {
 }
 
 test "a higher inbox threshold takes what's below it, and not what's on it" with scenarios {
+  mail = "=== good: Below it\nthe offer\n=== good: On it\nfree\n"
+    + "=== good: There and back\ngarden\n=== good: Even\nwin lunch\n"
+    + "=== junk: Still junk\ncash\n"
   expected = """
     Settings: --clues 15 --junk-above 0.9000 --inbox-below 0.7000
 
@@ -659,17 +666,14 @@ test "a higher inbox threshold takes what's below it, and not what's on it" with
       unsure -> inbox  the inbox threshold is now 0.7000
       new clues        lunch 0.1000, win 0.9000
     """
-  mail = "=== good: Below it\nthe offer\n=== good: On it\nfree\n"
-    + "=== good: There and back\ngarden\n=== good: Even\nwin lunch\n"
-    + "=== junk: Still junk\ncash\n"
-  with_tool(mail, () => {
-    write_file("training", graded_training())
+  with_files(graded_training(), mail, () => {
     expect run_command("--inbox-below 0.7 training mail")
       == CommandResult { stdout: with_totals(expected) }
   })
 }
 
 test "a lower inbox threshold leaves more mail unsure" with scenarios {
+  mail = "=== good: Above it\nlunch\n=== good: On it\nmum\n=== good: Below it\ndad\n"
   expected = """
     Settings: --clues 15 --junk-above 0.9000 --inbox-below 0.0500
 
@@ -688,9 +692,7 @@ test "a lower inbox threshold leaves more mail unsure" with scenarios {
       inbox -> unsure  the inbox threshold is now 0.0500
       new clues        mum 0.0500
     """
-  mail = "=== good: Above it\nlunch\n=== good: On it\nmum\n=== good: Below it\ndad\n"
-  with_tool(mail, () => {
-    write_file("training", graded_training())
+  with_files(graded_training(), mail, () => {
     expect run_command("--inbox-below 0.05 training mail")
       == CommandResult { stdout: with_totals(expected) }
   })
@@ -698,6 +700,8 @@ test "a lower inbox threshold leaves more mail unsure" with scenarios {
 
 test "each threshold has its step, and scores and clues are marked near the inbox's"
     with scenarios {
+  mail = "=== junk: Both thresholds\nprize\n=== junk: Between\ncash\n"
+    + "=== junk: Above both\ncash prize\n"
   expected = """
     Settings: --clues 15 --junk-above 0.9900 --inbox-below 0.9167
 
@@ -717,16 +721,21 @@ test "each threshold has its step, and scores and clues are marked near the inbo
       junk -> unsure  the junk threshold is now 0.9900
       new clues       cash 0.9500
     """
-  mail = "=== junk: Both thresholds\nprize\n=== junk: Between\ncash\n"
-    + "=== junk: Above both\ncash prize\n"
-  with_tool(mail, () => {
-    write_file("training", graded_training())
+  with_files(graded_training(), mail, () => {
     expect run_command("--inbox-below 0.9167 --junk-above 0.99 training mail")
       == CommandResult { stdout: with_totals(expected) }
   })
 }
 
 test "the inbox may end where junk begins" with scenarios {
+  training = training_file(junk: 8, good: 4, words: [
+    seen("win", junk: 8),
+    seen("cash", junk: 8),
+    seen("free", junk: 4),
+    seen("lunch", good: 4),
+  ])
+  mail =
+    "=== junk: On both\nwin\n=== junk: Below both\nfree\n" + "=== junk: Above both\nwin cash free\n"
   expected = """
     Settings: --balance --clues 2 --junk-above 0.9000 --inbox-below 0.9000
 
@@ -746,21 +755,14 @@ test "the inbox may end where junk begins" with scenarios {
       unsure -> inbox  the inbox threshold is now 0.9000
       new clues        free 0.8333
     """
-  mail =
-    "=== junk: On both\nwin\n=== junk: Below both\nfree\n" + "=== junk: Above both\nwin cash free\n"
-  with_tool(mail, () => {
-    write_file("training", training_file(junk: 8, good: 4, words: [
-      seen("win", junk: 8),
-      seen("cash", junk: 8),
-      seen("free", junk: 4),
-      seen("lunch", good: 4),
-    ]))
+  with_files(training, mail, () => {
     expect run_command("--balance --clues 2 --inbox-below 0.9 training mail")
       == CommandResult { stdout: with_totals(expected) }
   })
 }
 
 test "an inbox threshold of 0.2 isn't among the settings that are shown" with scenarios {
+  mail = "=== good: Garden\ngarden\n=== good: Hose\nhose\n"
   expected = """
     Settings: --clues 3 --junk-above 0.9000
 
@@ -774,15 +776,15 @@ test "an inbox threshold of 0.2 isn't among the settings that are shown" with sc
       inbox -> unsure  rare words are tempered: garden
       new clues        garden 0.2500
     """
-  mail = "=== good: Garden\ngarden\n=== good: Hose\nhose\n"
-  with_tool(mail, () => {
-    write_file("training", graded_training())
+  with_files(graded_training(), mail, () => {
     expect run_command("--inbox-below 0.20 --clues 3 training mail")
       == CommandResult { stdout: with_totals(expected) }
   })
 }
 
 test "a message with no known words stays unsure, wherever the inbox ends" with scenarios {
+  inbox_below = each("0.5", "0.5001", "0.7", "0.9")
+  mail = "=== junk: Empty\n=== junk: Strange\nch3ap v1agra p1lls n0w\n"
   expected = """
     #  label  old     new     new score  title
     1  junk   unsure  unsure     0.5000  Empty
@@ -795,8 +797,7 @@ test "a message with no known words stays unsure, wherever the inbox ends" with 
       new clues        none
 
     """
-  inbox_below = each("0.5", "0.5001", "0.7", "0.9")
-  with_tool("=== junk: Empty\n=== junk: Strange\nch3ap v1agra p1lls n0w\n", () => {
+  with_files(small_training, mail, () => {
     expect run_command("--inbox-below {inbox_below} training mail").stdout.contains(expected)
   })
 }
@@ -810,9 +811,7 @@ test "settings that are the defaults leave the report as it was" with scenarios 
     "--inbox-below 0.2",
     "--inbox-below 0.7 --inbox-below 0.2000",
   )
-  with_tool("", () => {
-    write_file("training", sample_training)
-    write_file("mail", sample_mail)
+  with_files(sample_training, sample_mail, () => {
     expect run_command("{options} training mail")
       == CommandResult { stdout: sample_report.utf8_lossy() }
   })
@@ -831,7 +830,7 @@ fn expect_refused_value(option: Str, bad: Str, good: Str) {
 }
 
 test "a bad or missing value is refused, by its option's name" with scenarios {
-  with_tool("", () => {
+  with_files(small_training, "", () => {
     for bad in ["0.4999", "1", ".9", "0.90000", "-0.9", "x", ""] {
       expect_refused_value("--junk-above", bad, "0.9")
     }
@@ -852,7 +851,7 @@ test "the inbox can't end above the junk threshold, whichever is given first" wi
     "--junk-above 0.7 --inbox-below 0.7001",
     "--junk-above 0.99 --inbox-below 0.95 --junk-above 0.9",
   )
-  with_tool(small_training, () => {
+  with_files(small_training, small_training, () => {
     expect run_command("{options} training mail") == CommandResult {
       exit_code: 2,
       stderr: "rescore: --inbox-below can't be above the junk threshold (see --help)\n",
@@ -876,10 +875,8 @@ fn with_lopsided_mail(scene: fn()) {
   mail = "=== good: Garden\ngarden hose shed rake seeds\n=== good: Lunch\nlunch\n"
     + "=== junk: Click\ncash prize click\n=== junk: Offer\ncash prize offer\n=== junk: Cash\ncash\n"
     + "=== junk: Padded\n{(good_words + junk_words).join(" ")}\n"
-  with_tool(mail, () => {
-    write_file("training", training_file(junk: 20, good: 4, words: rows))
-    scene()
-  })
+  training = training_file(junk: 20, good: 4, words: rows)
+  with_files(training, mail, scene)
 }
 
 test "a suggestion compares six rows, and names the first that's cheapest" with scenarios {
@@ -932,8 +929,7 @@ test "the suggested settings give the counts in their row" with scenarios {
 test "a suggestion needs mail of both kinds" with scenarios {
   (mail, missing) =
     each(("=== good: Only good\nthe\n", "junk"), ("=== junk\n", "good"), ("", "junk"))
-  with_tool(mail, () => {
-    write_file("training", leaning_training())
+  with_files(leaning_training(), mail, () => {
     expect run_command("--suggest training mail") == CommandResult {
       exit_code: 1,
       stderr: "rescore: mail: there's no {missing} mail to try settings on\n",
@@ -943,7 +939,7 @@ test "a suggestion needs mail of both kinds" with scenarios {
 
 test "a suggestion can't be given a setting, even its default" with scenarios {
   setting = each("--balance", "--clues 15", "--junk-above 0.9", "--inbox-below 0.2")
-  with_tool(small_training, () => {
+  with_files(small_training, small_training, () => {
     for options in ["--suggest {setting}", "{setting} --suggest"] {
       result = run_command("{options} training mail")
       expect result.exit_code == 2 and result.stdout == "" and result.stderr.contains("--suggest")
@@ -964,8 +960,7 @@ fn same_mail_refusal(training_name: Str, mail_name: Str) -> CommandResult {
 
 test "a suggestion isn't tried on the training file, or on a copy of it" with scenarios {
   name = each("training", "mail")
-  with_tool(own_mail, () => {
-    write_file("training", own_mail)
+  with_files(own_mail, own_mail, () => {
     expect run_command("--suggest training {name}") == same_mail_refusal("training", name)
   })
 }
@@ -986,8 +981,7 @@ test "a suggestion is refused exactly when both files have the same bytes" (text
     training.replace("\n", "\r\n"),
     training.replace("Monday", "Sunday"),
   )
-  with_tool(mail, () => {
-    write_file("training", training)
+  with_files(training, mail, () => {
     result = run_command("--suggest training mail")
     if mail == training {
       expect result == same_mail_refusal("training", "mail")
@@ -1003,7 +997,7 @@ test "a mistake in a file is refused before it's noticed that both are the same"
     ("=== junk\nwin\n", "mail: there's no good mail to learn from"),
     ("win\n", "mail:1: this text comes before the first heading, such as `=== junk: TITLE`"),
   )
-  with_tool(mail, () => {
+  with_files(small_training, mail, () => {
     expect run_command("--suggest mail mail")
       == CommandResult { exit_code: 1, stderr: "rescore: {refusal}\n" }
     expect run_command("--suggest mail gone")
@@ -1025,7 +1019,7 @@ test "the report accepts one file as both" with scenarios {
       junk -> unsure  rare words are tempered: cash
       new clues       cash 0.8333
     """
-  with_tool(own_mail, () => {
+  with_files(small_training, own_mail, () => {
     expect run_command("mail mail") == CommandResult { stdout: with_totals(expected) }
   })
 }
@@ -1037,18 +1031,19 @@ test "README.md's mistake gets worse with training, but not with balance" with s
     ("--balance ", 0, "unsure     0.2500"),
     ("--balance ", 2, "unsure     0.2857"),
   )
-  with_tool("=== junk: Bill\ninvoice\n", () => {
-    write_file("training", training_file(junk: 2000 + added, good: 100, words: [
-      seen("invoice", junk: added, good: 1),
-    ]))
+  training =
+    training_file(junk: 2000 + added, good: 100, words: [seen("invoice", junk: added, good: 1)])
+  mail = "=== junk: Bill\ninvoice\n"
+  with_files(training, mail, () => {
     expect run_command("{options}training mail").stdout.contains("  {row}  Bill\n")
   })
 }
 
 test "an invisible character hides a word, as README.md warns" with scenarios {
   hidden = each("\u{ad}", "\u{200b}")
-  with_tool("=== junk: Hidden\nca{hidden}sh pri{hidden}ze cla{hidden}im\n", () => {
-    write_file("training", "=== junk\ncash prize claim\n=== good\nlunch\n")
+  training = "=== junk\ncash prize claim\n=== good\nlunch\n"
+  mail = "=== junk: Hidden\nca{hidden}sh pri{hidden}ze cla{hidden}im\n"
+  with_files(training, mail, () => {
     output = run_command("training mail").stdout
     expect output.contains("unsure     0.5000  Hidden\n") and output.contains("  none\n")
   })
