@@ -46,6 +46,37 @@ test "a verdict from word order is reported even if the folder stays" with scena
   })
 }
 
+test "a message that reads the same backward is moved by sorting its words" with scenarios {
+  training = training_file(junk: 10, good: 10, words: [
+    seen("ad", junk: 9, good: 1),
+    seen("note", junk: 1, good: 9),
+  ])
+  mail = "=== junk: Shorter\n{"ad ".repeat(100)}{"note ".repeat(40)}{"ad ".repeat(100)}\n"
+    + "=== junk: Longer\n{"ad ".repeat(150)}{"note ".repeat(40)}{"ad ".repeat(150)}\n"
+  expected = """
+    #  label  old    new     new score  title
+    1  junk   junk   unsure     0.5000  Shorter
+    2  junk   inbox  unsure     0.5000  Longer
+
+    == Changed folders ==
+
+    #1 Shorter (junk): junk -> unsure
+      junk by luck    underflow: a product began to vanish at word 38 of 240, and in the end both did
+      junk -> unsure  repeated words count once: ad
+      word order      the old filter says inbox with its junkiest words first
+      new clues       note 0.1364, ad 0.8636
+
+    #2 Longer (junk): inbox -> unsure
+      inbox -> junk   underflow: a product began to vanish at word 38 of 340, and in the end both did
+      junk -> unsure  repeated words count once: ad
+      word order      the old filter says junk with its junkiest words last
+      new clues       note 0.1364, ad 0.8636
+    """
+  with_files(training, mail, () => {
+    expect run_command("training mail") == CommandResult { stdout: with_totals(expected) }
+  })
+}
+
 test "a wrong folder from one vanished product is counted, and only one is blamed" with scenarios {
   training = training_file(junk: 10, good: 10, words: [
     seen("the", junk: 9, good: 9),

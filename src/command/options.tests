@@ -1,6 +1,8 @@
 // Reading the options, and refusing bad ones.
 import server/scenarios { CommandResult, run_command }
-import /src/main { sample_mail, sample_report, sample_training, small_training, with_files }
+import /src/main {
+  sample_mail, sample_report, sample_training, small_training, with_files, with_totals,
+}
 
 fn expect_refused_value(option: Str, bad: Str, good: Str) {
   for command in [
@@ -26,6 +28,28 @@ test "settings that are the defaults leave the report as it was" with scenarios 
   with_files(sample_training, sample_mail, () => {
     expect run_command("{options} training mail")
       == CommandResult { stdout: sample_report.utf8_lossy() }
+  })
+}
+
+test "options may follow the files, and the last value of each is used" with scenarios {
+  // Each message is there twice, and its copy counts again: one would leave "cash" at 0.75.
+  training = "=== junk: Offer\ncash prize\n=== good: Friday\nlunch\n".repeat(2)
+  mail = "=== good: Raffle\ncash prize\n"
+  expected = """
+    Settings: --clues 2 --junk-above 0.9700
+
+    #  label  old   new     new score  title
+    1  good   junk  unsure     0.9615  Raffle
+
+    == Changed folders ==
+
+    #1 Raffle (good): junk -> unsure
+      junk -> unsure  the junk threshold is now 0.9700
+      new clues       cash 0.8333, prize 0.8333
+    """
+  with_files(training, mail, () => {
+    expect run_command("--clues 1 training mail --junk-above 0.97 --clues +02")
+      == CommandResult { stdout: with_totals(expected) }
   })
 }
 

@@ -106,6 +106,26 @@ test "a suggestion isn't tried on the training file, or on a copy of it" with sc
   })
 }
 
+test "one more blank line is enough for the same mail to go unnoticed" with scenarios {
+  training = "=== junk: Offer\ncash prize\n=== good: Friday\nlunch\n"
+  expected = """
+    balance  clues  junk above  good junked  junk missed  cost
+    no          15      0.9000            0            1     1
+    no          50      0.9000            0            1     1
+    no         150      0.9000            0            1     1
+    yes         15      0.9000            0            1     1
+    yes         50      0.9000            0            1     1
+    yes        150      0.9000            0            1     1
+
+    Cost of the defaults: 1
+    Suggested: --clues 15 --junk-above 0.9000
+
+    """
+  with_files(training, training + "\n", () => {
+    expect run_command("--suggest training mail") == CommandResult { stdout: expected }
+  })
+}
+
 test "a suggestion is refused exactly when both files have the same bytes" (texts: List<(Bool, u8)>)
     with scenarios {
   drawn = texts
@@ -143,5 +163,15 @@ test "a mistake in a file is refused before it's noticed that both are the same"
       == CommandResult { exit_code: 1, stderr: "rescore: {refusal}\n" }
     expect run_command("--suggest mail gone")
       == CommandResult { exit_code: 1, stderr: "rescore: {refusal}\n" }
+  })
+}
+
+test "training mail that lacks a label is refused for that, and not for having a copy"
+    with scenarios {
+  with_files("=== junk\ncash\n", "=== junk\ncash\n", () => {
+    expect run_command("--suggest training mail") == CommandResult {
+      exit_code: 1,
+      stderr: "rescore: training: there's no good mail to learn from\n",
+    }
   })
 }
