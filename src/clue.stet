@@ -102,10 +102,6 @@ pub proof fn equal_piles_need_no_balance(counts: Counts, totals: Totals) {
   claim plain.junk * balanced.good == balanced.junk * plain.good
 }
 
-pub spec fn Clue.is_tempered_from(self, counts: Counts, totals: Totals, balance: Bool) -> Bool {
-  @odds.ratio() == tempered_ratio(counts, totals, balance)
-}
-
 pub fn Clue.points_to_junk(self) -> Bool { @odds.junk.compare(@odds.good) > 0 }
 
 // The stronger clue goes first. Of two that are equally strong, one that points to good mail goes
@@ -117,29 +113,6 @@ pub fn Clue.outranks(self, other: Clue) -> Bool {
   order > 0 or (order == 0 and other.points_to_junk() and not @points_to_junk())
 }
 
-spec fn Clue.larger_side(self) -> Int { max(@odds.junk.value(), @odds.good.value()) }
-spec fn Clue.smaller_side(self) -> Int { min(@odds.junk.value(), @odds.good.value()) }
-
 pub spec fn Clue.ranks_before(self, other: Clue) -> Bool {
-  opaque
-  ours = @larger_side() * other.smaller_side()
-  theirs = other.larger_side() * @smaller_side()
-  ours > theirs
-    or (ours == theirs
-      and other.odds.junk.value() > other.odds.good.value()
-      and @odds.junk.value() <= @odds.good.value())
-}
-
-// No two clues each rank before the other, and ranks never go round in a circle.
-pub proof fn ranks_are_ordered() {
-  claim every a: Clue, b: Clue, c: Clue {
-    not (a.ranks_before(b) and b.ranks_before(a))
-      and (not a.ranks_before(c) or a.ranks_before(b) or b.ranks_before(c))
-  }
-}
-
-pub proof fn stronger_clues_rank_first() {
-  claim every a: Clue, b: Clue {
-    if b.odds.ratio().is_weaker_than(a.odds.ratio()) { a.ranks_before(b) }
-  }
+  @odds.ratio().ranks_before(other.odds.ratio())
 }

@@ -53,6 +53,7 @@ fn Odds.strength(self) -> (read big.Integer, read big.Integer) {
 // This is positive if these odds are farther from even than the others, and negative if nearer.
 pub fn Odds.compare_strength(self, other: Odds) -> Int {
   claim (result < 0) == @ratio().is_weaker_than(other.ratio())
+  claim (result > 0) == other.ratio().is_weaker_than(@ratio())
 
   (ours_for, ours_against) = @strength()
   (theirs_for, theirs_against) = other.strength()
@@ -116,9 +117,19 @@ pub spec fn Ratio.is_weaker_than(self, other: Ratio) -> Bool {
 }
 
 // Strengths never go round in a circle.
-pub proof fn strengths_are_ordered(a: Ratio, b: Ratio, c: Ratio) {
-  require a.is_positive() and b.is_positive() and c.is_positive()
-  claim if a.is_weaker_than(c) { a.is_weaker_than(b) or b.is_weaker_than(c) }
+pub proof fn strengths_are_ordered() {
+  claim every a: Odds, b: Odds, c: Odds {
+    not (a.ratio().is_weaker_than(b.ratio()) and b.ratio().is_weaker_than(a.ratio()))
+      and if a.ratio().is_weaker_than(c.ratio()) {
+        a.ratio().is_weaker_than(b.ratio()) or b.ratio().is_weaker_than(c.ratio())
+      }
+  }
+}
+
+// The stronger goes first. Of two that are equally strong, one that points to junk goes last.
+pub spec fn Ratio.ranks_before(self, other: Ratio) -> Bool {
+  other.is_weaker_than(self)
+    or (not @is_weaker_than(other) and other.junk > other.good and @junk <= @good)
 }
 
 // True if going from these odds to the others moves a score up, or else down.

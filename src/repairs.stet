@@ -2,12 +2,12 @@
 // words in one at a time, as README.md describes, and shares no arithmetic with stages.stet.
 part proofs/repairs
 
-import ./clue { Clue, tempered_ratio }
+import ./clue { Clue }
 import ./explain { Cause, Reweighing, Step }
 import ./mail { Folder }
 import ./odds { Ratio, no_evidence }
 import ./old_filter { Verdict }
-import ./score { Score, good_product, junk_product }
+import ./score { Score, good_product, junk_product, new_ratio }
 import ./settings { InboxThreshold, Settings }
 import ./training { Training }
 import ./weighing { Term, are_shifted_words, limited, old_ratio, old_rule, product_of }
@@ -43,12 +43,11 @@ pub spec fn Scoring.is_outweighed(self, word: Text) -> Bool {
 pub spec fn counts_repeats(stage: Stage) -> Bool { stage is :exact | :known_only }
 
 pub spec fn Scoring.odds_of(self, stage: Stage, word: Text) -> Ratio {
-  counts = @training.counts_of(word)
+  new_odds = new_ratio(@training, word, @score.settings.balance)
   match stage {
-    :exact | :known_only | :once_each => old_ratio(counts, @training.totals)
-    :tempered => limited(tempered_ratio(counts, @training.totals, @score.settings.balance))
-    :unlimited | :strong_enough | :strongest =>
-      tempered_ratio(counts, @training.totals, @score.settings.balance)
+    :exact | :known_only | :once_each => old_ratio(@training.counts_of(word), @training.totals)
+    :tempered => limited(new_odds)
+    :unlimited | :strong_enough | :strongest => new_odds
   }
 }
 

@@ -2,12 +2,12 @@
 part proofs/review
 
 import ./clue { tempered_ratio }
-import ./explain { Cause, Step, leads }
+import ./explain { Cause, Reweighing, Step, leads }
 import ./mail { Counts, Folder, Label, Message, Totals }
 import ./odds { Ratio }
 import ./old_filter { OldFilter, Verdict }
 import ./repairs { Scoring, clues_are_strong_enough }
-import ./score { Score }
+import ./score { Score, new_ratio }
 import ./settings { Settings }
 import ./training { Training }
 import ./weighing { limited, old_ratio }
@@ -54,14 +54,7 @@ pub fn Review.new(training: Training, message: Message, settings: Settings) -> R
       :underflow => result.verdict.underflow is some(underflow)
         and (step.from, step.to) == (result.verdict.folder, underflow.folder_without)
       :weights(repair) => every word in step.words {
-        match repair {
-          :unknown_words => not training.knows(word)
-          :repeats => message.words.count_of(word) > 1
-          :rare_words => moved_toward_even(training, word, result.score)
-          :limits => is_beyond_a_limit(training, word, result.score)
-          :weak_clues => is_weaker_clue(training, word, result.score)
-          :tied_clues => is_tied_clue(training, word, result.score)
-        }
+        fits_its_reason(result.scoring(training, message), repair, word)
       }
       :score_on_threshold => result.score.odds.ratio().excess_over(settings.junk_above) == 0
       :junk_threshold => settings.junk_above.ten_thousandths != 9000
@@ -87,8 +80,7 @@ pub fn Review.new(training: Training, message: Message, settings: Settings) -> R
   scored = score.score(training, message.words, settings)
   steps = explain.explain(training, message.words, verdict, scored)
   spec scoring = Scoring { training, words: message.words, verdict, score: scored }
-  proof reweighed_words_are_tempered_or_beyond_a_limit(scoring, steps)
-  proof left_out_words_are_weaker_or_tied(scoring, steps)
+  proof blamed_words_fit_their_reasons(scoring, steps)
 
   Review {
     label: message.label,
@@ -101,37 +93,31 @@ pub fn Review.new(training: Training, message: Message, settings: Settings) -> R
   }
 }
 
-// True if the word's new chance is nearer to 0.5 than its old one.
-spec fn moved_toward_even(training: Training, word: Text, scored: Score) -> Bool {
+// True if a word is just what the reason for the repair says that it is.
+spec fn fits_its_reason(scoring: Scoring, repair: Reweighing, word: Text) -> Bool {
   opaque
-  counts = training.counts_of(word)
-  tempered_ratio(counts, training.totals, scored.settings.balance)
-    .is_weaker_than(old_ratio(counts, training.totals))
-}
+  ratio = new_ratio(scoring.training, word, scoring.score.settings.balance)
+  is_unused = every clue in scoring.score.clues { clue.word != word }
+  match repair {
+    :unknown_words => not scoring.training.knows(word)
+    :repeats => scoring.words.count_of(word) > 1
 
-// True if the word's new chance is above 0.99 or below 0.01.
-spec fn is_beyond_a_limit(training: Training, word: Text, scored: Score) -> Bool {
-  opaque
-  ratio = tempered_ratio(training.counts_of(word), training.totals, scored.settings.balance)
-  ratio.junk > 99 * ratio.good or ratio.good > 99 * ratio.junk
-}
+    // Its new chance is nearer to 0.5 than its old one.
+    :rare_words =>
+      ratio.is_weaker_than(old_ratio(scoring.training.counts_of(word), scoring.training.totals))
 
-// True if the word isn't used, and is weaker than every clue that is.
-spec fn is_weaker_clue(training: Training, word: Text, scored: Score) -> Bool {
-  opaque
-  ratio = tempered_ratio(training.counts_of(word), training.totals, scored.settings.balance)
-  every clue in scored.clues {
-    clue.word != word and ratio.is_weaker_than(clue.odds.ratio())
+    // Its new chance is above 0.99 or below 0.01.
+    :limits => ratio.junk > 99 * ratio.good or ratio.good > 99 * ratio.junk
+
+    // It's weaker than every clue that's used.
+    :weak_clues => is_unused
+      and every clue in scoring.score.clues { ratio.is_weaker_than(clue.odds.ratio()) }
+
+    // It's exactly as strong as the weakest of them.
+    :tied_clues => is_unused
+      and (every clue in scoring.score.clues { not clue.odds.ratio().is_weaker_than(ratio) })
+      and any clue in scoring.score.clues { not ratio.is_weaker_than(clue.odds.ratio()) }
   }
-}
-
-// True if the word isn't used, though it's exactly as strong as the weakest clue that is.
-spec fn is_tied_clue(training: Training, word: Text, scored: Score) -> Bool {
-  opaque
-  ratio = tempered_ratio(training.counts_of(word), training.totals, scored.settings.balance)
-  (every clue in scored.clues {
-    clue.word != word and not clue.odds.ratio().is_weaker_than(ratio)
-  }) and any clue in scored.clues { not ratio.is_weaker_than(clue.odds.ratio()) }
 }
 
 spec fn Review.scoring(self, training: Training, message: Message) -> Scoring {

@@ -1,9 +1,9 @@
 // The new scorer, which multiplies the tempered odds of a message's strongest distinct words.
 part proofs/score
 
-import ./clue { Clue, ranks_are_ordered, stronger_clues_rank_first, tempered_odds, tempered_ratio }
+import ./clue { Clue, tempered_odds, tempered_ratio }
 import ./mail { Folder, Message }
-import ./odds { Odds, below_one_is_below_a_higher, strengths_are_ordered }
+import ./odds { Odds, Ratio, below_one_is_below_a_higher, strengths_are_ordered }
 import ./settings { ClueLimit, Settings }
 import ./training { Training }
 
@@ -41,8 +41,7 @@ pub fn Score.outweighs(self, word_odds: Odds) -> Bool {
       word_odds.ratio().is_weaker_than(clue.odds.ratio())
     }
   } by {
-    stronger_clues_rank_first()
-    strengths_are_ordered(word_odds.ratio(), clue.odds.ratio(), weakest.odds.ratio())
+    strengths_are_ordered()
   }
 
   word_odds.compare_strength(weakest.odds) < 0
@@ -74,18 +73,10 @@ pub fn score(training: Training, words: [Text], settings: Settings) -> Score {
   // **Ranked.** No clue comes after one that it outranks.
   claim is_ranked(result.clues)
 
-  // **Strongest.** A known word is only left out for that many that rank at least as high.
+  // **Strongest.** A known word is only left out for that many that rank at least as high, so it's
+  // never stronger than a clue that's used.
   claim every word in words {
-    if training.knows(word) {
-      if clue_for(training, word, settings.balance) returns clue {
-        is_kept_or_beaten(clue, result.clues, settings.clues)
-      }
-    }
-  }
-
-  // **Left out.** A known word that isn't used is never stronger than a clue that is.
-  claim every word in words {
-    if training.knows(word) { result.uses_or_matches(training, word) }
+    if training.knows(word) { result.uses_or_beats(training, word) }
   }
 
   // **No junk without cause.** A junk message has a word that's commoner in junk than in good mail.
@@ -199,11 +190,17 @@ pub spec fn Score.is_drawn_from(self, training: Training, words: [Text]) -> Bool
     and every clue in @clues { is_clue_from(training, words, clue, @settings.balance) }
 }
 
-// True if the word is a clue, or every clue is at least as strong as it.
-pub spec fn Score.uses_or_matches(self, training: Training, word: Text) -> Bool {
-  ratio = tempered_ratio(training.counts_of(word), training.totals, @settings.balance)
+// True if the word is a clue, or every place is taken by a clue that it doesn't outrank.
+pub spec fn Score.uses_or_beats(self, training: Training, word: Text) -> Bool {
+  ratio = new_ratio(training, word, @settings.balance)
   (any clue in @clues { clue.word == word })
-    or every clue in @clues { not clue.odds.ratio().is_weaker_than(ratio) }
+    or (@clues.size == @settings.clues
+      and every clue in @clues { not ratio.ranks_before(clue.odds.ratio()) })
+}
+
+// The odds that the new filter gives to a known word.
+pub spec fn new_ratio(training: Training, word: Text, balance: Bool) -> Ratio {
+  tempered_ratio(training.counts_of(word), training.totals, balance)
 }
 
 spec fn is_commoner_in_junk(training: Training, word: Text) -> Bool {
@@ -214,7 +211,7 @@ spec fn is_commoner_in_junk(training: Training, word: Text) -> Bool {
 spec fn is_clue_from(training: Training, words: [Text], clue: Clue, balance: Bool) -> Bool {
   words.has(clue.word)
     and training.knows(clue.word)
-    and clue.is_tempered_from(training.counts_of(clue.word), training.totals, balance)
+    and clue.odds.ratio() == new_ratio(training, clue.word, balance)
 }
 
 spec fn has_distinct_words(clues: [Clue]) -> Bool {
@@ -259,17 +256,9 @@ fn score_distinct(training: Training, words: [Text], settings: Settings) -> Scor
   claim result.settings == settings and is_product(result.odds, result.clues)
   claim result.clues.size <= settings.clues and has_distinct_words(result.clues)
   claim is_ranked(result.clues)
-  claim every word in words {
-    if training.knows(word) {
-      if clue_for(training, word, settings.balance) returns clue {
-        is_kept_or_beaten(clue, result.clues, settings.clues)
-      }
-    }
-  }
-
   claim every clue in result.clues { is_clue_from(training, words, clue, settings.balance) }
   claim every word in words {
-    if training.knows(word) { result.uses_or_matches(training, word) }
+    if training.knows(word) { result.uses_or_beats(training, word) }
   }
 
   claim if result.folder() == :junk {
@@ -278,7 +267,6 @@ fn score_distinct(training: Training, words: [Text], settings: Settings) -> Scor
 
   known = known_clues(training, words, settings.balance)
   clues = strongest(known, settings.clues)
-  proof stronger_clues_rank_first()
   Score { settings, odds: combined(clues), clues }
 }
 
@@ -348,7 +336,7 @@ fn offer(edit kept: List<Clue>, clue: Clue, limit: ClueLimit) {
     if is_kept_or_beaten(other, old kept, limit) { is_kept_or_beaten(other, kept, limit) }
   }
 
-  proof ranks_are_ordered()
+  proof strengths_are_ordered()
   if kept.size == limit and not clue.outranks(kept[limit - 1]) { return }
 
   place = kept.partition_point(rival => not clue.outranks(rival))

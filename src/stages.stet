@@ -1,8 +1,8 @@
 // A message's terms as the old filter weighs them, and after each repair to how it does that.
-import ./clue { tempered_odds, tempered_ratio }
+import ./clue { tempered_odds }
 import ./explain { Reweighing }
 import ./repairs { Scoring, stages_around }
-import ./score { Score }
+import ./score { Score, new_ratio }
 import ./training { Training }
 import ./weighing { Term, limited, old_odds, old_ratio, within_old_limits }
 
@@ -37,9 +37,9 @@ fn tempered(term: Term, training: Training, balance: Bool) -> Term {
 
 // A chance that was held back is now 99 to 1 or 1 to 99, so no other is worked out again.
 fn unlimited(term: Term, training: Training, balance: Bool) -> Term {
-  spec new_ratio = tempered_ratio(training.counts_of(term.word), training.totals, balance)
+  spec new_odds = new_ratio(training, term.word, balance)
   claim result.word == term.word and result.times == term.times
-  claim if term.odds.ratio() == limited(new_ratio) { result.odds.ratio() == new_ratio }
+  claim if term.odds.ratio() == limited(new_odds) { result.odds.ratio() == new_odds }
 
   if term.odds.junk.to_int() != 99 and term.odds.good.to_int() != 99 { return term }
   Term { ..term, odds: tempered_odds(training.counts_of(term.word), training.totals, balance) }

@@ -1,35 +1,35 @@
 // Shows that a word which a repair is blamed for is just what the step's reason says that it is.
 part of review
 
-proof fn reweighed_words_are_tempered_or_beyond_a_limit(scoring: Scoring, steps: [Step]) {
+proof fn blamed_words_fit_their_reasons(scoring: Scoring, steps: [Step]) {
+  require scoring.score.is_drawn_from(scoring.training, scoring.words)
+  require every word in scoring.words {
+    if scoring.training.knows(word) { scoring.score.uses_or_beats(scoring.training, word) }
+  }
+
   require every step in steps { scoring.bears_out(step) }
 
   claim every step in steps {
     every word in step.words {
-      if step.cause == :weights(:rare_words) {
-        moved_toward_even(scoring.training, word, scoring.score)
-      }
-    }
-  }
-
-  claim every step in steps {
-    every word in step.words {
-      if step.cause == :weights(:limits) {
-        is_beyond_a_limit(scoring.training, word, scoring.score)
-      }
-    }
-  }
-
-  prove every word in scoring.words {
-    if scoring.blames(:rare_words, word, true) or scoring.blames(:rare_words, word, false) {
-      moved_toward_even(scoring.training, word, scoring.score)
+      if step.cause is :weights(repair) { fits_its_reason(scoring, repair, word) }
     }
   } by {
-    tempering_weakens(
-      scoring.training.counts_of(word),
-      scoring.training.totals,
-      scoring.score.settings.balance,
-    )
+    if step.cause is :weights(repair) {
+      blamed_word_fits(scoring, repair, word, Int(step.to) > Int(step.from))
+    }
+  }
+}
+
+proof fn blamed_word_fits(scoring: Scoring, repair: Reweighing, word: Text, is_upward: Bool) {
+  require scoring.score.is_drawn_from(scoring.training, scoring.words)
+  require if scoring.training.knows(word) { scoring.score.uses_or_beats(scoring.training, word) }
+  require scoring.blames(repair, word, is_upward)
+  claim fits_its_reason(scoring, repair, word) by { cases repair }
+
+  clues_are_strong_enough(scoring)
+  if repair == :rare_words {
+    counts = scoring.training.counts_of(word)
+    tempering_weakens(counts, scoring.training.totals, scoring.score.settings.balance)
   }
 }
 
@@ -62,29 +62,4 @@ proof fn padding_weakens(rates: Ratio, weight: Int, padding: Int, after: Ratio) 
   claim if before.is_above(limited(after)) or limited(after).is_above(before) {
     after.is_weaker_than(before)
   }
-}
-
-proof fn left_out_words_are_weaker_or_tied(scoring: Scoring, steps: [Step]) {
-  require scoring.score.is_drawn_from(scoring.training, scoring.words)
-  require every word in scoring.words {
-    if scoring.training.knows(word) { scoring.score.uses_or_matches(scoring.training, word) }
-  }
-
-  require every step in steps { scoring.bears_out(step) }
-
-  claim every step in steps {
-    every word in step.words {
-      if step.cause == :weights(:weak_clues) {
-        is_weaker_clue(scoring.training, word, scoring.score)
-      }
-    }
-  }
-
-  claim every step in steps {
-    every word in step.words {
-      if step.cause == :weights(:tied_clues) { is_tied_clue(scoring.training, word, scoring.score) }
-    }
-  }
-
-  clues_are_strong_enough(scoring)
 }

@@ -19,5 +19,5 @@ proof fn neighbors_settle_the_place(ranked: [Clue], clue: Clue, place: Int) {
   claim every at in 0..place { not clue.ranks_before(ranked[at]) }
   claim every at in place..ranked.size { clue.ranks_before(ranked[at]) }
 
-  ranks_are_ordered()
+  strengths_are_ordered()
 }
