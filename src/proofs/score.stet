@@ -12,6 +12,10 @@ spec fn with_clue(ranked: [Clue], clue: Clue) -> [Clue] {
   ranked[..place] + [clue] + ranked[place..]
 }
 
+spec fn is_kept_or_beaten(clue: Clue, kept: [Clue], limit: Int) -> Bool {
+  kept.has(clue) or (kept.size == limit and every rival in kept { not clue.ranks_before(rival) })
+}
+
 proof fn neighbors_settle_the_place(ranked: [Clue], clue: Clue, place: Int) {
   require is_ranked(ranked) and 0 <= place <= ranked.size
   require place == 0 or not clue.ranks_before(ranked[place - 1])
