@@ -10,8 +10,8 @@ import ./repairs {
   stages_around, tally_has_the_product,
 }
 import ./score { Score }
-import ./settings { defaults }
 import ./stages { old_terms, reweighed }
+import ./threshold { old_inbox_threshold }
 import ./training { Training }
 import ./weighing { Term, movers, old_rule, old_rule_folder, product_of }
 
@@ -142,9 +142,8 @@ fn Trail.repair_thresholds(edit self, scored: Score) {
 
   proof last_stage_is_the_new_score(@scoring)
   junk_above = scored.settings.junk_above
-  is_on_threshold = scored.odds.equals(odds.on(junk_above))
-  cause: Cause = if is_on_threshold { :score_on_threshold } else { :junk_threshold }
-  @move(cause, scored.odds.folder(junk_above, defaults.inbox_below))
+  cause: Cause = if scored.odds.is_on(junk_above) { :score_on_threshold } else { :junk_threshold }
+  @move(cause, scored.odds.folder(junk_above, old_inbox_threshold))
   @move(:inbox_threshold, scored.folder())
 }
 

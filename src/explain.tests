@@ -1,6 +1,7 @@
-import ./fixtures { Seen, inbox_threshold, seen, threshold, training_with, words_of }
+import ./fixtures { Seen, seen, threshold_at, training_with, words_of }
 import ./old_filter { OldFilter }
 import ./settings { Settings, defaults }
+import ./threshold { old_junk_threshold }
 
 fn steps_for(rows: [Seen], text: Str, settings: Settings = defaults) -> List<Step> {
   training = training_with(junk: 10, good: 10, words: rows)
@@ -100,20 +101,20 @@ test "a score on the junk threshold" {
 }
 
 test "a score on the chosen threshold is only a step if the old one junked it" {
-  higher = Settings { junk_above: threshold(9500) }
+  higher = Settings { junk_above: threshold_at(9500) }
   expect steps_for([seen("cash", junk: 9)], "cash", higher)
     == [Step { cause: :score_on_threshold, from: :junk, to: :unsure }]
 
-  lower = Settings { junk_above: threshold(7000) }
+  lower = Settings { junk_above: threshold_at(7000) }
   expect steps_for([seen("free", junk: 3, good: 1)], "free", lower).is_empty()
 }
 
 test "another junk threshold follows the other steps, which are judged by 0.9" {
-  higher = Settings { junk_above: threshold(9500) }
+  higher = Settings { junk_above: threshold_at(9500) }
   expect steps_for([seen("prize", junk: 4)], "prize", higher)
     == [Step { cause: :junk_threshold, from: :junk, to: :unsure }]
 
-  lower = Settings { junk_above: threshold(7000) }
+  lower = Settings { junk_above: threshold_at(7000) }
   expect steps_for([seen("zurich", junk: 1)], "zurich", lower) == [
     Step { cause: :weights(:rare_words), from: :junk, to: :unsure, words: ["zurich"] },
     Step { cause: :junk_threshold, from: :unsure, to: :junk },
@@ -121,11 +122,11 @@ test "another junk threshold follows the other steps, which are judged by 0.9" {
 }
 
 test "the inbox threshold is the last step, and earlier ones are judged by 0.2" {
-  lower = Settings { inbox_below: inbox_threshold(500) }
+  lower = Settings { inbox_below: threshold_at(500) }
   expect steps_for([seen("lunch", good: 4)], "lunch", lower)
     == [Step { cause: :inbox_threshold, from: :inbox, to: :unsure }]
 
-  higher = Settings { inbox_below: inbox_threshold(7000) }
+  higher = Settings { inbox_below: threshold_at(7000) }
   expect steps_for([seen("shed", good: 1)], "shed", higher) == [
     Step { cause: :weights(:rare_words), from: :inbox, to: :unsure, words: ["shed"] },
     Step { cause: :inbox_threshold, from: :unsure, to: :inbox },
@@ -133,7 +134,7 @@ test "the inbox threshold is the last step, and earlier ones are judged by 0.2" 
 }
 
 test "a message may have a step for each threshold" {
-  settings = Settings { junk_above: threshold(9900), inbox_below: inbox_threshold(9500) }
+  settings = Settings { junk_above: threshold_at(9900), inbox_below: threshold_at(9500) }
   expect steps_for([seen("prize", junk: 4)], "prize", settings) == [
     Step { cause: :junk_threshold, from: :junk, to: :unsure },
     Step { cause: :inbox_threshold, from: :unsure, to: :inbox },
@@ -141,7 +142,7 @@ test "a message may have a step for each threshold" {
 }
 
 test "the inbox threshold doesn't move a message with no known words" {
-  settings = Settings { inbox_below: inbox_threshold(7000) }
+  settings = Settings { inbox_below: threshold_at(7000) }
   expect steps_for([], "", settings).is_empty()
   expect steps_for([], "a b c c", settings) == steps_for([], "a b c c")
 }
@@ -163,7 +164,7 @@ test "each step names what it blames" (entries: List<(Count, Count, Repeats)>, c
   text = List.filled_by(entries.size, at => "w{at} ".repeat(entries[at].2.times)).join("")
   training = training_with(junk: 10, good: 10, words: rows)
   scored = score.score(training, words_of(text), settings)
-  on_threshold = scored.odds.equals(odds.on(settings.junk_above))
+  on_threshold = scored.odds.is_on(settings.junk_above)
   for step in steps_for(rows, text, settings) {
     expect step.words.is_empty() == (step.cause is not :weights(_))
     expect match step.cause {
@@ -174,9 +175,9 @@ test "each step names what it blames" (entries: List<(Count, Count, Repeats)>, c
       :weights(:weak_clues | :tied_clues) =>
         step.words.all(word => scored.clues.all(clue => clue.word != word))
       :score_on_threshold => on_threshold and step.from == :junk
-      :junk_threshold => not on_threshold and settings.junk_above != defaults.junk_above
+      :junk_threshold => not on_threshold and settings.junk_above != old_junk_threshold
       :inbox_threshold =>
-        settings.inbox_below != defaults.inbox_below and step.from != :junk and step.to != :junk
+        settings.inbox_below != old_inbox_threshold and step.from != :junk and step.to != :junk
     }
   }
 }

@@ -1,13 +1,9 @@
 // Helpers that the other tests share.
 import ./mail { Label, Message }
-import ./settings { InboxThreshold, JunkThreshold }
+import ./threshold { Threshold }
 import ./training { Training }
 
-pub fn threshold(ten_thousandths: Int) -> JunkThreshold { JunkThreshold { ten_thousandths } }
-
-pub fn inbox_threshold(ten_thousandths: Int) -> InboxThreshold {
-  InboxThreshold { ten_thousandths }
-}
+pub fn threshold_at(ten_thousandths: Int) -> Threshold { Threshold { ten_thousandths } }
 
 pub fn words_of(text: Str) -> List<Text> { text.words().map(word => "{word}") }
 

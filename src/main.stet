@@ -8,8 +8,9 @@ import ./mail { Message }
 import ./mail_file
 import ./report
 import ./review { Review }
-import ./settings { ClueLimit, InboxThreshold, JunkThreshold, Settings, defaults }
+import ./settings { ClueLimit, JunkOption, JunkThreshold, Settings, defaults }
 import ./suggest
+import ./threshold { Threshold }
 import ./training { Training }
 
 // Rescores labeled mail, and explains where the old filter and the new one disagree.
@@ -25,17 +26,21 @@ Options is cli.Cli { training as "TRAINING", mail as "MAIL" }
 data Choices {
   balance: Bool,  // stop the larger training pile from making its words look well tried
   clues: List<ClueLimit>,  // use the N strongest words (default 15)
-  junk_above: List<JunkThreshold>,  // junk a score above X, from 0.5 to 0.9999 (default 0.9)
-  inbox_below: List<InboxThreshold>,  // send a score below Y to the inbox, at most X (default 0.2)
+  junk_above: List<JunkOption>,  // junk a score above X, from 0.5 to 0.9999 (default 0.9)
+  inbox_below: List<Threshold>,  // send a score below Y to the inbox, at most X (default 0.2)
   suggest: Bool,  // in place of the report, compare 24 settings on MAIL
 }
   where not suggest
       or (not balance and clues.is_empty() and junk_above.is_empty() and inbox_below.is_empty()),
     "--suggest can't be given with --balance, --clues, --junk-above or --inbox-below",
-    are_at_most(inbox_below, junk_above.last() else defaults.junk_above),
+    are_at_most(inbox_below, chosen_junk_threshold(junk_above)),
     "--inbox-below can't be above the junk threshold"
 
-fn are_at_most(inbox_thresholds: [InboxThreshold], junk_above: JunkThreshold) -> Bool {
+fn chosen_junk_threshold(given: [JunkOption]) -> JunkThreshold {
+  given.last()?.threshold else defaults.junk_above
+}
+
+fn are_at_most(inbox_thresholds: [Threshold], junk_above: JunkThreshold) -> Bool {
   inbox_thresholds.all(inbox_below => inbox_below.ten_thousandths <= junk_above.ten_thousandths)
 }
 
@@ -47,7 +52,7 @@ fn Choices.settings(self) -> Settings {
   Settings {
     balance: @balance,
     clues: @clues.last() else defaults.clues,
-    junk_above: @junk_above.last() else defaults.junk_above,
+    junk_above: chosen_junk_threshold(@junk_above),
     inbox_below: @inbox_below.last() else defaults.inbox_below,
   }
 }

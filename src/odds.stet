@@ -1,7 +1,7 @@
 // Exact odds that a message is junk, and the folder that they earn.
 import big
 import ./mail { Folder }
-import ./settings { InboxThreshold, JunkThreshold }
+import ./threshold { Threshold }
 
 type Positive = big.Integer where it.sign() > 0
 
@@ -17,17 +17,6 @@ pub fn Odds.new(junk: Int, good: Int) -> Odds {
 }
 
 pub fn even() -> Odds { Odds(1, 1) }
-
-// The odds of a score that's exactly on the threshold.
-pub fn on(threshold: JunkThreshold) -> Odds { of_score(threshold.ten_thousandths) }
-
-fn of_score(ten_thousandths: Int) -> Odds { Odds(ten_thousandths, 10_000 - ten_thousandths) }
-
-// A score of 0.9, which no setting changes.
-pub fn old_junk_threshold() -> Odds { Odds(9, 1) }
-
-// A score of 0.2, which no setting changes.
-pub fn old_inbox_threshold() -> Odds { Odds(1, 4) }
 
 // Combines two pieces of evidence.
 pub fn Odds.times(self, other: Odds) -> Odds {
@@ -45,6 +34,17 @@ pub fn Odds.is_above(self, other: Odds) -> Bool {
 
 pub fn Odds.equals(self, other: Odds) -> Bool { not @is_above(other) and not other.is_above(self) }
 
+pub fn Odds.is_over(self, threshold: Threshold) -> Bool { @compare_with(threshold) > 0 }
+pub fn Odds.is_on(self, threshold: Threshold) -> Bool { @compare_with(threshold) == 0 }
+pub fn Odds.is_under(self, threshold: Threshold) -> Bool { @compare_with(threshold) < 0 }
+
+fn Odds.compare_with(self, threshold: Threshold) -> Int {
+  claim result.sign() == @ratio().excess_over(threshold).sign()
+
+  units = threshold.ten_thousandths
+  @junk.mul_int(10_000 - units).compare(@good.mul_int(units))
+}
+
 // The odds in favor of whichever side they point to, as (for, against).
 fn Odds.strength(self) -> (read big.Integer, read big.Integer) {
   if @junk.compare(@good) > 0 { (@junk, @good) } else { (@good, @junk) }
@@ -60,7 +60,7 @@ pub fn Odds.compare_strength(self, other: Odds) -> Int {
   ours_for.mul(theirs_against).compare(theirs_for.mul(ours_against))
 }
 
-pub fn Odds.folder(self, junk_above: JunkThreshold, inbox_below: InboxThreshold) -> Folder {
+pub fn Odds.folder(self, junk_above: Threshold, inbox_below: Threshold) -> Folder {
   require inbox_below.ten_thousandths <= junk_above.ten_thousandths
   spec total = @junk.value() + @good.value()
 
@@ -69,15 +69,9 @@ pub fn Odds.folder(self, junk_above: JunkThreshold, inbox_below: InboxThreshold)
   claim (result == :inbox) == (10_000 * @junk.value() < inbox_below.ten_thousandths * total)
 
   // **Ties.** A score exactly on the junk threshold is unsure.
-  claim if @equals(on(junk_above)) { result == :unsure }
+  claim if @is_on(junk_above) { result == :unsure }
 
-  if @is_above(on(junk_above)) {
-    :junk
-  } else if of_score(inbox_below.ten_thousandths).is_above(self) {
-    :inbox
-  } else {
-    :unsure
-  }
+  if @is_over(junk_above) { :junk } else if @is_under(inbox_below) { :inbox } else { :unsure }
 }
 
 // Odds as claims see them, in numbers that have no limit.
@@ -90,19 +84,15 @@ pub spec fn no_evidence() -> Ratio { Ratio { junk: 1, good: 1 } }
 pub spec fn Ratio.is_positive(self) -> Bool { @junk > 0 and @good > 0 }
 
 // How far the score is above the threshold, in units that only keep its sign.
-pub spec fn Ratio.excess_over(self, threshold: JunkThreshold) -> Int {
+pub spec fn Ratio.excess_over(self, threshold: Threshold) -> Int {
   10_000 * @junk - threshold.ten_thousandths * (@junk + @good)
 }
 
-pub spec fn Ratio.is_below(self, threshold: InboxThreshold) -> Bool {
+pub spec fn Ratio.is_below(self, threshold: Threshold) -> Bool {
   10_000 * @junk < threshold.ten_thousandths * (@junk + @good)
 }
 
-pub proof fn below_one_is_below_a_higher(
-  ratio: Ratio,
-  lower: InboxThreshold,
-  higher: InboxThreshold,
-) {
+pub proof fn below_one_is_below_a_higher(ratio: Ratio, lower: Threshold, higher: Threshold) {
   require ratio.is_positive() and lower.ten_thousandths <= higher.ten_thousandths
   claim if ratio.is_below(lower) { ratio.is_below(higher) }
 }

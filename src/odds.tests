@@ -1,7 +1,7 @@
-import ./fixtures { inbox_threshold, threshold }
+import ./fixtures { threshold_at }
 
 fn Odds.filed(self, junk_above: Int = 9000, inbox_below: Int = 2000) -> Folder {
-  @folder(threshold(junk_above), inbox_threshold(inbox_below))
+  @folder(threshold_at(junk_above), threshold_at(inbox_below))
 }
 
 expect even().filed() == :unsure

@@ -8,7 +8,8 @@ import ./mail { Folder }
 import ./odds { Ratio, no_evidence }
 import ./old_filter { Verdict }
 import ./score { Score, good_product, junk_product, new_ratio }
-import ./settings { InboxThreshold, Settings }
+import ./settings { Settings }
+import ./threshold { Threshold }
 import ./training { Training }
 import ./weighing { Term, are_shifted_words, limited, old_ratio, old_rule, product_of }
 
@@ -186,7 +187,7 @@ pub proof fn accidents_ignore_the_settings(scoring: Scoring, other: Score) {
 // **The other steps.** The inbox threshold has no say in any step but its own.
 pub proof fn other_steps_ignore_the_inbox_threshold(
   scoring: Scoring,
-  inbox_below: InboxThreshold,
+  inbox_below: Threshold,
   step: Step,
 ) {
   require inbox_below.ten_thousandths <= scoring.score.settings.junk_above.ten_thousandths

@@ -7,6 +7,7 @@ import ./odds { Odds }
 import ./review { Review }
 import ./settings { Settings, defaults }
 import ./suggest { Comparison }
+import ./threshold { Threshold, old_inbox_threshold, old_junk_threshold }
 
 const max_words_shown = 5
 
@@ -108,14 +109,10 @@ fn score_text(score: Odds, settings: Settings) -> Text {
   if units == 0 { return "<0.0001" }
   if units == 10_000 { return ">0.9999" }
 
-  digits = "0.{units.zero_pad(4)}"
-  shown = Odds(units, 10_000 - units)
-  is_threshold = units == settings.junk_above.ten_thousandths
-    or units == settings.inbox_below.ten_thousandths
-    or shown.equals(odds.old_junk_threshold())
-    or shown.equals(odds.old_inbox_threshold())
-  if not is_threshold or score.equals(shown) { return digits }
-  if score.is_above(shown) { ">{digits}" } else { "<{digits}" }
+  shown = Threshold { ten_thousandths: units }
+  thresholds = [old_inbox_threshold, old_junk_threshold, settings.inbox_below, settings.junk_above]
+  if not thresholds.has(shown) or score.is_on(shown) { return "{shown}" }
+  if score.is_over(shown) { ">{shown}" } else { "<{shown}" }
 }
 
 fn summary(reviews: [Review]) -> Text {

@@ -1,9 +1,9 @@
-import ./fixtures { inbox_threshold, threshold }
+import ./fixtures { threshold_at }
 
 fn shown(score: Odds, junk_above: Int = 9000, inbox_below: Int = 2000) -> Text {
   settings = Settings {
-    junk_above: threshold(junk_above),
-    inbox_below: inbox_threshold(inbox_below),
+    junk_above: threshold_at(junk_above),
+    inbox_below: threshold_at(inbox_below),
   }
 
   score_text(score, settings)

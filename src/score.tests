@@ -1,5 +1,5 @@
 import random
-import ./fixtures { Seen, inbox_threshold, seen, training_with, words_of }
+import ./fixtures { Seen, seen, threshold_at, training_with, words_of }
 import ./settings { defaults }
 
 fn small_training() -> Training {
@@ -29,7 +29,7 @@ test "a message with no known words is unsure" {
 }
 
 test "it stays unsure when the inbox takes other scores of 0.5" {
-  settings = Settings { inbox_below: inbox_threshold(each(5001, 7000, 9000)) }
+  settings = Settings { inbox_below: threshold_at(each(5001, 7000, 9000)) }
   expect score_of("", settings).folder() == :unsure
   expect score_of("quite new words", settings).folder() == :unsure
   expect score_of("the new words", settings).folder() == :inbox

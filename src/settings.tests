@@ -1,15 +1,15 @@
-test "every threshold is read exactly, however many of its zeros are written" {
+test "every junk threshold is read exactly, however many of its zeros are written" {
   for ten_thousandths in 0..10_000 {
     var text = "0.{ten_thousandths.zero_pad(4)}"
-    expected: JunkThreshold? = if ten_thousandths < 5000 {
+    expected: JunkOption? = if ten_thousandths < 5000 {
       none
     } else {
-      JunkThreshold { ten_thousandths }
+      JunkOption { threshold: Threshold { ten_thousandths } }
     }
 
-    if expected is some(threshold) { expect "{threshold}" == text }
+    if expected is some(option) { expect "{option}" == text }
     loop {
-      expect JunkThreshold.read(text) == expected
+      expect JunkOption.read(text) == expected
       if text.pop() != '0' { break }
     }
   }
@@ -18,16 +18,16 @@ test "every threshold is read exactly, however many of its zeros are written" {
 test "so is every inbox threshold, which is printed with four digits" {
   for ten_thousandths in 1..10_000 {
     var text = "0.{ten_thousandths.zero_pad(4)}"
-    expect "{InboxThreshold { ten_thousandths }}" == text
+    expect "{Threshold { ten_thousandths }}" == text
     loop {
-      expect InboxThreshold.read(text) == InboxThreshold { ten_thousandths }
+      expect Threshold.read(text) == Threshold { ten_thousandths }
       if text.pop() != '0' { break }
     }
   }
 }
 
-expect InboxThreshold.read("0.0") is none
-expect InboxThreshold.read("0.0000") is none
+expect Threshold.read("0.0") is none
+expect Threshold.read("0.0000") is none
 
 test "a threshold has to be `0.` and one to four digits" {
   text = each(
@@ -50,6 +50,6 @@ test "a threshold has to be `0.` and one to four digits" {
     "0.9_9",
     "0.\u{669}",
   )
-  expect JunkThreshold.read(text) is none
-  expect InboxThreshold.read(text) is none
+  expect JunkOption.read(text) is none
+  expect Threshold.read(text) is none
 }

@@ -5,16 +5,17 @@ import ./mail { Folder, Label, Message }
 import ./odds { Odds }
 import ./score { fewer_clues_are_the_first, score }
 import ./settings { ClueLimit, JunkThreshold, Settings, defaults }
+import ./threshold { Threshold }
 import ./training { Training }
 
 const clue_limits: [ClueLimit; 3] = [15, 50, 150]
 const most_clues = 150
 
 const thresholds: [JunkThreshold; 4] = [
-  JunkThreshold { ten_thousandths: 9000 },
-  JunkThreshold { ten_thousandths: 9900 },
-  JunkThreshold { ten_thousandths: 9990 },
-  JunkThreshold { ten_thousandths: 9999 },
+  Threshold { ten_thousandths: 9000 },
+  Threshold { ten_thousandths: 9900 },
+  Threshold { ten_thousandths: 9990 },
+  Threshold { ten_thousandths: 9999 },
 ]
 
 // The mistakes that the new filter makes with these settings.

@@ -1,19 +1,19 @@
 import random
-import ./fixtures { message, seen, threshold, training_with }
+import ./fixtures { message, seen, threshold_at, training_with }
 import ./settings { defaults }
 
 test "when every setting costs the same, the first is suggested" {
   training = training_with(junk: 1, good: 1, words: [])
   comparison = compare(training, [message(:good, "hi"), message(:junk, "")])
   expect comparison.suggested == Trial { settings: defaults, good_junked: 0, junk_missed: 1 }
-  expect comparison.rows.all(row => row.settings.junk_above == threshold(9000))
+  expect comparison.rows.all(row => row.settings.junk_above == threshold_at(9000))
 }
 
 test "a good message in junk costs as much as ten that are missed" {
   (junk, expected) = each((9, 9900), (10, 9000), (11, 9000))
   mail = [message(:good, "win")] + List.filled(junk, message(:junk, "win"))
   comparison = compare(training_with(junk: 10, good: 10, words: [seen("win", junk: 10)]), mail)
-  expect comparison.suggested.settings == Settings { junk_above: threshold(expected) }
+  expect comparison.suggested.settings == Settings { junk_above: threshold_at(expected) }
 }
 
 test "the mail needs both labels" {
@@ -29,7 +29,7 @@ fn plain_trials(training: Training, mail: [Message]) -> List<Trial> {
   for balance in [false, true] {
     for clues in [15, 50, 150] {
       for units in [9000, 9900, 9990, 9999] {
-        settings = Settings { balance, clues, junk_above: threshold(units) }
+        settings = Settings { balance, clues, junk_above: threshold_at(units) }
         junked = mail.filter(letter => score(training, letter.words, settings).folder() == :junk)
         good_junked = junked.count(letter => letter.label == :good)
         junk_missed = mail.count(letter => letter.label == :junk) - (junked.size - good_junked)

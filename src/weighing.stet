@@ -4,6 +4,7 @@ import big
 import ./clue { rates }
 import ./mail { Counts, Folder, Totals }
 import ./odds { Odds, Ratio, no_evidence }
+import ./threshold { old_inbox_threshold, old_junk_threshold }
 
 // A distinct word, whose odds are multiplied in `times` times.
 pub data Term { word: Text, odds: Odds, times: Size }
@@ -60,8 +61,8 @@ pub fn old_rule_folder(terms: [Term]) -> Folder {
   claim result == old_rule(product_of(terms))
 
   total = product(terms)
-  if not odds.old_junk_threshold().is_above(total) { return :junk }
-  if odds.old_inbox_threshold().is_above(total) { :inbox } else { :unsure }
+  if not total.is_under(old_junk_threshold) { return :junk }
+  if total.is_under(old_inbox_threshold) { :inbox } else { :unsure }
 }
 
 // Multiplying halves keeps the two factors about the same size, which is much quicker for a long
