@@ -141,9 +141,9 @@ fn Trail.repair_thresholds(edit self, scored: Score) {
   claim @has_passed(:inbox_threshold)
 
   proof last_stage_is_the_new_score(@scoring)
-  junk_above = scored.settings.junk_above
-  cause: Cause = if scored.odds.is_on(junk_above) { :score_on_threshold } else { :junk_threshold }
-  @move(cause, scored.odds.folder(junk_above, old_inbox_threshold))
+  is_on_threshold = scored.odds.is_on(scored.settings.junk_above)
+  cause: Cause = if is_on_threshold { :score_on_threshold } else { :junk_threshold }
+  @move(cause, scored.folder_with(old_inbox_threshold))
   @move(:inbox_threshold, scored.folder())
 }
 

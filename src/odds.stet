@@ -1,6 +1,5 @@
-// Exact odds that a message is junk, and the folder that they earn.
+// Exact odds that a message is junk.
 import big
-import ./mail { Folder }
 import ./threshold { Threshold }
 
 type Positive = big.Integer where it.sign() > 0
@@ -32,6 +31,7 @@ pub fn Odds.is_above(self, other: Odds) -> Bool {
   @junk.mul(other.good).compare(other.junk.mul(@good)) > 0
 }
 
+// True if they're the same score, though they may not be in the same terms.
 pub fn Odds.equals(self, other: Odds) -> Bool { not @is_above(other) and not other.is_above(self) }
 
 pub fn Odds.is_over(self, threshold: Threshold) -> Bool { @compare_with(threshold) > 0 }
@@ -58,20 +58,6 @@ pub fn Odds.compare_strength(self, other: Odds) -> Int {
   (ours_for, ours_against) = @strength()
   (theirs_for, theirs_against) = other.strength()
   ours_for.mul(theirs_against).compare(theirs_for.mul(ours_against))
-}
-
-pub fn Odds.folder(self, junk_above: Threshold, inbox_below: Threshold) -> Folder {
-  require inbox_below.ten_thousandths <= junk_above.ten_thousandths
-  spec total = @junk.value() + @good.value()
-
-  // **Thresholds.** Junk takes a score above its own, and the inbox takes one below its own.
-  claim (result == :junk) == (10_000 * @junk.value() > junk_above.ten_thousandths * total)
-  claim (result == :inbox) == (10_000 * @junk.value() < inbox_below.ten_thousandths * total)
-
-  // **Ties.** A score exactly on the junk threshold is unsure.
-  claim if @is_on(junk_above) { result == :unsure }
-
-  if @is_over(junk_above) { :junk } else if @is_under(inbox_below) { :inbox } else { :unsure }
 }
 
 // Odds as claims see them, in numbers that have no limit.

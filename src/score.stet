@@ -5,6 +5,7 @@ import ./clue { Clue, tempered_odds, tempered_ratio }
 import ./mail { Folder, Message }
 import ./odds { Odds, Ratio, below_one_is_below_a_higher, strengths_are_ordered }
 import ./settings { ClueLimit, Settings }
+import ./threshold { Threshold }
 import ./training { Training }
 
 // The clues are in order of rank, and `odds` is their product.
@@ -178,10 +179,28 @@ pub fn Score.folder(self) -> Folder {
   claim (result == :junk) == (@excess() > 0)
   claim (result == :inbox) == (@clues.size > 0 and @odds.ratio().is_below(@settings.inbox_below))
 
-  folder = @odds.folder(@settings.junk_above, @settings.inbox_below)
+  @folder_with(@settings.inbox_below)
+}
+
+// The folder that the message would have had with another inbox threshold.
+pub fn Score.folder_with(self, inbox_below: Threshold) -> Folder {
+  require inbox_below.ten_thousandths <= @settings.junk_above.ten_thousandths
+  spec junk = @odds.junk.value()
+  spec total = junk + @odds.good.value()
+
+  // **Thresholds.** Junk takes a score above its own. The inbox takes one below its own, if the
+  // message has a known word.
+  claim (result == :junk) == (10_000 * junk > @settings.junk_above.ten_thousandths * total)
+  claim (result == :inbox)
+    == (@clues.size > 0 and 10_000 * junk < inbox_below.ten_thousandths * total)
+
+  // **On the threshold.** A score exactly on the junk threshold is unsure.
+  claim if @odds.is_on(@settings.junk_above) { result == :unsure }
+
+  if @odds.is_over(@settings.junk_above) { return :junk }
 
   // With no known words the score is 0.5, which may be below the inbox threshold.
-  if folder == :inbox and @clues.is_empty() { :unsure } else { folder }
+  if not @clues.is_empty() and @odds.is_under(inbox_below) { :inbox } else { :unsure }
 }
 
 // The odds that the message would have had with a lower limit on its clues.

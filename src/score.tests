@@ -1,3 +1,4 @@
+import big
 import random
 import ./fixtures { Seen, seen, threshold_at, training_with, words_of }
 import ./settings { defaults }
@@ -14,6 +15,16 @@ fn small_training() -> Training {
 
 fn score_of(text: Str, settings: Settings = defaults) -> Score {
   score(small_training(), words_of(text), settings)
+}
+
+// The folder of a message with one clue, which has these odds.
+fn Odds.filed(self, junk_above: Int = 9000, inbox_below: Int = 2000) -> Folder {
+  settings = Settings {
+    junk_above: threshold_at(junk_above),
+    inbox_below: threshold_at(inbox_below),
+  }
+
+  Score { settings, clues: [Clue { word: "only", odds: self }], odds: self }.folder()
 }
 
 test "the clues' odds are multiplied" {
@@ -66,6 +77,39 @@ test "one clue is the strongest word, and 200 can be far beyond a float" {
   most = score(training, words, Settings { clues: 200 })
   expect most.clues.map(clue => clue.word) == ["x"] + words[..199]
   expect most.odds.equals(Odds { junk: Odds(201, 1).junk.pow(198), good: odds.even().good })
+}
+
+expect odds.even().filed() == :unsure
+expect Odds(91, 9).filed() == :junk
+expect Odds(19, 81).filed() == :inbox
+
+test "a score on either threshold is unsure" {
+  expect Odds(3, 1).times(Odds(21, 7)).filed() == :unsure
+  expect Odds(20, 80).filed() == :unsure
+}
+
+test "the folder turns on a difference that no float could hold" {
+  huge = big.Integer.from_int(10).pow(400)
+  expect Odds { junk: huge.mul_int(9), good: huge }.filed() == :unsure
+  expect Odds { junk: huge.mul_int(9).add_int(1), good: huge }.filed() == :junk
+  expect Odds { junk: huge, good: huge.mul_int(4).add_int(1) }.filed() == :inbox
+}
+
+test "junk begins just above every threshold, and even odds are never junk" {
+  for units in 5000..10_000 {
+    (junk, good) = (units << 40, (10_000 - units) << 40)
+    expect Odds(junk, good).filed(units) == :unsure
+    expect Odds(junk + 1, good).filed(units) == :junk
+    expect odds.even().filed(units) == :unsure
+  }
+}
+
+test "the inbox ends just below every threshold, even one that's also the junk threshold" {
+  for units in 1..10_000 {
+    (junk, good) = (units << 40, (10_000 - units) << 40)
+    expect Odds(junk, good).filed(max(units, 5000), units) == :unsure
+    expect Odds(junk - 1, good).filed(max(units, 5000), units) == :inbox
+  }
 }
 
 // The score as README.md words it, in floats, which are close enough for 40 clues.

@@ -1,7 +1,7 @@
 // Tries settings on labeled mail, and finds the ones whose mistakes cost least.
 part proofs/suggest
 
-import ./mail { Folder, Label, Message }
+import ./mail { Label, Message }
 import ./odds { Odds }
 import ./score { fewer_clues_are_the_first, score }
 import ./settings { ClueLimit, JunkThreshold, Settings, defaults }
@@ -90,9 +90,10 @@ fn trials_for(training: Training, mail: [Message], balance: Bool) -> List<Trial>
     for done, junk_above in thresholds {
       invariant trials.size == 4 * at + done and are_trials_from(first, trials, training, mail)
 
-      folders = scores.map(odds => odds[at].folder(junk_above, defaults.inbox_below))
+      // The odds alone decide what's junk, and a cost doesn't depend on where the rest goes.
+      junked = scores.map(odds => odds[at].is_over(junk_above))
       trials.push(
-        count_mistakes(proof_only(training), Settings { balance, clues, junk_above }, mail, folders)
+        count_mistakes(proof_only(training), Settings { balance, clues, junk_above }, mail, junked)
       )
     }
   }
@@ -134,11 +135,11 @@ fn count_mistakes(
   training: ProofOnly<Training>,
   settings: Settings,
   mail: [Message],
-  folders: [Folder],
+  junked: [Bool],
 ) -> Trial {
-  proved require folders.size == mail.size and every at, message in mail {
+  proved require junked.size == mail.size and every at, message in mail {
     if score(training, message.words, settings) returns scored {
-      (folders[at] == :junk) == (scored.excess() > 0)
+      junked[at] == (scored.excess() > 0)
     }
   }
 
@@ -148,8 +149,8 @@ fn count_mistakes(
   for at, message in mail {
     invariant trial.settings == settings and trial.is_true_of(training, mail[..at])
 
-    if message.label == :good and folders[at] == :junk { trial.good_junked += 1 }
-    if message.label == :junk and folders[at] != :junk { trial.junk_missed += 1 }
+    if message.label == :good and junked[at] { trial.good_junked += 1 }
+    if message.label == :junk and not junked[at] { trial.junk_missed += 1 }
   }
 
   trial
