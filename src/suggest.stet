@@ -8,8 +8,8 @@ import ./settings { ClueLimit, JunkThreshold, Settings, defaults }
 import ./threshold { Threshold }
 import ./training { Training }
 
+// Every pair of these is tried, first without balance and then with it.
 const clue_limits: [ClueLimit; 3] = [15, 50, 150]
-const most_clues = 150
 
 const thresholds: [JunkThreshold; 4] = [
   Threshold { ten_thousandths: 9000 },
@@ -17,6 +17,12 @@ const thresholds: [JunkThreshold; 4] = [
   Threshold { ten_thousandths: 9990 },
   Threshold { ten_thousandths: 9999 },
 ]
+
+const most_clues = clue_limits.max() else panic("there's a limit")
+
+// A row has a trial for each threshold.
+const row_size = thresholds.size
+const row_count = 2 * clue_limits.size  // Each limit has a row without balance, and one with it.
 
 // The mistakes that the new filter makes with these settings.
 pub data Trial { settings: Settings, good_junked: Size, junk_missed: Size }
@@ -33,6 +39,8 @@ pub data Comparison { rows: List<Trial>, with_defaults: Trial, suggested: Trial 
 // No message has this label, so the mail can't show what a setting does to that kind.
 pub data NothingToTry { label: Label }
 
+// The claims take their 24 settings, in six rows of four, from README.md and not from the constants
+// above, so that they check those too.
 pub fn compare(training: Training, mail: [Message]) -> Comparison {
   // **Both labels.** Mail is only refused for a label that no message has.
   claim succeeds == every label: Label {
@@ -61,7 +69,7 @@ pub fn compare(training: Training, mail: [Message]) -> Comparison {
   }
 
   trials = trials_for(training, mail, balance: false) + trials_for(training, mail, balance: true)
-  rows = List.filled_by(6, row => cheapest(trials[4 * row..4 * row + 4]))
+  rows = List.filled_by(row_count, row => cheapest(trials[row_size * row..row_size * (row + 1)]))
   suggested = cheapest(rows)
   prove every row in 0..6 { rows[row].is_best_of(training, mail, 4 * row, 4 * row + 4) } by {
     first_cheapest_is_best(training, mail, trials, 4 * row, 4 * row + 4, rows[row])
@@ -79,16 +87,18 @@ fn cheapest(trials: [Trial]) -> Trial {
 }
 
 fn trials_for(training: Training, mail: [Message], balance: Bool) -> List<Trial> {
-  spec first = if balance { 12 } else { 0 }
-  claim result.size == 12 and are_trials_from(first, result, training, mail)
+  spec count = clue_limits.size * row_size
+  spec first = if balance { count } else { 0 }
+  claim result.size == count and are_trials_from(first, result, training, mail)
 
   scores = mail.map(message => odds_by_limit(training, message.words, balance))
   var trials = List<Trial>()
   for at, clues in clue_limits {
-    invariant trials.size == 4 * at and are_trials_from(first, trials, training, mail)
+    invariant trials.size == row_size * at and are_trials_from(first, trials, training, mail)
 
     for done, junk_above in thresholds {
-      invariant trials.size == 4 * at + done and are_trials_from(first, trials, training, mail)
+      invariant trials.size == row_size * at + done
+        and are_trials_from(first, trials, training, mail)
 
       // The odds alone decide what's junk, and a cost doesn't depend on where the rest goes.
       junked = scores.map(odds => odds[at].is_over(junk_above))

@@ -23,7 +23,7 @@ test "the mail needs both labels" {
   expect compare(training, []) fails NothingToTry { .. }
 }
 
-// Scores all the mail afresh for each of the ticket's 24 settings.
+// Scores all the mail afresh for each of the 24 settings that README.md gives for --suggest.
 fn plain_trials(training: Training, mail: [Message]) -> List<Trial> {
   var trials = List<Trial>()
   for balance in [false, true] {
