@@ -1,6 +1,6 @@
 #!/usr/bin/env python3
 """Checks every line of the built program's report on random mail against a plain model of
-README.md and NOTES.md."""
+README.md and NOTES.md. The model comes first, then the makers of mail, and then the four rounds."""
 import os
 import random
 import re
@@ -16,34 +16,44 @@ HALF = Fraction(1, 2)
 SMALLEST_FULL_FLOAT, SMALLEST_FLOAT = 2.0**-126, 2.0**-149
 FOLDERS = ["inbox", "unsure", "junk"]
 ORDERS = ["words reversed", "junkiest words first", "junkiest words last"]
-REPAIRS = [
-    "unknown words no longer count as good",
-    "repeated words count once",
-    "rare words are tempered",
-    "chances are no longer kept between 0.01 and 0.99",
-    "weaker clues are left out",
-    "equally strong clues lost the tie for a place",
-]
+OLD_JUNK_THRESHOLD, OLD_INBOX_THRESHOLD = Fraction(9, 10), Fraction(1, 5)
+
+UNKNOWN_WORDS = "unknown words no longer count as good"
+REPEATS = "repeated words count once"
+RARE_WORDS = "rare words are tempered"
+LIMITS = "chances are no longer kept between 0.01 and 0.99"
+WEAK_CLUES = "weaker clues are left out"
+TIED_CLUES = "equally strong clues lost the tie for a place"
+REPAIRS = [UNKNOWN_WORDS, REPEATS, RARE_WORDS, LIMITS, WEAK_CLUES, TIED_CLUES]
 ROUNDING = "rounding: the floats landed on the wrong side of a threshold"
-TIE = "a score exactly on the junk threshold is no longer junk"
+ON_THRESHOLD = "a score exactly on the junk threshold is no longer junk"
 
 
 class Settings(namedtuple("Settings", "balance clues junk_above inbox_below", defaults=[False, 15, "0.9", "0.2"])):
+    """`junk_above` and `inbox_below` are text, as a user would write them."""
+
     @property
-    def threshold(self):
+    def junk_threshold(self):
         return Fraction(self.junk_above)
 
     @property
-    def inbox(self):
+    def inbox_threshold(self):
         return Fraction(self.inbox_below)
 
-    def __str__(self):
-        inbox = f" --inbox-below {self.inbox_below:0<6}" * (self.inbox != Fraction(1, 5))
-        return "--balance " * self.balance + f"--clues {self.clues} --junk-above {self.junk_above:0<6}" + inbox
-
     def options(self):
-        inbox = ["--inbox-below", self.inbox_below] * (self.inbox != Fraction(1, 5))
-        return inbox + ["--balance"] * self.balance + ["--clues", str(self.clues), "--junk-above", self.junk_above]
+        options = ["--balance"] if self.balance else []
+        options += [f"--clues {self.clues}", f"--junk-above {self.junk_above}"]
+        if self.inbox_threshold != DEFAULTS.inbox_threshold:
+            options.append(f"--inbox-below {self.inbox_below}")
+        return options
+
+    def arguments(self):
+        """These are given backward, so that the report can't just repeat them."""
+        return " ".join(reversed(self.options())).split()
+
+    def __str__(self):
+        """The report gives each threshold four places."""
+        return re.sub(r"0\.\d+", lambda threshold: f"{threshold[0]:0<6}", " ".join(self.options()))
 
 
 DEFAULTS = Settings()
@@ -82,11 +92,11 @@ def combine(weights):
     return total / (1 + total)
 
 
-def old_folder(score, junk=Fraction(9, 10), inbox=Fraction(1, 5)):
+def old_folder(score, junk=OLD_JUNK_THRESHOLD, inbox=OLD_INBOX_THRESHOLD):
     return "junk" if score >= junk else "inbox" if score < inbox else "unsure"
 
 
-def new_folder(score, junk, inbox=Fraction(1, 5)):
+def new_folder(score, junk, inbox):
     return "junk" if score > junk else "inbox" if score < inbox else "unsure"
 
 
@@ -94,7 +104,8 @@ def score_text(score, settings):
     rounded = round(score, 4)
     if rounded in (0, 1):
         return "<0.0001" if rounded == 0 else ">0.9999"
-    misleads = rounded != score and rounded in (Fraction(1, 5), Fraction(9, 10), settings.threshold, settings.inbox)
+    thresholds = OLD_INBOX_THRESHOLD, OLD_JUNK_THRESHOLD, settings.inbox_threshold, settings.junk_threshold
+    misleads = rounded != score and rounded in thresholds
     return ("" if not misleads else "<" if score < rounded else ">") + f"{float(rounded):.4f}"
 
 
@@ -203,9 +214,10 @@ class Review:
         weights = model.weights(words)
         folders = [old_folder(combine(each)) for each in weights]
         self.label, self.score, self.old = label, combine(weights[-1]), model.float_folder(words)
-        self.settings, threshold, inbox = model.settings, model.settings.threshold, model.settings.inbox
+        self.settings = model.settings
+        junk_above, inbox_below = self.settings.junk_threshold, self.settings.inbox_threshold
         self.has_known_words = any(map(model.sightings, words))
-        self.new = new_folder(self.score, threshold, inbox) if self.has_known_words else "unsure"
+        self.new = new_folder(self.score, junk_above, inbox_below) if self.has_known_words else "unsure"
         self.shown = score_text(self.score, self.settings)
         self.rows, self.faults = [], set()
 
@@ -217,14 +229,14 @@ class Review:
                 is_upward = FOLDERS.index(after) > FOLDERS.index(before)
                 named = movers(weights[at], weights[at + 1], is_upward, shown)
                 self.add(repair, f"{before} -> {after} {repair}: {first_few(named)}")
-        with_old_inbox = new_folder(self.score, threshold)
-        if with_old_inbox != folders[-1] and self.score == threshold:
-            self.add("tie", f"junk -> unsure {TIE}")
+        with_old_inbox = new_folder(self.score, junk_above, OLD_INBOX_THRESHOLD)
+        if with_old_inbox != folders[-1] and self.score == junk_above:
+            self.add("on the junk threshold", f"junk -> unsure {ON_THRESHOLD}")
         elif with_old_inbox != folders[-1]:
-            reason = f"the junk threshold is now {float(threshold):.4f}"
-            self.add(f"threshold to {with_old_inbox}", f"{folders[-1]} -> {with_old_inbox} {reason}")
+            reason = f"the junk threshold is now {float(junk_above):.4f}"
+            self.add(f"junk threshold to {with_old_inbox}", f"{folders[-1]} -> {with_old_inbox} {reason}")
         if self.new != with_old_inbox:
-            reason = f"the inbox threshold is now {float(inbox):.4f}"
+            reason = f"the inbox threshold is now {float(inbox_below):.4f}"
             self.add(f"inbox threshold to {self.new}", f"{with_old_inbox} -> {self.new} {reason}")
 
         for how in ORDERS:
@@ -346,17 +358,19 @@ def well_tried_mail(rng):
     return training_with(counts, totals), [rng.sample([*counts], rng.randint(2, 20)) for _ in range(40)]
 
 
-def random_settings(rng):
-    """Scores often land exactly on the round thresholds."""
-    rounds = ["0.5", "0.75", "0.9", "0.9375", "0.95", "0.9999"]
-    junk_above = rng.choice(rounds + [f"0.{rng.randint(5000, 9999)}"])
-    return Settings(rng.choice([False, True]), rng.choice([1, 2, 3, 15, 30, 200]), junk_above)
+def random_settings(rng, moves_inbox):
+    """The thresholds are mostly round numbers, which scores often land on exactly."""
+    junk_choices = ["0.5", "0.75", "0.9", "0.9375", "0.95", "0.9999", f"0.{rng.randint(5000, 9999)}"]
+    junk_above = rng.choice(junk_choices)
+    balance, clues = rng.choice([False, True]), rng.choice([1, 2, 3, 15, 30, 200])
+    inbox_below = random_inbox_below(rng, junk_above) if moves_inbox else DEFAULTS.inbox_below
+    return Settings(balance, clues, junk_above, inbox_below)
 
 
-def with_random_inbox(rng, settings):
-    rounds = ["0.0001", "0.05", "0.1", "0.25", "0.5", "0.5001", "0.75", "0.8333", "0.9", settings.junk_above]
-    choices = rounds + [f"0.{rng.randint(1, 9999):04}"]
-    return settings._replace(inbox_below=rng.choice([y for y in choices if Fraction(y) <= settings.threshold]))
+def random_inbox_below(rng, junk_above):
+    choices = ["0.0001", "0.05", "0.1", "0.25", "0.5", "0.5001", "0.75", "0.8333", "0.9"]
+    choices += [junk_above, f"0.{rng.randint(1, 9999):04}"]
+    return rng.choice([choice for choice in choices if Fraction(choice) <= Fraction(junk_above)])
 
 
 def run(*options):
@@ -365,13 +379,13 @@ def run(*options):
     return output, [" ".join(line.split()) for line in output.splitlines() if line]
 
 
-def check(make_mail, seed, settings=DEFAULTS):
+def check_report(make_mail, seed, settings):
     rng = random.Random(seed)
     training, texts = make_mail(rng)
     mail = [(rng.choice(["good", "junk"]), words) for words in texts]
     write("training", training)
     write("mail", mail)
-    report, lines = run() if settings is DEFAULTS else run(*settings.options())
+    report, lines = run() if settings is DEFAULTS else run(*settings.arguments())
 
     model = Model(training, settings)
     blocks = dict(re.findall(r"^#(\d+) .*\n((?:  .*\n)+)", report, re.M))
@@ -383,7 +397,7 @@ def check(make_mail, seed, settings=DEFAULTS):
 
 def mistakes(training, mail, settings):
     model = Model(training, settings)
-    junked = [label for label, words in mail if combine(model.weights(words)[-1]) > settings.threshold]
+    junked = [label for label, words in mail if combine(model.weights(words)[-1]) > settings.junk_threshold]
     return junked.count("good"), sum(label == "junk" for label, _ in mail) - junked.count("junk")
 
 
@@ -417,43 +431,79 @@ def check_suggestion(seed):
     return best
 
 
-makers = varied_mail, borderline_mail, threshold_mail, well_tried_mail
-reviews = [r for make in makers for seed in range(30) for r in check(make, seed)]
+def check_reports(files_by_maker, draw_settings):
+    """Checks that many files from each maker, and returns the reviews of all their messages."""
+    return [
+        review
+        for make_mail, files in files_by_maker.items()
+        for seed in range(files)
+        for review in check_report(make_mail, seed, draw_settings())
+    ]
 
-# The comparison shows nothing about a case that the random mail never reaches.
-reached = {fault for r in reviews if r.old != r.new for fault in r.faults}
-assert reached == {*ACCIDENTS, *REPAIRS, "tie"}, f"changed folders only reached {reached}"
-sole_accidents = [r.faults & ACCIDENTS for r in reviews if r.old == r.new]
-for accident in ACCIDENTS:
-    assert {accident} in sole_accidents, f"no folder stayed with only this accident: {accident}"
-for fault in VANISHED:
-    assert any({fault, "rounding"} <= r.faults for r in reviews), f"rounding never came with {fault}"
 
-rng = random.Random(0)
-runs = [(varied_mail, seed) for seed in range(30)] + [(make, seed) for make in makers[1:] for seed in range(10)]
-reviews = [r for make, seed in runs for r in check(make, seed, random_settings(rng))]
-reached = {fault for r in reviews if r.old != r.new for fault in r.faults}
-last_steps = {"tie", "threshold to junk", "threshold to unsure"}
-assert reached == {*ACCIDENTS, *REPAIRS, *last_steps}, f"other settings only reached {reached}"
+# Each round says what it draws, and then what that has to reach, since the comparison shows nothing
+# about a case that never comes up.
 
-changed = [r for r in reviews if r.old != r.new]
-for balance in False, True:
-    for pair in REPAIRS[2:4], REPAIRS[4:6]:
-        has_both = any(r.settings.balance == balance and {*pair} <= r.faults for r in changed)
-        assert has_both, f"with balance {balance}, no message had both of {pair}"
 
-runs = [(varied_mail, seed) for seed in range(16)] + [(make, seed) for make in makers[1:] for seed in range(3)]
-reviews = [r for make, seed in runs for r in check(make, seed, with_random_inbox(rng, random_settings(rng)))]
-inbox_cases = {
-    "a move into the inbox": lambda r: "inbox threshold to inbox" in r.faults and r.old != r.new,
-    "a move out of the inbox": lambda r: "inbox threshold to unsure" in r.faults and r.old != r.new,
-    "a step for each threshold": lambda r: {"threshold to unsure", "inbox threshold to inbox"} <= r.faults and r.old != r.new,
-    "a score on the inbox threshold": lambda r: r.has_known_words and r.score == r.settings.inbox,
-    "no known words below the inbox threshold": lambda r: not r.has_known_words and r.score < r.settings.inbox,
-}
-for name, is_case in inbox_cases.items():
-    assert any(map(is_case, reviews)), f"other inbox thresholds never reached {name}"
+def round_with_defaults():
+    files = {varied_mail: 30, borderline_mail: 30, threshold_mail: 30, well_tried_mail: 30}
+    reviews = check_reports(files, lambda: DEFAULTS)
 
-suggested = [check_suggestion(seed) for seed in range(12)]
-for name, values in zip(["balance", "clues", "junk_above"], zip(*suggested)):
-    assert len(set(values)) > 1, f"every suggestion had the same {name}"
+    reached = {fault for r in reviews if r.old != r.new for fault in r.faults}
+    assert reached == {*ACCIDENTS, *REPAIRS, "on the junk threshold"}, f"the defaults only reached {reached}"
+    accidents_that_stayed = [r.faults & ACCIDENTS for r in reviews if r.old == r.new]
+    for accident in ACCIDENTS:
+        assert {accident} in accidents_that_stayed, f"no folder stayed with only this accident: {accident}"
+    for fault in VANISHED:
+        assert any({fault, "rounding"} <= r.faults for r in reviews), f"rounding never came with {fault}"
+
+
+def round_with_other_settings(rng):
+    files = {varied_mail: 30, borderline_mail: 10, threshold_mail: 10, well_tried_mail: 10}
+    reviews = check_reports(files, lambda: random_settings(rng, moves_inbox=False))
+
+    changed = [r for r in reviews if r.old != r.new]
+    reached = {fault for r in changed for fault in r.faults}
+    junk_steps = {"on the junk threshold", "junk threshold to junk", "junk threshold to unsure"}
+    assert reached == {*ACCIDENTS, *REPAIRS, *junk_steps}, f"other settings only reached {reached}"
+    for balance in False, True:
+        for pair in {RARE_WORDS, LIMITS}, {WEAK_CLUES, TIED_CLUES}:
+            has_both = any(r.settings.balance == balance and pair <= r.faults for r in changed)
+            assert has_both, f"with balance {balance}, no message had both of {pair}"
+
+
+def round_with_other_inboxes(rng):
+    files = {varied_mail: 16, borderline_mail: 3, threshold_mail: 3, well_tried_mail: 3}
+    reviews = check_reports(files, lambda: random_settings(rng, moves_inbox=True))
+
+    changed = [r for r in reviews if r.old != r.new]
+    for steps in (
+        {"inbox threshold to inbox"},
+        {"inbox threshold to unsure"},
+        {"junk threshold to unsure", "inbox threshold to inbox"},
+    ):
+        assert any(steps <= r.faults for r in changed), f"no changed folder had {steps}"
+    is_on_it = any(r.has_known_words and r.score == r.settings.inbox_threshold for r in reviews)
+    assert is_on_it, "no score was on the inbox threshold"
+    is_kept_out = any(not r.has_known_words and r.score < r.settings.inbox_threshold for r in reviews)
+    assert is_kept_out, "no message without known words was below the inbox threshold"
+
+
+def round_of_suggestions():
+    suggested = [check_suggestion(seed) for seed in range(12)]
+
+    for name in "balance", "clues", "junk_above":
+        values = {getattr(settings, name) for settings in suggested}
+        assert len(values) > 1, f"every suggestion had the same {name}"
+
+
+def main():
+    settings_rng = random.Random(0)
+    round_with_defaults()
+    round_with_other_settings(settings_rng)
+    round_with_other_inboxes(settings_rng)
+    round_of_suggestions()
+
+
+if __name__ == "__main__":
+    main()
