@@ -37,7 +37,6 @@ threshold is the one that `--inbox-below` sets.
   punctuation in U+0080 to U+00BF and U+2000 to U+207F.
 - A line ends with LF, CR LF or CR. A byte order mark (U+FEFF) is dropped wherever it is, before
   headings and words are looked for, so that files can be joined.
-- A title is optional, and isn't scored. A message's label in MAIL never affects its score.
 - A line that begins with `===` is a heading, and has to be a valid one, unless nothing or another
   `=` follows. Only blank lines may come before the first heading.
 - A line with only a wide space (U+3000) is blank before the first heading, though it's a word in a
@@ -47,16 +46,10 @@ threshold is the one that `--inbox-below` sets.
 - The mail to rescore may be empty.
 
 **The report**
-- If both products vanished but there's no underflow step, the report calls the old verdict luck.
 - A product begins to vanish at the first word that leaves its float below full precision. The last
   word also counts if it moves the message by rounding a product up to the smallest full float.
-- A message whose folder stays the same is only explained if its old verdict came from underflow,
-  rounding or word order.
-- Scores are shown to four places, with `<` or `>` where rounding would suggest 0, 1, 0.2, 0.9 or
-  either chosen threshold.
 - Clues that are equally strong and point the same way go in the order of their bytes, which also
   decides which of them are among those that are used.
-- A list of words or clues shows the five that matter most, and says how many more there are.
 - The Settings line only gives `--inbox-below` if it isn't 0.2, and then gives it last.
 
 **Options**

@@ -1,9 +1,13 @@
 // Helpers that the other tests share.
 import ./mail { Label, Message }
+import ./odds { Odds }
 import ./threshold { Threshold }
 import ./training { Training }
 
 pub fn threshold_at(ten_thousandths: Int) -> Threshold { Threshold { ten_thousandths } }
+
+// Odds aren't kept in lowest terms, so two that differ may make the same score.
+pub fn is_same_score(a: Odds, b: Odds) -> Bool { not a.is_above(b) and not b.is_above(a) }
 
 pub fn words_of(text: Str) -> List<Text> { text.words().map(word => "{word}") }
 

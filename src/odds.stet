@@ -31,9 +31,6 @@ pub fn Odds.is_above(self, other: Odds) -> Bool {
   @junk.mul(other.good).compare(other.junk.mul(@good)) > 0
 }
 
-// True if they're the same score, though they may not be in the same terms.
-pub fn Odds.equals(self, other: Odds) -> Bool { not @is_above(other) and not other.is_above(self) }
-
 pub fn Odds.is_over(self, threshold: Threshold) -> Bool { @compare_with(threshold) > 0 }
 pub fn Odds.is_on(self, threshold: Threshold) -> Bool { @compare_with(threshold) == 0 }
 pub fn Odds.is_under(self, threshold: Threshold) -> Bool { @compare_with(threshold) < 0 }

@@ -1,6 +1,6 @@
 import big
 import random
-import ./fixtures { Seen, seen, threshold_at, training_with, words_of }
+import ./fixtures { Seen, is_same_score, seen, threshold_at, training_with, words_of }
 import ./settings { defaults }
 
 fn small_training() -> Training {
@@ -30,7 +30,7 @@ fn Odds.filed(self, junk_above: Int = 9000, inbox_below: Int = 2000) -> Folder {
 test "the clues' odds are multiplied" {
   scored = score_of("the cash prize for lunch")
   expect scored.clues.map(clue => clue.word) == ["lunch", "prize", "cash", "the"]
-  expect scored.odds.equals(Odds(27, 21))
+  expect is_same_score(scored.odds, Odds(27, 21))
   expect score_of("win").folder() == :junk and score_of("lunch").folder() == :inbox
 }
 
@@ -48,7 +48,7 @@ test "it stays unsure when the inbox takes other scores of 0.5" {
 }
 
 test "a score exactly on the junk threshold is unsure" {
-  expect score_of("prize").odds.equals(Odds(9, 1))
+  expect is_same_score(score_of("prize").odds, Odds(9, 1))
   expect score_of("prize").folder() == :unsure
   expect score_of("win prize lunch the").folder() == :unsure
 }
@@ -65,7 +65,7 @@ test "when clues tie for the last place, good mail keeps it" {
 
   scored = score(training_with(junk: 1, good: 1, words: rows), rows.map(row => row.word), defaults)
   expect scored.clues.count(clue => clue.points_to_junk()) == 5
-  expect scored.odds.equals(Odds(1, 243))
+  expect is_same_score(scored.odds, Odds(1, 243))
 }
 
 test "one clue is the strongest word, and 200 can be far beyond a float" {
@@ -76,7 +76,7 @@ test "one clue is the strongest word, and 200 can be far beyond a float" {
 
   most = score(training, words, Settings { clues: 200 })
   expect most.clues.map(clue => clue.word) == ["x"] + words[..199]
-  expect most.odds.equals(Odds { junk: Odds(201, 1).junk.pow(198), good: odds.even().good })
+  expect is_same_score(most.odds, Odds { junk: Odds(201, 1).junk.pow(198), good: odds.even().good })
 }
 
 expect odds.even().filed() == :unsure

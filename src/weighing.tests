@@ -1,3 +1,4 @@
+import ./fixtures { is_same_score }
 import ./old_filter { OldFilter }
 
 const totals = Totals { junk: 200, good: 400 }
@@ -7,17 +8,20 @@ fn term(word: Str, junk: Int, good: Int, times: Size = 1) -> Term {
 }
 
 test "the old odds come from a word's rates, up to 99 to 1" {
-  expect old_odds(Counts { junk: 3, good: 2 }, totals).equals(Odds(3, 1))
-  expect old_odds(Counts { junk: 1, good: 0 }, totals).equals(Odds(99, 1))
-  expect old_odds(Counts { junk: 1, good: 400 }, totals).equals(Odds(1, 99))
-  expect old_odds(Counts { junk: 0, good: 0 }, totals).equals(Odds(4, 6))
+  expect is_same_score(old_odds(Counts { junk: 3, good: 2 }, totals), Odds(3, 1))
+  expect is_same_score(old_odds(Counts { junk: 1, good: 0 }, totals), Odds(99, 1))
+  expect is_same_score(old_odds(Counts { junk: 1, good: 400 }, totals), Odds(1, 99))
+  expect is_same_score(old_odds(Counts { junk: 0, good: 0 }, totals), Odds(4, 6))
 }
 
 test "the old limits leave a chance of exactly 0.01 or 0.99 as it is" {
   (given, kept) =
     each((Odds(198, 2), Odds(99, 1)), (Odds(199, 2), Odds(99, 1)), (Odds(197, 2), Odds(197, 2)))
-  expect within_old_limits(given.junk, given.good).equals(kept)
-  expect within_old_limits(given.good, given.junk).equals(Odds { junk: kept.good, good: kept.junk })
+  expect is_same_score(within_old_limits(given.junk, given.good), kept)
+  expect is_same_score(within_old_limits(given.good, given.junk), Odds {
+    junk: kept.good,
+    good: kept.junk,
+  })
 }
 
 test "thousands of words cancel exactly, and a tie is junk by the old rule" {
