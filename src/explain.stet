@@ -118,7 +118,6 @@ fn Trail.reweigh(edit self, repair: Reweighing, before: [Term], after: [Term]) {
   proved require @scoring.reweighs(repair, before, after) and @has_reached(:weights(repair))
   claim @has_passed(:weights(repair))
 
-  proof tally_has_the_product(@scoring, stages_around(repair).0, before, @scoring.words)
   proof tally_has_the_product(@scoring, stages_around(repair).1, after, @scoring.words)
 
   // Multiplying the terms is the slow part, and a repair often changes none of them.

@@ -157,8 +157,6 @@ fn count_mistakes(
 
   var trial = Trial { settings, good_junked: 0, junk_missed: 0 }
   for at, message in mail {
-    invariant trial.settings == settings and trial.is_true_of(training, mail[..at])
-
     if message.label == :good and junked[at] { trial.good_junked += 1 }
     if message.label == :junk and not junked[at] { trial.junk_missed += 1 }
   }

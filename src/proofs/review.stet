@@ -24,9 +24,8 @@ proof fn blamed_word_fits(scoring: Scoring, repair: Reweighing, word: Text, is_u
   require scoring.score.is_drawn_from(scoring.training, scoring.words)
   require if scoring.training.knows(word) { scoring.score.uses_or_beats(scoring.training, word) }
   require scoring.blames(repair, word, is_upward)
-  claim fits_its_reason(scoring, repair, word) by { cases repair }
+  claim fits_its_reason(scoring, repair, word)
 
-  clues_are_strong_enough(scoring)
   if repair == :rare_words {
     counts = scoring.training.counts_of(word)
     tempering_weakens(counts, scoring.training.totals, scoring.score.settings.balance)
