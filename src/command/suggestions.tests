@@ -1,7 +1,10 @@
 // What --suggest prints, and when it refuses.
 import server/scenarios { CommandResult, run_command }
 import /src/fixtures { Seen, seen, training_file }
-import /src/main { leaning_training, four_messages, small_training, with_files, with_totals }
+import /src/main {
+  four_messages, leaning_training, sample_mail, sample_training, small_training, with_files,
+  with_totals,
+}
 
 // Five times as much junk as good mail to learn from, and junk that's padded with good words.
 fn with_lopsided_mail(scene: fn()) {
@@ -46,6 +49,25 @@ test "a suggestion compares six rows, and names the first that's cheapest" with 
 
     """
   with_lopsided_mail(() => {
+    expect run_command("--suggest training mail") == CommandResult { stdout: expected }
+  })
+}
+
+test "the sample mail gives README.md's suggestion" with scenarios {
+  expected = """
+    balance  clues  junk above  good junked  junk missed  cost
+    no          15      0.9000            0            2     2
+    no          50      0.9000            0            2     2
+    no         150      0.9000            0            2     2
+    yes         15      0.9000            0            2     2
+    yes         50      0.9000            0            2     2
+    yes        150      0.9000            0            2     2
+
+    Cost of the defaults: 2
+    Suggested: --clues 15 --junk-above 0.9000
+
+    """
+  with_files(sample_training, sample_mail, () => {
     expect run_command("--suggest training mail") == CommandResult { stdout: expected }
   })
 }

@@ -1,7 +1,7 @@
 // The steps for how words are weighed, and the settings that change that: --balance and --clues.
 import server/scenarios { CommandResult, run_command }
 import /src/fixtures { Seen, seen, training_file }
-import /src/main { with_files, with_totals }
+import /src/main { sample_mail, sample_training, with_files, with_totals }
 
 test "balance tempers the words of the larger pile" with scenarios {
   training = training_file(junk: 8, good: 2, words: [
@@ -54,6 +54,12 @@ test "README.md's mistake gets worse with training, but not with balance" with s
   mail = "=== junk: Bill\ninvoice\n"
   with_files(training, mail, () => {
     expect run_command("{options}training mail").stdout.contains("  {row}  Bill\n")
+  })
+}
+
+test "a copy of the training mail counts again, as README.md warns" with scenarios {
+  with_files(concat([sample_training, sample_training]), sample_mail, () => {
+    expect run_command("training mail").stdout.contains("  junk       0.9444  Raffle\n")
   })
 }
 
