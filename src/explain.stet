@@ -3,7 +3,6 @@
 part proofs/explain
 
 import ./mail { Folder }
-import ./odds { Ratio }
 import ./old_filter { Verdict }
 import ./repairs {
   Scoring, clues_are_strong_enough, last_stage_is_the_new_score, movers_are_blamed, place_of,
@@ -13,7 +12,7 @@ import ./score { Score }
 import ./stages { old_terms, reweighed }
 import ./threshold { old_inbox_threshold }
 import ./training { Training }
-import ./weighing { Term, movers, old_rule, old_rule_folder, product_of }
+import ./weighing { Term, movers, old_rule_folder }
 
 // The faults of the old filter, in the order that they're repaired.
 pub type Cause =

@@ -3,10 +3,10 @@ part proofs/review
 
 import ./clue { tempered_ratio }
 import ./explain { Cause, Reweighing, Step, leads }
-import ./mail { Counts, Folder, Label, Message, Totals }
+import ./mail { Counts, Label, Message, Totals }
 import ./odds { Ratio }
 import ./old_filter { OldFilter, Verdict }
-import ./repairs { Scoring, clues_are_strong_enough }
+import ./repairs { Scoring }
 import ./score { Score, new_ratio }
 import ./settings { Settings }
 import ./training { Training }
